@@ -1,0 +1,61 @@
+// The path of a ball that curls steadily. Lengths are in centimeters, and y points down.
+import vectors { Vec2 }
+
+pub type Point = Vec2<F64>
+
+// One over the radius. It's positive for a curl to the right, and zero for a straight kick.
+pub type Curvature = F64 where -0.001 <= it <= 0.001
+
+// How far along an arc a point is. It's negative before the arc's anchor, and near the anchor it's
+// the distance rolled.
+pub type Progress = F64 where -3000.0 <= it <= 3000.0
+
+// An arc knows nothing of barns, and has one curvature from end to end. At its anchor, which is at
+// (anchor_x, 0), it heads up the screen and to the right by the angle that has this sine and
+// cosine.
+pub data Arc { anchor_x: F64, sine: F64, cosine: F64, curvature: Curvature }
+  where anchor_x.abs() <= 1000.0
+    and 0.0 <= sine <= 1.0
+    and 0.0 <= cosine <= 1.0
+    and (sine * sine + cosine * cosine - 1.0).abs() <= 1e-14
+
+// This is zero on the arc's circle, or on its line if it's straight. Close by, it's the distance
+// from there.
+spec fn stray(arc: Arc, point: Point) -> F64 {
+  (x, y) = (point.x - arc.anchor_x, point.y)
+  arc.curvature * (x * x + y * y) / 2.0 - (x * arc.cosine + y * arc.sine)
+}
+
+// This traces a circle by the tangent of half the turn, so that a straight kick is no special case.
+pub fn Arc.at(self, progress: Progress) -> Point {
+  // Wherever the ball is, seen or hidden, it's on one and the same circle.
+  claim stray(self, result).abs() <= 1e-6
+
+  half_turn = @curvature * progress / 2.0
+  ahead = progress / (1.0 + half_turn * half_turn)
+  aside = ahead * half_turn
+  Point { x: @anchor_x + ahead * @sine + aside * @cosine, y: aside * @sine - ahead * @cosine }
+}
+
+// Where the arc first meets the level line at y, going out from its anchor. It's none if the arc
+// curls away before it gets there.
+pub fn Arc.crossing(self, y: F64) -> Progress? {
+  // Setting `at(progress).y` to y gives a quadratic, and this form of its root allows a zero curve.
+  bend = @curvature * y
+  discriminant = @cosine * @cosine + 2.0 * bend * @sine - bend * bend
+  if discriminant <= 0.0 { return none }
+  Progress.of(-2.0 * y / (@cosine + discriminant.sqrt()))
+}
+
+// How far the ball moves to the right for each centimeter that it moves up, at this point.
+pub fn Arc.drift(self, progress: Progress) -> F64 {
+  (@sine.atan2(@cosine) + 2.0 * (@curvature * progress / 2.0).atan()).tan()
+}
+
+// Points along a stretch of the arc, close enough together to be drawn as a smooth line.
+pub fn Arc.points(self, from: Progress, to: Progress) -> List<Point> {
+  claim every point in result { stray(self, point).abs() <= 1e-6 }
+
+  steps = 24
+  List.filled_by(steps + 1, i => @at(from + (to - from) * F64(i) / F64(steps)))
+}
