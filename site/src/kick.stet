@@ -1,0 +1,72 @@
+// One kick at one barn. Its points are in the barn's own frame: the origin is the barn's middle, x
+// runs to the right along the ridge, and the ball goes in at the bottom and comes out at the top.
+import json { Json }
+
+import ./arc { Arc, Point, Progress }
+import ./setup { Setup }
+
+pub const half_length = 900  // The barn reaches this far on each side of its middle.
+pub const ball_radius = 24.0
+
+const run_out = 560.0  // The ball rolls this far past the far wall.
+
+// A place on the far wall, in centimeters to the right of its middle.
+pub type Spot = Int where -half_length <= it <= half_length
+
+pub type Heading = Int where 20 <= it <= 40
+pub type Radius = Int where 2400 <= it <= 3600
+pub type Offset = Int where -150 <= it <= 150
+pub type RunUp = Int where 600 <= it <= 1300
+
+pub data Kick {
+  setup: Setup,
+  // Where the ball is heading as it passes under the ridge, in degrees to the right of straight up.
+  heading: Heading,
+  // The radius of its curl, which a straight kick ignores.
+  radius: Radius,
+  // Where it passes under the ridge.
+  offset: Offset,
+  // How far it rolls before it reaches the near wall.
+  run_up: RunUp,
+}
+
+pub Kick is Json
+
+pub fn Kick.arc(self) -> Arc {
+  slant = F64(@setup.slant.degrees).to_radians()
+  curvature = F64(@setup.curl.sign) / F64(@radius)
+  Arc { anchor_x: F64(@offset), sine: slant.sin(), cosine: slant.cos(), curvature }
+}
+
+// How far the barn is turned clockwise on the field, in degrees.
+pub fn Kick.tilt(self) -> Int { @heading - @setup.slant.degrees }
+
+pub fn Kick.half_width(self) -> F64 { F64(@setup.width.centimeters) / 2.0 }
+
+// The ball passes these four places in turn.
+pub fn Kick.start(self) -> Progress { @entry() - F64(@run_up) }
+pub fn Kick.entry(self) -> Progress { @crossing(@half_width()) }
+pub fn Kick.exit(self) -> Progress { @crossing(-@half_width()) }
+pub fn Kick.rest(self) -> Progress { @exit() + run_out }
+
+fn Kick.crossing(self, y: F64) -> Progress {
+  @arc().crossing(y) else panic("no curl is tight enough to miss a wall")
+}
+
+pub fn Kick.point(self, progress: Progress) -> Point { @arc().at(progress) }
+
+// Where the ball really comes out.
+pub fn Kick.exit_spot(self) -> Spot { nearest_spot(@point(@exit()).x) }
+
+pub fn nearest_spot(x: F64) -> Spot { x.round().to_int_clamped(-half_length, half_length) }
+
+// A point of the barn's frame as it lies on the field, whose origin is the barn's middle too.
+pub fn Kick.on_field(self, point: Point) -> Point { turned(point, @tilt()) }
+
+// The place on the far wall that's nearest to a point on the field.
+pub fn Kick.spot_near(self, point: Point) -> Spot { nearest_spot(turned(point, -@tilt()).x) }
+
+fn turned(point: Point, degrees: Int) -> Point {
+  angle = F64(degrees).to_radians()
+  point.rotate(Point { x: angle.cos(), y: angle.sin() })
+}
