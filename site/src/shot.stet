@@ -1,0 +1,30 @@
+// A kick as the player sees it, which is either the right way round or in mirror image.
+import json { Json }
+
+import ./arc { Point }
+import ./fairness { FairKick }
+import ./kick { Spot }
+
+pub data Shot { kick: FairKick, is_mirrored: Bool = false }
+pub Shot is Json
+
+pub fn Shot.mirror(self) -> Shot { Shot { kick: @kick, is_mirrored: not @is_mirrored } }
+
+// Takes a spot from the kick's own left and right to the player's, or back again.
+pub fn Shot.flip(self, spot: Spot) -> Spot {
+  if @is_mirrored { -spot } else { spot }
+}
+
+pub fn Shot.exit_spot(self) -> Spot { @flip(@kick.exit_spot()) }
+
+// How far a mark is to the player's right of where the ball comes out.
+pub fn Shot.miss(self, mark: Spot) -> Int { mark - @exit_spot() }
+
+// The place on the far wall that's nearest to a point in the player's view of the field.
+pub fn Shot.spot_near(self, point: Point) -> Spot {
+  @flip(@kick.spot_near(if @is_mirrored { Point { x: -point.x, y: point.y } } else { point }))
+}
+
+pub proof fn a_mirror_image_comes_out_opposite(shot: Shot) {
+  claim shot.mirror().exit_spot() == -shot.exit_spot()
+}
