@@ -1,0 +1,54 @@
+// A kick and its mirror image, with the player's mark for each. A habit of aiming to one side moves
+// both marks the same way, while anything in the picture moves them in opposite ways.
+import ./fairness { FairKick }
+import ./kick { Spot }
+import ./round { Round, pair_count, shot_count, twin }
+import ./shot { Shot }
+
+// Both marks are measured to the player's right.
+pub data Pair { kick: FairKick, plain_mark: Spot, mirrored_mark: Spot }
+
+pub fn Pair.shot(self, is_mirrored: Bool) -> Shot { Shot { kick: @kick, is_mirrored } }
+
+pub fn Pair.mark(self, is_mirrored: Bool) -> Spot {
+  if is_mirrored { @mirrored_mark } else { @plain_mark }
+}
+
+pub fn Pair.miss(self, is_mirrored: Bool) -> Int { @shot(is_mirrored).miss(@mark(is_mirrored)) }
+
+// These two are kept doubled, so that they're whole numbers and the proof below is exact.
+fn Pair.twice_habit(self) -> Int { @miss(false) + @miss(true) }
+fn Pair.twice_pull(self) -> Int { @miss(true) - @miss(false) }
+
+// How far to the right the player aimed, whichever way round the picture was.
+pub fn Pair.habit(self) -> F64 { F64(@twice_habit()) / 2.0 }
+
+// How far the picture pulled the marks back along the wall, toward the short way across the barn.
+// That's to the left before mirroring, where a ball crosses a slanted barn to the right.
+pub fn Pair.pull(self) -> F64 { F64(@twice_pull()) / 2.0 }
+
+// Whatever a player's habit and pull are, each is measured exactly, with none of the other in it.
+pub proof fn habit_and_pull_come_apart(pair: Pair, habit: Int, pull: Int) {
+  require pair.plain_mark == pair.kick.exit_spot() - pull + habit
+  require pair.mirrored_mark == -pair.kick.exit_spot() + pull + habit
+  claim pair.twice_habit() == 2 * habit and pair.twice_pull() == 2 * pull
+}
+
+// A round counts only once it's over, since until then some kicks have no mirror image.
+pub fn pairs_of(round: Round) -> List<Pair> {
+  claim result.size == if round.marks.size == shot_count { pair_count } else { 0 }
+  claim every turn, pair in result {
+    opener = round.shot(turn)
+    pair.kick == opener.kick
+      and pair.mark(opener.is_mirrored) == round.marks[turn]
+      and pair.mark(not opener.is_mirrored) == round.marks[twin(turn)]
+  }
+
+  if round.next_turn() is not none { return [] }
+  List.filled_by(pair_count, turn => {
+    opener = round.shot(turn)
+    (first, second) = (round.marks[turn], round.marks[twin(turn)])
+    (plain_mark, mirrored_mark) = if opener.is_mirrored { (second, first) } else { (first, second) }
+    Pair { kick: opener.kick, plain_mark, mirrored_mark }
+  })
+}
