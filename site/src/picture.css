@@ -1,0 +1,29 @@
+.field { display: block; width: 100%; background: #5f9f4c; user-select: none }
+
+.shadow { fill: #12300f; opacity: 0.25 }
+.floor { fill: #e3c888 }
+.tiles { fill: #bf4330 }
+.stripes { stroke: #f7dfc4; stroke-width: 14 }
+.slope { fill: #3c0d06; opacity: 0.14 }
+.walls { fill: none; stroke: #54190f; stroke-width: 10 }
+
+.roof { transition: opacity 0.45s }
+.roof.open { opacity: 0.12 }
+
+.trail { fill: none; stroke: #fffdf5; stroke-width: 13; stroke-linecap: round; stroke-linejoin: round }
+.trail.hidden { stroke: #54190f; stroke-width: 11; stroke-dasharray: 20 26 }
+
+.ball circle { fill: #fff; stroke: #26221f; stroke-width: 5 }
+.ball path { fill: #26221f; stroke: #26221f; stroke-width: 4 }
+
+.boot { fill: #3a2a1e }
+.hands, .shirt { fill: none; stroke-linecap: round }
+.hands { stroke: #e9b58c; stroke-width: 26 }
+.shirt { stroke: #2f5d9b; stroke-width: 34 }
+.brim { fill: #efd27f; stroke: #b8933f; stroke-width: 4 }
+.crown { fill: #f7e3a3; stroke: #a5402d; stroke-width: 8 }
+
+.mark .halo { fill: none; stroke: #26221f; stroke-width: 24 }
+.mark .ring { fill: none; stroke: var(--mark); stroke-width: 14 }
+.mark .dot { fill: var(--mark); stroke: #26221f; stroke-width: 4 }
+.gap { stroke: var(--mark); stroke-width: 20; stroke-linecap: round }
