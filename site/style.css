@@ -9,4 +9,12 @@
   --background: light-dark(#faf5e9, #1c1a16);
   --card: light-dark(#fffdf7, #27241f);
   --mark: #ffd23f;
+  --lift: 0 0.4rem 1.4rem -0.6rem rgb(40 30 10 / 0.5);
 }
+
+body { padding: 0 clamp(0.75rem, 3vw, 2rem) 1.25rem }
+h1, h2, h3 { font-family: var(--font-heading); letter-spacing: -0.01em }
+h2 { font-size: clamp(1.45rem, 3vw, 2rem); line-height: 1.15; text-wrap: balance }
+
+.masthead { padding-block: clamp(0.75rem, 2.5vh, 1.25rem); text-align: center }
+.masthead h1 { color: var(--primary-text); font-size: clamp(1.35rem, 4vw, 1.9rem) }

@@ -1,17 +1,13 @@
-import ./deal { deal }
-import ./picture { Ball, Barn, Farmhand, Field, Trail }
+import ./attempt { Attempt }
+import ./examples { warm_up }
 
 view Page() {
-  live shot = deal(1).shot(0)
+  var tries = 0
 
+  <header class="masthead"><h1>"Out From Behind the Barn"</h1></header>
   <main>
-    <h1>"Out From Behind the Barn"</h1>
-    <Field shot={@shot} role="img" aria-label="A kick at a barn">
-      <Farmhand kick={@shot.kick}/>
-      <Barn kick={@shot.kick} is_open={true}>
-        <Trail kick={@shot.kick} until={@shot.kick.rest()}/>
-        <Ball kick={@shot.kick} at={@shot.kick.rest()}/>
-      </Barn>
-    </Field>
+    <Attempt key={@tries} shot={warm_up} next_label="Try again" on.mark={} on.next={@tries += 1}>
+      <h2>"Can a barn bend a straight line?"</h2>
+    </Attempt>
   </main>
 }

@@ -9,6 +9,7 @@ pub const half_length = 900  // The barn reaches this far on each side of its mi
 pub const ball_radius = 24.0
 
 const run_out = 560.0  // The ball rolls this far past the far wall.
+const reach = 300.0    // A point counts as near the far wall from this far away.
 
 // A place on the far wall, in centimeters to the right of its middle.
 pub type Spot = Int where -half_length <= it <= half_length
@@ -65,6 +66,11 @@ pub fn Kick.on_field(self, point: Point) -> Point { turned(point, @tilt()) }
 
 // The place on the far wall that's nearest to a point on the field.
 pub fn Kick.spot_near(self, point: Point) -> Spot { nearest_spot(turned(point, -@tilt()).x) }
+
+pub fn Kick.is_near_wall(self, point: Point) -> Bool {
+  place = turned(point, -@tilt())
+  (place.y + @half_width()).abs() <= reach and place.x.abs() <= F64(half_length) + reach
+}
 
 fn turned(point: Point, degrees: Int) -> Point {
   angle = F64(degrees).to_radians()

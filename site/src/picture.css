@@ -27,3 +27,11 @@
 .mark .ring { fill: none; stroke: var(--mark); stroke-width: 14 }
 .mark .dot { fill: var(--mark); stroke: #26221f; stroke-width: 4 }
 .gap { stroke: var(--mark); stroke-width: 20; stroke-linecap: round }
+.far-wall { stroke: var(--mark); stroke-width: 16; stroke-linecap: round; stroke-dasharray: 0 40 }
+
+/* The run-up takes as long as attempt.stet waits before it moves the ball. */
+@media (prefers-reduced-motion: no-preference) {
+  .farmhand.kicking { animation: run-up 0.5s ease-in }
+}
+
+@keyframes run-up { from { translate: -50px 170px } }

@@ -87,13 +87,13 @@ pub view Ball(kick: Kick, at: Progress) {
 }
 
 // The farmhand is drawn facing up, and then turned to face the way that the ball sets off.
-pub view Farmhand(kick: Kick) {
+pub view Farmhand(kick: Kick, is_kicking: Bool = false) {
   live facing = kick.arc().drift(kick.start()).atan().to_degrees()
 
   <g transform="translate({coordinates(kick.point(kick.start()))}) rotate({@facing.round()})">
-    <g class="farmhand">
+    <g class="farmhand" class.kicking={is_kicking}>
       <ellipse class="shadow" cx="4" cy="100" rx="74" ry="50"/>
-      <rect class="boot kicking" x="-2" y="22" width="26" height="70" rx="13"/>
+      <rect class="boot" x="-2" y="22" width="26" height="70" rx="13"/>
       <rect class="boot" x="-36" y="56" width="26" height="50" rx="13"/>
       <path class="hands" d="M-68 66h0M66 118h0"/>
       <path class="shirt" d="M-62 76q20 18 62 16t60 16"/>
@@ -101,6 +101,13 @@ pub view Farmhand(kick: Kick) {
       <circle class="crown" cy="94" r="23"/>
     </g>
   </g>
+}
+
+// This shows where a mark can go.
+pub view FarWall(kick: Kick) {
+  live y = -kick.half_width()
+
+  <line class="far-wall" x1={-half_length} y1={@y} x2={half_length} y2={@y}/>
 }
 
 // The player's mark is a ring, since a pin or a flag would add a slanted line of its own.

@@ -20,9 +20,12 @@ pub fn Shot.exit_spot(self) -> Spot { @flip(@kick.exit_spot()) }
 // How far a mark is to the player's right of where the ball comes out.
 pub fn Shot.miss(self, mark: Spot) -> Int { mark - @exit_spot() }
 
-// The place on the far wall that's nearest to a point in the player's view of the field.
-pub fn Shot.spot_near(self, point: Point) -> Spot {
-  @flip(@kick.spot_near(if @is_mirrored { Point { x: -point.x, y: point.y } } else { point }))
+// These two take a point in the player's view of the field, such as the one under the pointer.
+pub fn Shot.spot_near(self, point: Point) -> Spot { @flip(@kick.spot_near(@unmirrored(point))) }
+pub fn Shot.is_near_wall(self, point: Point) -> Bool { @kick.is_near_wall(@unmirrored(point)) }
+
+fn Shot.unmirrored(self, point: Point) -> Point {
+  if @is_mirrored { Point { x: -point.x, y: point.y } } else { point }
 }
 
 pub proof fn a_mirror_image_comes_out_opposite(shot: Shot) {

@@ -1,0 +1,50 @@
+/* The field is as large as the window's height allows, so that a kick never needs scrolling. */
+.attempt {
+  display: grid;
+  grid-template: "stage about" auto "stage prompt" 1fr / minmax(0, max(24rem, (100dvh - 7rem) * 30 / 26)) 21rem;
+  justify-content: center;
+  gap: 1.25rem 2rem;
+}
+
+.about { grid-area: about }
+
+.stage {
+  grid-area: stage;
+  align-self: start;
+  overflow: hidden;
+  border-radius: var(--radius);
+  box-shadow: var(--lift);
+  touch-action: pan-y pinch-zoom;
+}
+.stage.aiming { cursor: crosshair }
+.stage:focus-visible { outline: 2px solid light-dark(#9a8659, #8d7f60); outline-offset: 3px }
+
+.prompt {
+  grid-area: prompt;
+  align-self: start;
+  display: grid;
+  gap: 0.75rem;
+  padding: 1.25rem;
+  border: 1px solid var(--border);
+  border-radius: var(--radius);
+  background: var(--card);
+}
+
+/* The button stays put as the words change. */
+[role=status] { min-height: 6rem }
+h3 { margin-bottom: 0.35rem; font-size: 1.45rem }
+p { color: var(--muted-foreground) }
+button { min-height: 2.9rem; font-size: 1.05rem }
+
+.for-touch { display: none }
+
+@media (pointer: coarse) {
+  .for-mouse { display: none }
+  .for-touch { display: block }
+}
+
+@media (max-width: 52rem) and (orientation: portrait), (max-width: 38rem) {
+  .attempt { grid-template: "about" "stage" "prompt" / minmax(0, 40rem); gap: 0.9rem }
+  .prompt { padding: 1rem }
+  [role=status] { min-height: 5.1rem }
+}

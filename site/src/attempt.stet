@@ -1,0 +1,177 @@
+// One shot, played from the kick to the reveal.
+import ./arc { Progress }
+import ./kick { Spot, half_length, nearest_spot }
+import ./picture { Ball, Barn, FarWall, Farmhand, Field, Gap, Mark, Trail, point_under }
+import ./shot { Shot }
+import ./words { sideways, verdict }
+
+const ball_speed = 0.85  // This is in centimeters a millisecond.
+const wind_up = 500ms
+const out_of_sight = 80.0  // The ball waits this far past the near wall, which hides all of it.
+
+type Stage = approaching | aiming | emerging(mark: Spot) | revealed(mark: Spot)
+
+// The children go at the top of the panel that's beside the field.
+pub view Attempt(shot: Shot, next_label: Str, children: view(), on.mark: Spot, on.next) {
+  var stage = Stage.approaching
+  var ball: Progress = shot.kick.start()
+  var aim: Spot? = none
+  var was_pressed_by_mouse = false
+
+  live mark: Spot? = match @stage {
+    :emerging(spot) | :revealed(spot) => spot
+    else => none
+  }
+
+  fn roll_to(end: Progress) {
+    if Window.matches_media("(prefers-reduced-motion: reduce)") {
+      @ball = end
+      await sleep(wind_up)
+      return
+    }
+
+    var last_frame = await Window.next_frame()
+    while @ball < end {
+      now = await Window.next_frame()
+
+      // A hidden tab gets no frames, so a long gap counts as a short one.
+      @ball = min(@ball + ball_speed * min(now - last_frame, 100.0), end)
+      last_frame = now
+    }
+  }
+
+  task approach {
+    await sleep(wind_up)
+    await roll_to(shot.kick.entry() + out_of_sight)
+    @stage = :aiming
+  }
+
+  action emerge(spot: Spot) {
+    skip if running
+
+    @stage = :emerging(spot)
+    on.mark(spot)
+    await roll_to(shot.kick.exit())
+    @stage = :revealed(spot)
+    await roll_to(shot.kick.rest())
+  }
+
+  // No mark is taken until the whole approach has been seen.
+  fn go_on() {
+    match @stage {
+      :aiming => if @aim is some(spot) { emerge(spot) }
+      :revealed(_) => on.next()
+      else => {}
+    }
+  }
+
+  // A mouse only aims from near the wall, so a stray click marks nothing. A finger can aim from
+  // anywhere, so that it needn't cover the ring.
+  fn aim_at(event: PointerEvent) {
+    point = point_under(event)
+    @aim = if is_mouse(event) and not shot.is_near_wall(point) {
+      none
+    } else {
+      shot.spot_near(point)
+    }
+  }
+
+  fn press_key(event: KeyEvent) {
+    if event.ctrl or event.alt or event.meta { return }
+    step = if event.shift { 50 } else { 5 }
+    match event.key {
+      "ArrowLeft" => @aim = nearest_spot(F64((@aim else 0) - step))
+      "ArrowRight" => @aim = nearest_spot(F64((@aim else 0) + step))
+      "Enter" | " " => if not event.repeat { go_on() }
+      else => return
+    }
+
+    event.prevent_default()
+  }
+
+  <div class="attempt">
+    <div class="about">children()</div>
+    <div
+      id="wall"
+      class="stage"
+      class.aiming={@stage == :aiming and @aim is not none}
+      role="slider"
+      tabindex="0"
+      autofocus
+      aria-label="Your mark on the far wall"
+      aria-valuemin={-half_length}
+      aria-valuemax={half_length}
+      aria-valuenow={@mark else @aim else 0}
+      on.keydown={press_key(event)}
+      on.pointerdown={
+        @was_pressed_by_mouse = is_mouse(event)
+        aim_at(event)
+      }
+      on.pointermove={aim_at(event)}
+      on.pointerleave={if is_mouse(event) { @aim = none }}
+      on.click={if @was_pressed_by_mouse { go_on() }}
+    >
+      <Scene shot={shot} stage={@stage} ball={@ball} ring={@mark else @aim}/>
+    </div>
+    <div class="prompt">
+      <Prompt shot={shot} stage={@stage}/>
+      <button
+        class="primary"
+        disabled={not (@stage is :revealed(_) or (@stage == :aiming and @aim is not none))}
+        on.click={
+          Window.focus("wall")
+          go_on()
+        }
+      >
+        if @stage is :revealed(_) { {next_label} } else { "Let it out" }
+      </button>
+    </div>
+  </div>
+}
+
+fn is_mouse(event: PointerEvent) -> Bool { not event.touch and not event.pen }
+
+view Scene(shot: Shot, stage: Stage, ball: Progress, ring: Spot?) {
+  live kick = shot.kick
+  live is_open = stage is :emerging(_) | :revealed(_)
+
+  <Field shot={shot} aria-hidden="true">
+    <Farmhand kick={@kick} is_kicking={stage == :approaching}/>
+    <Barn kick={@kick} is_open={@is_open}>
+      <Trail kick={@kick} until={if @is_open { ball } else { min(ball, @kick.entry()) }}/>
+      if stage is not :revealed(_) { <Ball kick={@kick} at={ball}/> }
+    </Barn>
+    if stage == :aiming and ring is none { <FarWall kick={@kick}/> }
+    if stage is :revealed(mark) { <Gap kick={@kick} spot={shot.flip(mark)}/> }
+    if stage != :approaching and ring is some(spot) { <Mark kick={@kick} spot={shot.flip(spot)}/> }
+    if stage is :revealed(_) { <Ball kick={@kick} at={ball}/> }
+  </Field>
+}
+
+view Prompt(shot: Shot, stage: Stage) {
+  <div role="status">
+    match stage {
+      :approaching => <h3>"Watch the ball…"</h3>
+      :aiming => {
+        <h3>"Where will it come out?"</h3>
+        <p class="for-mouse">"Click that spot on the far wall."</p>
+        <p class="for-mouse">
+          "Or use " <kbd>"←"</kbd> " " <kbd>"→"</kbd> " and " <kbd>"Enter"</kbd> "."
+        </p>
+        <p class="for-touch">"Tap that spot on the far wall, and drag to adjust it."</p>
+      }
+      :emerging(_) => <h3>"Here it comes…"</h3>
+      :revealed(mark) => {
+        miss = shot.miss(mark)
+        <h3>{verdict(miss.abs()).label}</h3>
+        <p class="miss">
+          if miss == 0 {
+            "Your mark was exactly right."
+          } else {
+            "Your mark was {sideways(F64(miss))} of the ball."
+          }
+        </p>
+      }
+    }
+  </div>
+}
