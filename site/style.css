@@ -16,5 +16,22 @@ body { padding: 0 clamp(0.75rem, 3vw, 2rem) 1.25rem }
 h1, h2, h3 { font-family: var(--font-heading); letter-spacing: -0.01em }
 h2 { font-size: clamp(1.45rem, 3vw, 2rem); line-height: 1.15; text-wrap: balance }
 
-.masthead { padding-block: clamp(0.75rem, 2.5vh, 1.25rem); text-align: center }
-.masthead h1 { color: var(--primary-text); font-size: clamp(1.35rem, 4vw, 1.9rem) }
+.masthead {
+  display: flex;
+  align-items: center;
+  justify-content: space-between;
+  gap: 0.5rem;
+  max-width: 70rem;
+  min-height: clamp(3.25rem, 9vh, 4.75rem);
+  margin-inline: auto;
+}
+.masthead h1 { color: var(--primary-text); font-size: clamp(1.15rem, 4vw, 1.9rem) }
+
+.eyebrow {
+  margin-bottom: 0.2rem;
+  color: var(--primary-text);
+  font-size: 0.78rem;
+  font-weight: 700;
+  letter-spacing: 0.09em;
+  text-transform: uppercase;
+}

@@ -1,13 +1,34 @@
-import ./attempt { Attempt }
-import ./examples { warm_up }
+import widgets/dialog
+
+import ./game
+import ./play { Play, WarmUp }
+
+action start_over() {
+  skip if running
+
+  detail = "This erases every mark that's been made in this browser."
+  if await dialog.confirm("Start over?", detail: detail, accept: "Erase", is_destructive: true) {
+    game.forget_player()
+  }
+}
 
 view Page() {
-  var tries = 0
+  live is_new_player = game.notebook.rounds.is_empty()
 
-  <header class="masthead"><h1>"Out From Behind the Barn"</h1></header>
+  <header class="masthead">
+    <h1>"Out From Behind the Barn"</h1>
+    if not @is_new_player {
+      <button class="ghost small" on.click={start_over()}>"Start over"</button>
+    }
+  </header>
   <main>
-    <Attempt key={@tries} shot={warm_up} next_label="Try again" on.mark={} on.next={@tries += 1}>
-      <h2>"Can a barn bend a straight line?"</h2>
-    </Attempt>
+    if game.cue is some(cue) {
+      <Play key={cue} cue={cue}/>
+    } else if @is_new_player {
+      <WarmUp/>
+    } else {
+      <button class="primary" on.click={game.begin_round()}>"Play another round"</button>
+    }
   </main>
+  <dialog.ConfirmDialog/>
 }

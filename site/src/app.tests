@@ -1,114 +1,133 @@
-// The warm-up crosses a 6 m barn at 50°, and passes under the ridge 40 cm left of the middle. So it
-// goes in at -398 and comes out at 318, since 300 × tan 50° is 357.5. The barn is turned 12° left.
-import test_tabs { BrowserTab, css, open_blank_tab, open_tab, wait }
+import test_tabs { BrowserTab, css, open_tab, wait }
 
-import ./reading { is_near, number, points, position }
+import ./deal { deal }
+import ./reading { is_near, points, position }
+import ./round { Round }
+import ./visits { open_with, saved_rounds, storage_key }
+import ./words { sideways }
 
 with test_tabs
 
-fn open_and_watch() -> BrowserTab {
-  tab = open_tab("/")
+// Watches a kick, marks the spot 50 cm to the right of the wall's middle, and waits for the ball.
+fn mark_right_of_middle(tab: BrowserTab) {
   wait(3s)
-  tab
-}
-
-fn status(tab: BrowserTab) -> List<Text> { tab.texts(css(".prompt h3, .prompt .miss")) }
-
-test "the ball rolls out of sight, and nothing gives away the rest of its path" {
-  tab = open_tab("/")
-  expect status(tab) == ["Watch the ball…"]
-  wait(3s)
-  expect status(tab) == ["Where will it come out?"] and tab.is_disabled("Let it out")
-
-  approach = points(tab, ".approach")
-  expect is_near(approach[0], -1224.9, 994.2) and is_near(approach[24], -397.5, 300.0)
-  expect -276.0 < position(tab, ".ball").y < 276.0
-  expect tab.count(css(".trail")) == 1 and tab.count(css(".roof.open")) == 0
-}
-
-test "the keys place a mark, and then the roof lifts to show the miss" {
-  tab = open_and_watch()
-  for _ in 0..5 { tab.press("shift+right") }
-  tab.press("left")
-  expect is_near(position(tab, ".mark"), 245.0, -300.0)
-
-  tab.press("enter")
-  wait(3s)
-  expect status(tab) == ["A bit off.", "Your mark was 73 cm left of the ball."]
-  expect tab.count(css(".roof.open")) == 1
-  expect is_near(points(tab, ".hidden")[0], -397.5, 300.0)
-  expect is_near(points(tab, ".hidden")[24], 317.5, -300.0)
-  expect is_near(points(tab, ".beyond")[0], 317.5, -300.0)
-  expect (number(tab, ".gap", "x1"), number(tab, ".gap", "x2")) == (245.0, 318.0)
-}
-
-test "no mark is taken before the ball is hidden, or before one has been placed" {
-  tab = open_tab("/")
-  wait(1s)
-  tab.press("right")
-  tab.press("enter")
-  expect status(tab) == ["Watch the ball…"]
-
-  fresh = open_and_watch()
-  fresh.press("enter")
-  expect status(fresh) == ["Where will it come out?"]
-}
-
-test "a mark can't be moved once the ball is let out, and a held Enter skips nothing" {
-  tab = open_and_watch()
-  tab.press("right")
-  tab.key_down("enter")
   tab.press("shift+right")
+  tab.press("enter")
+  wait(2s)
+}
+
+fn heading(tab: BrowserTab) -> Text { tab.texts(css("h2"))[0] }
+
+// A round whose first shot is or isn't a mirror image.
+fn round_opening(is_mirrored: Bool) -> Round {
+  var seed = 0
+  while deal(seed).shot(0).is_mirrored != is_mirrored { seed += 1 }
+  deal(seed)
+}
+
+test "after the warm-up, a round shows nine kicks and the exact mirror image of each" {
+  tab = open_with([])
+  mark_right_of_middle(tab)
+  tab.click("Play 18 kicks")
+  expect saved_rounds(tab)[0].marks.is_empty()
+
+  var seen = Map<Text, List<Text>>()
+  for number in 1..=18 {
+    expect heading(tab) == "Kick {number} of 18" and tab.is_focused(css(".stage"))
+    mark_right_of_middle(tab)
+    drawing = [
+      (".tilt", "transform"), (".tiles", "height"), (".stripes", "d"), (".approach", "points"),
+      (".hidden", "points"),
+    ].map(((part, name)) => tab.attribute(css(part), name) else panic("a part isn't drawn"))
+    seen.get_or_insert(drawing.join(" "), [])
+      .push(tab.attribute(css(".mirror"), "transform") else "")
+    tab.click(if number == 18 { "See my results" } else { "Next kick" })
+  }
+
+  expect seen.size == 9 and seen.all((_, ways) => ways.sorted() == ["scale(-1 1)", "scale(1 1)"])
+  expect saved_rounds(tab)[0].marks == List.filled(18, 50)
+  tab.click("Play another round")
+  expect tab.is_visible("Round 2") and heading(tab) == "Kick 1 of 18"
+}
+
+test "left and right are the player's own, in a mirror image too" {
+  is_mirrored = each(false, true)
+  tab = open_with([round_opening(is_mirrored)])
+  mark_right_of_middle(tab)
+
+  flip = if is_mirrored { -1.0 } else { 1.0 }
+  exit = points(tab, ".hidden")[24]
+  expect tab.attribute(css(".mirror"), "transform") == "scale({flip.to_fixed(0)} 1)"
+  expect is_near(position(tab, ".mark"), flip * 50.0, exit.y)
+
+  miss = sideways(50.0 - flip * exit.x.round())
+  expect tab.texts(css(".miss")) == ["Your mark was {miss} of the ball."]
+  expect tab.texts(css(".tally span")).is_empty()
+  tab.press("enter")
+  expect tab.texts(css(".tally span")) == [miss]
+}
+
+test "a click lands where the ball is seen to come out, in a mirror image too" {
+  dealt = round_opening(each(false, true))
+  tab = open_with([dealt])
   wait(3s)
-  tab.key_repeat("enter")
-  expect status(tab) == ["Fooled!", "Your mark was 313 cm left of the ball."]
-  expect is_near(position(tab, ".mark"), 5.0, -300.0)
-}
-
-test "a mark stops at the corner of the barn" {
-  tab = open_and_watch()
-  for _ in 0..20 { tab.press("shift+left") }
-  expect is_near(position(tab, ".mark"), -900.0, -300.0)
-}
-
-fn click_at(tab: BrowserTab, x: F64, y: F64) {
-  tab.point_at(css(".field"), x, y)
+  shot = dealt.shot(0)
+  exit = shot.kick.on_field(shot.kick.point(shot.kick.exit()))
+  tab.point_at(css(".field"), if shot.is_mirrored { -exit.x } else { exit.x }, exit.y)
+  ring = tab.bounding_box(css(".mark"))
   tab.pointer_down()
   tab.pointer_up()
+  wait(2s)
+  expect tab.is_visible("Spot on!") and ring.overlaps(tab.bounding_box(css(".beyond")))
 }
 
-test "a click where the ball comes out is spot on, and a stray click marks nothing" {
-  tab = open_and_watch()
-  click_at(tab, 900.0, 1200.0)
-  expect status(tab) == ["Where will it come out?"] and tab.count(css(".mark")) == 0
-
-  click_at(tab, 248.0, -359.0)
+test "a reload keeps a mark, even if its ball hadn't come out yet" {
+  tab = open_with([deal(1)])
   wait(3s)
-  expect status(tab)[0] == "Spot on!"
+  tab.press("left")
+  tab.press("enter")
+  tab.reload()
+  expect heading(tab) == "Kick 2 of 18" and saved_rounds(tab)[0].marks == [-5]
 }
 
-test "a finger places the ring, and only the button lets the ball out" {
-  tab = open_blank_tab()
-  tab.add_touch_screen()
-  tab.visit("/")
+test "two tabs share one round, and a kick takes only the first mark" {
+  first = open_with([deal(1)])
+  second = open_tab("/")
   wait(3s)
-  tab.finger_down(css(".field"), 0.0, 0.0)
-  tab.finger_move(css(".field"), 311.0, -66.0)
-  tab.finger_up()
+  second.press("left")
+  first.press("right")
+  first.press("enter")
+  second.press("enter")
   wait(1s)
-  expect status(tab) == ["Where will it come out?"]
-
-  tab.tap("Let it out")
-  wait(3s)
-  expect status(tab)[0] == "Spot on!"
+  expect heading(second) == "Kick 2 of 18" and saved_rounds(first)[0].marks == [5]
 }
 
-test "with reduced motion, the whole approach appears at once" {
-  tab = open_blank_tab()
-  tab.set_reduced_motion(true)
-  tab.visit("/")
-  wait(600ms)
-  expect is_near(points(tab, ".approach")[24], -397.5, 300.0)
-  wait(600ms)
-  expect status(tab) == ["Where will it come out?"]
+test "starting over asks first" {
+  tab = open_with([deal(1)])
+  mark_right_of_middle(tab)
+  tab.click("Start over")
+  tab.click("Cancel")
+  expect saved_rounds(tab).size == 1
+
+  tab.click("Start over")
+  tab.click("Erase")
+  expect tab.is_visible("Warm-up") and saved_rounds(tab).is_empty()
+}
+
+test "the game goes on when nothing can be saved" {
+  tab = open_with([deal(1)])
+  tab.set_storage_full(true)
+  for _ in 0..2 {
+    mark_right_of_middle(tab)
+    tab.click("Next kick")
+  }
+
+  expect heading(tab) == "Kick 3 of 18"
+}
+
+test "a damaged save gives a fresh start" {
+  tab = open_with([deal(1)])
+  tab.store(:local, storage_key, `{"rounds":[{"openers":[],"marks":[]}]}`)
+  tab.reload()
+  expect tab.is_visible("Warm-up")
 }

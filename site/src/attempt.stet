@@ -51,6 +51,7 @@ pub view Attempt(shot: Shot, next_label: Str, children: view(), on.mark: Spot, o
 
     @stage = :emerging(spot)
     on.mark(spot)
+    Window.focus("wall")  // The button may have had the focus, and it's now disabled.
     await roll_to(shot.kick.exit())
     @stage = :revealed(spot)
     await roll_to(shot.kick.rest())
@@ -118,10 +119,7 @@ pub view Attempt(shot: Shot, next_label: Str, children: view(), on.mark: Spot, o
       <button
         class="primary"
         disabled={not (@stage is :revealed(_) or (@stage == :aiming and @aim is not none))}
-        on.click={
-          Window.focus("wall")
-          go_on()
-        }
+        on.click={go_on()}
       >
         if @stage is :revealed(_) { {next_label} } else { "Let it out" }
       </button>

@@ -1,0 +1,114 @@
+// The warm-up crosses a 6 m barn at 50°, and passes under the ridge 40 cm left of the middle. So it
+// goes in at -398 and comes out at 318, since 300 × tan 50° is 357.5. The barn is turned 12° left.
+import test_tabs { BrowserTab, css, open_blank_tab, open_tab, wait }
+
+import ./reading { is_near, number, points, position }
+
+with test_tabs
+
+fn open_and_watch() -> BrowserTab {
+  tab = open_tab("/")
+  wait(3s)
+  tab
+}
+
+fn status(tab: BrowserTab) -> List<Text> { tab.texts(css(".prompt h3, .prompt .miss")) }
+
+test "the ball rolls out of sight, and nothing gives away the rest of its path" {
+  tab = open_tab("/")
+  expect status(tab) == ["Watch the ball…"]
+  wait(3s)
+  expect status(tab) == ["Where will it come out?"] and tab.is_disabled("Let it out")
+
+  approach = points(tab, ".approach")
+  expect is_near(approach[0], -1224.9, 994.2) and is_near(approach[24], -397.5, 300.0)
+  expect -276.0 < position(tab, ".ball").y < 276.0
+  expect tab.count(css(".trail")) == 1 and tab.count(css(".roof.open")) == 0
+}
+
+test "the keys place a mark, and then the roof lifts to show the miss" {
+  tab = open_and_watch()
+  for _ in 0..5 { tab.press("shift+right") }
+  tab.press("left")
+  expect is_near(position(tab, ".mark"), 245.0, -300.0)
+
+  tab.press("enter")
+  wait(3s)
+  expect status(tab) == ["A bit off.", "Your mark was 73 cm left of the ball."]
+  expect tab.count(css(".roof.open")) == 1
+  expect is_near(points(tab, ".hidden")[0], -397.5, 300.0)
+  expect is_near(points(tab, ".hidden")[24], 317.5, -300.0)
+  expect is_near(points(tab, ".beyond")[0], 317.5, -300.0)
+  expect (number(tab, ".gap", "x1"), number(tab, ".gap", "x2")) == (245.0, 318.0)
+}
+
+test "no mark is taken before the ball is hidden, or before one has been placed" {
+  tab = open_tab("/")
+  wait(1s)
+  tab.press("right")
+  tab.press("enter")
+  expect status(tab) == ["Watch the ball…"]
+
+  fresh = open_and_watch()
+  fresh.press("enter")
+  expect status(fresh) == ["Where will it come out?"]
+}
+
+test "a mark can't be moved once the ball is let out, and a held Enter skips nothing" {
+  tab = open_and_watch()
+  tab.press("right")
+  tab.key_down("enter")
+  tab.press("shift+right")
+  wait(3s)
+  tab.key_repeat("enter")
+  expect status(tab) == ["Fooled!", "Your mark was 313 cm left of the ball."]
+  expect is_near(position(tab, ".mark"), 5.0, -300.0)
+}
+
+test "a mark stops at the corner of the barn" {
+  tab = open_and_watch()
+  for _ in 0..20 { tab.press("shift+left") }
+  expect is_near(position(tab, ".mark"), -900.0, -300.0)
+}
+
+fn click_at(tab: BrowserTab, x: F64, y: F64) {
+  tab.point_at(css(".field"), x, y)
+  tab.pointer_down()
+  tab.pointer_up()
+}
+
+test "a click where the ball comes out is spot on, and a stray click marks nothing" {
+  tab = open_and_watch()
+  click_at(tab, 900.0, 1200.0)
+  expect status(tab) == ["Where will it come out?"] and tab.count(css(".mark")) == 0
+
+  click_at(tab, 248.0, -359.0)
+  wait(3s)
+  expect status(tab)[0] == "Spot on!"
+}
+
+test "a finger places the ring, and only the button lets the ball out" {
+  tab = open_blank_tab()
+  tab.add_touch_screen()
+  tab.visit("/")
+  wait(3s)
+  tab.finger_down(css(".field"), 0.0, 0.0)
+  tab.finger_move(css(".field"), 311.0, -66.0)
+  tab.finger_up()
+  wait(1s)
+  expect status(tab) == ["Where will it come out?"]
+
+  tab.tap("Let it out")
+  wait(3s)
+  expect status(tab)[0] == "Spot on!"
+}
+
+test "with reduced motion, the whole approach appears at once" {
+  tab = open_blank_tab()
+  tab.set_reduced_motion(true)
+  tab.visit("/")
+  wait(600ms)
+  expect is_near(points(tab, ".approach")[24], -397.5, 300.0)
+  wait(600ms)
+  expect status(tab) == ["Where will it come out?"]
+}

@@ -1,0 +1,40 @@
+// All that one player has played, which is what the page saves.
+import json { Json }
+
+import ./kick { Spot }
+import ./pair { Pair, pairs_of }
+import ./round { Round, Turn }
+import ./shot { Shot }
+
+// A shot, with its place in the round.
+pub data Cue { turn: Turn, shot: Shot }
+
+pub type Notebook { pub readonly rounds: List<Round> }
+pub Notebook is Json
+
+pub fn Notebook.new() -> Notebook { Notebook { rounds: [] } }
+
+// The shot to play next, which is none between rounds.
+pub fn Notebook.cue(self) -> Cue? {
+  round = try @rounds.last()
+  turn = try round.next_turn()
+  Cue { turn, shot: round.shot(turn) }
+}
+
+// A round that's under way is never abandoned for another.
+pub fn Notebook.begin(edit self, take round: Round) {
+  if @cue() is none { @rounds.push(round) }
+}
+
+// A mark is ignored if its shot is no longer the next one, as when another tab has played it.
+pub fn Notebook.mark(edit self, cue: Cue, spot: Spot) {
+  if @cue() == cue { @rounds[@rounds.size - 1].mark(cue.turn, spot) }
+}
+
+// How far each of the latest round's earlier marks was to the right of its ball.
+pub fn Notebook.misses_before(self, now: Turn) -> List<Int> {
+  round = @rounds.last() else return []
+  List.filled_by(min(now, round.marks.size), turn => round.shot(turn).miss(round.marks[turn]))
+}
+
+pub fn Notebook.pairs(self) -> List<Pair> { @rounds.flat_map(pairs_of) }

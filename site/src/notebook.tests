@@ -1,0 +1,27 @@
+import ./deal { deal }
+import ./players { play_round }
+
+test "a second round can't begin until the first is over" {
+  var notebook = Notebook()
+  notebook.begin(deal(1))
+  notebook.begin(deal(2))
+  expect notebook.rounds == [deal(1)]
+}
+
+test "a mark for another round's shot is ignored, even on the same turn" {
+  var notebook = Notebook()
+  notebook.mark(Cue { turn: 0, shot: deal(1).shot(0) }, 10)
+  notebook.begin(deal(2))
+  notebook.mark(Cue { turn: 0, shot: deal(1).shot(0) }, 20)
+  notebook.mark(Cue { turn: 0, shot: deal(2).shot(0) }, 30)
+  expect notebook.rounds[0].marks == [30]
+}
+
+test "pairs add up over the rounds that are finished" {
+  var notebook = Notebook()
+  notebook.begin(play_round(1, 0, _ => 0.0))
+  notebook.begin(play_round(2, 5, _ => 0.0))
+  expect notebook.misses_before(2) == [5, 5]
+  notebook.begin(deal(3))
+  expect notebook.pairs().size == 18 and notebook.misses_before(2).is_empty()
+}
