@@ -2,6 +2,7 @@ import widgets/dialog
 
 import ./game
 import ./play { Play, WarmUp }
+import ./results { Results }
 
 action start_over() {
   skip if running
@@ -27,7 +28,7 @@ view Page() {
     } else if @is_new_player {
       <WarmUp/>
     } else {
-      <button class="primary" on.click={game.begin_round()}>"Play another round"</button>
+      <Results key={game.notebook.rounds.size} pairs={game.notebook.pairs()}/>
     }
   </main>
   <dialog.ConfirmDialog/>

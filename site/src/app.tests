@@ -46,7 +46,7 @@ test "after the warm-up, a round shows nine kicks and the exact mirror image of 
 
   expect seen.size == 9 and seen.all((_, ways) => ways.sorted() == ["scale(-1 1)", "scale(1 1)"])
   expect saved_rounds(tab)[0].marks == List.filled(18, 50)
-  tab.click("Play another round")
+  tab.click("Play 18 more kicks")
   expect tab.is_visible("Round 2") and heading(tab) == "Kick 1 of 18"
 }
 

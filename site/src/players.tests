@@ -14,3 +14,10 @@ pub fn play_round(seed: Int, habit: Int, pull: fn(Kick) -> F64) -> Round {
 
   played
 }
+
+// The pull on a player who misses this share of the distance that the ball would run along the barn
+// if it went straight on. The direction comes from two points of the trail, as it would by eye.
+pub fn cutting_corners(kick: Kick, share: F64) -> F64 {
+  step = kick.point(kick.entry() + 0.01) - kick.point(kick.entry() - 0.01)
+  share * F64(kick.setup.width.centimeters) * step.x / -step.y
+}

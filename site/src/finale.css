@@ -1,0 +1,46 @@
+.finale { display: grid; gap: 1.1rem }
+.finale > header { text-align: center }
+.finale > header p { margin-top: 0.35rem; color: var(--muted-foreground); text-wrap: balance }
+h2 { outline: none }
+
+.versions { display: grid; grid-template-columns: 1fr 1fr; gap: 1.25rem }
+figure { margin: 0; min-width: 0 }
+
+.frame { overflow: hidden; border-radius: var(--radius); box-shadow: var(--lift) }
+.asking .frame { cursor: pointer }
+.asking:hover .frame, .picked .frame { outline: 3px solid var(--primary); outline-offset: 2px }
+
+figcaption {
+  display: grid;
+  place-content: center;
+  min-height: 3.9rem;
+  margin: 0;
+  padding-top: 0.6rem;
+  text-align: center;
+}
+figcaption button { min-width: 10rem; min-height: 2.75rem; font-size: 1.05rem; font-weight: 600 }
+figcaption strong { color: var(--foreground); font: 700 1.3rem var(--font-heading) }
+figcaption span { color: var(--muted-foreground); font-size: 0.95rem }
+
+.controls {
+  display: flex;
+  flex-wrap: wrap;
+  justify-content: space-between;
+  gap: 0.75rem 1.25rem;
+  padding: 1rem 1.25rem 1.25rem;
+  border: 1px solid var(--border);
+  border-radius: var(--radius);
+  background: var(--card);
+}
+.controls header { display: flex; flex-basis: 100%; align-items: center; justify-content: space-between; gap: 1rem }
+.controls label { flex: none; font-weight: 600 }
+
+.choice { display: grid; gap: 0.25rem }
+.choice small { color: var(--muted-foreground) }
+
+@media (max-width: 38rem) {
+  .versions { grid-template-columns: 1fr; gap: 0.75rem }
+  .choice { flex-basis: 100% }
+  .segmented { width: 100% }
+  .segmented button { flex: 1 }
+}

@@ -1,0 +1,173 @@
+// The kick that looks right to this player, beside the one that really is.
+import ./examples { example }
+import ./eye { Eye }
+import ./kick { Spot }
+import ./picture { Ball, Barn, Farmhand, Field, Gap, Stretch }
+import ./setup { Curl, Roof, Setup, Slant, Width }
+import ./shot { Shot }
+import ./words { centimeters }
+
+// Two kicks that are closer than this are too alike for a fair question.
+const least_visible_gap = 15
+
+type Version = perceived | real
+
+pub view Finale(eye: Eye) {
+  var setup = first_setup(eye)
+  var order = if Random.below(2) == 0 {
+    [Version.perceived, :real]
+  } else {
+    [Version.real, :perceived]
+  }
+
+  var picked: Version? = none
+  var are_roofs_off = false
+
+  live shot = example(@setup)
+  live expected = eye.expected_spot(@shot.kick)
+  live gap = @expected - @shot.exit_spot()
+  live is_asking = @picked is none and is_worth_asking(eye)
+
+  fn pick(version: Version) {
+    if not @is_asking { return }
+    @picked = version
+    @are_roofs_off = true
+    Window.focus("finale-title")
+  }
+
+  <section class="finale">
+    <Headline picked={@picked} is_asking={@is_asking}/>
+    <div class="versions">
+      for place, version in @order key place {
+        letter = if place == 0 { "A" } else { "B" }
+        <figure class.asking={@is_asking} class.picked={@picked == version}>
+          <div class="frame" on.click={pick(version)}>
+            <Picture
+              shot={@shot}
+              exit={if version == :real { @shot.exit_spot() } else { @expected }}
+              is_open={@are_roofs_off}
+              label="Kick {letter}"
+            />
+          </div>
+          <figcaption>
+            if @is_asking {
+              <button on.click={pick(version)}>"{letter} is real"</button>
+            } else {
+              <Caption version={version} gap={@gap}/>
+            }
+          </figcaption>
+        </figure>
+      }
+    </div>
+    if not @is_asking {
+      <Controls setup={edit @setup} are_roofs_off={edit @are_roofs_off}/>
+    }
+  </section>
+}
+
+// A straight kick makes the plainest case, on the barn that misleads this eye the most.
+fn first_setup(eye: Eye) -> Setup {
+  Setup { slant: :steep, width: :wide, roof: eye.worst_roof(), curl: :straight }
+}
+
+fn is_worth_asking(eye: Eye) -> Bool {
+  kick = example(first_setup(eye)).kick
+  (eye.expected_spot(kick) - kick.exit_spot()).abs() >= least_visible_gap
+}
+
+view Headline(picked: Version?, is_asking: Bool) {
+  live words = match picked {
+    none if is_asking => (
+      "Only one of these kicks is real. Which?",
+      "The other has been slid along the far wall, to where your marks say that it should come out.",
+    )
+    none => (
+      "These barns can hardly fool you.",
+      "The kick that looks right to you is all but the real one. Try it with a curl.",
+    )
+    some(:perceived) => (
+      "You picked the one that can't happen.",
+      "With the roofs off, its two halves don't meet. Put them back on, and look again.",
+    )
+    some(:real) => (
+      "You found the real one.",
+      "Your marks pointed to the other, though. With the roofs off, its two halves don't meet.",
+    )
+  }
+
+  <header>
+    <h2 id="finale-title" tabindex="-1" autofocus>{@words.0}</h2>
+    <p>{@words.1}</p>
+  </header>
+}
+
+// The far half of the trail is slid along the wall to start at `exit`, and keeps its own curve.
+// Under the roof there's only ever the real path.
+view Picture(shot: Shot, exit: Spot, is_open: Bool, label: Str) {
+  live kick = shot.kick
+  live slide = exit - @kick.exit_spot()
+
+  <Field shot={shot} role="img" aria-label={label}>
+    <Farmhand kick={@kick}/>
+    <Barn kick={@kick} is_open={is_open}>
+      <Stretch class="approach" kick={@kick} from={@kick.start()} to={@kick.entry()}/>
+      <Stretch class="hidden" kick={@kick} from={@kick.entry()} to={@kick.exit()}/>
+      <g class="far-half" transform="translate({@slide},0)">
+        <Stretch class="beyond" kick={@kick} from={@kick.exit()} to={@kick.rest()}/>
+        <Ball kick={@kick} at={@kick.rest()}/>
+      </g>
+    </Barn>
+    if is_open and @slide != 0 { <Gap kick={@kick} spot={exit}/> }
+  </Field>
+}
+
+view Caption(version: Version, gap: Int) {
+  match version {
+    :perceived => {
+      <strong>"Looks right to you"</strong>
+      <span>
+        if gap == 0 {
+          "It's the very same kick."
+        } else {
+          "It comes out {centimeters(F64(gap))} too far {if gap < 0 { "left" } else { "right" }}."
+        }
+      </span>
+    }
+    :real => {
+      <strong>"Really is right"</strong>
+      <span>"It's one unbroken path."</span>
+    }
+  }
+}
+
+view Controls(edit setup: Setup, edit are_roofs_off: Bool) {
+  <div class="controls">
+    <header>
+      <p>"Change the barn, and see what your marks predict."</p>
+      <label><input type="checkbox" role="switch" checked={edit @are_roofs_off}/>"Roofs off"</label>
+    </header>
+    <Choice name="Angle" options={Slant.all} chosen={edit @setup.slant}>
+      view label(slant) { {slant.label} }
+    </Choice>
+    <Choice name="Width" options={Width.all} chosen={edit @setup.width}>
+      view label(width) { {width.label} }
+    </Choice>
+    <Choice name="Stripes" options={Roof.all} chosen={edit @setup.roof}>
+      view label(roof) { {roof.label} }
+    </Choice>
+    <Choice name="Curl" options={Curl.all} chosen={edit @setup.curl}>
+      view label(curl) { {curl.label} }
+    </Choice>
+  </div>
+}
+
+view Choice<T: Equal + Owned + Copy>(name: Str, options: [T], edit chosen: T, label: view(T)) {
+  <div class="choice">
+    <small aria-hidden="true">{name}</small>
+    <div class="segmented" role="group" aria-label={name}>
+      for i, option in options key i {
+        <button aria-pressed={option == @chosen} on.click={@chosen = option}>label(option)</button>
+      }
+    </div>
+  </div>
+}

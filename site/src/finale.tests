@@ -1,0 +1,110 @@
+import test_tabs { BrowserTab, css }
+
+import ./players { cutting_corners, play_round }
+import ./reading { is_near, number, points, position }
+import ./visits { open_with }
+
+with test_tabs
+
+// This player aims 30 cm to the right. Under crosswise stripes they also miss a fifth of the ball's
+// slant, and under other roofs a tenth.
+fn open_finale() -> BrowserTab {
+  open_with([
+    play_round(
+      1,
+      30,
+      kick => cutting_corners(kick, if kick.setup.roof == :crosswise { 0.2 } else { 0.1 }),
+    ),
+  ])
+}
+
+fn figure(letter: Str) -> Text { "figure:has([aria-label='Kick {letter}'])" }
+fn slide(tab: BrowserTab, letter: Str) -> F64 { position(tab, "{figure(letter)} .far-half").x }
+
+fn caption(tab: BrowserTab, letter: Str) -> List<Text> {
+  tab.texts(css("{figure(letter)} figcaption > *"))
+}
+
+// The letters of the real kick and of the other, going by what's drawn.
+fn letters(tab: BrowserTab) -> (Str, Str) {
+  if slide(tab, "A") == 0.0 { ("A", "B") } else { ("B", "A") }
+}
+
+test "the two kicks differ only by the player's illusion, with their habit left out" {
+  tab = open_finale()
+  (real, perceived) = letters(tab)
+
+  // The ball runs 600 × tan 50° = 715 cm along the barn, and a fifth of that is 143.
+  expect slide(tab, real) == 0.0 and slide(tab, perceived) == -143.0
+  for part in [".approach", ".hidden", ".beyond"] {
+    expect points(tab, "{figure("A")} {part}") == points(tab, "{figure("B")} {part}")
+  }
+
+  expect is_near(points(tab, "{figure(real)} .beyond")[0], 317.5, -300.0)
+  expect tab.count(css(".roof.open, .gap")) == 0 and not tab.is_visible("Really is right")
+}
+
+test "picking the kick that looks right lifts the roofs and shows the gap" {
+  tab = open_finale()
+  (real, perceived) = letters(tab)
+  tab.click("{perceived} is real")
+  expect tab.is_visible("You picked the one that can't happen.")
+    and tab.count(css(".roof.open")) == 2
+  expect caption(tab, perceived) == ["Looks right to you", "It comes out 143 cm too far left."]
+  expect caption(tab, real) == ["Really is right", "It's one unbroken path."]
+  expect (number(tab, ".finale .gap", "x1"), number(tab, ".finale .gap", "x2")) == (175.0, 318.0)
+
+  tab.click("Roofs off")
+  expect tab.count(css(".finale .roof.open, .finale .gap")) == 0
+}
+
+test "a click on a picture picks it, and the first pick stands" {
+  tab = open_finale()
+  (real, perceived) = letters(tab)
+  tab.click(css("{figure(real)} .frame"))
+  tab.click(css("{figure(perceived)} .frame"))
+  expect tab.is_visible("You found the real one.")
+}
+
+test "the real kick may be on either side" {
+  tab = open_finale()
+  var places = Set<Text>()
+  for _ in 0..12 {
+    places.add(letters(tab).0)
+    tab.reload()
+  }
+
+  expect places.size == 2
+}
+
+test "the prediction follows the barn that's chosen" {
+  tab = open_finale()
+  (_, perceived) = letters(tab)
+  tab.click("A is real")
+
+  // The run is 300 × tan 25° = 140 cm, and a tenth of that is 14.
+  for choice in ["25°", "3 m", "Plain"] { tab.click(css(".controls button", text: choice)) }
+  expect slide(tab, perceived) == -14.0 and number(tab, "{figure("A")} .tiles", "height") == 300.0
+  expect tab.texts(css(".controls [aria-pressed=true]")) == ["25°", "3 m", "Plain", "Straight"]
+
+  tab.click(css(".controls button", text: "Square"))
+  expect caption(tab, perceived) == ["Looks right to you", "It's the very same kick."]
+}
+
+test "a player who allows too much for the slant sees it slid the other way" {
+  tab = open_with([
+    play_round(
+      1,
+      0,
+      kick => cutting_corners(kick, if kick.setup.roof == :plain { -0.2 } else { 0.0 }),
+    ),
+  ])
+  tab.click("A is real")
+  expect caption(tab, letters(tab).1)[1] == "It comes out 143 cm too far right."
+}
+
+test "a player who only has a habit isn't asked to tell two equal kicks apart" {
+  tab = open_with([play_round(1, 60, _ => 0.0)])
+  expect tab.is_visible("These barns can hardly fool you.") and not tab.is_visible("A is real")
+  expect slide(tab, "A") == 0.0 and slide(tab, "B") == 0.0
+}

@@ -1,0 +1,5 @@
+.results { display: grid; grid-template-columns: minmax(0, 1fr); gap: clamp(2.5rem, 6vw, 4rem); max-width: 70rem; margin: 0 auto 2.5rem }
+
+footer { display: grid; justify-items: center; gap: 1rem; text-align: center }
+footer p { color: var(--muted-foreground); text-wrap: balance }
+footer button { min-height: 2.9rem; padding-inline: 1.75rem; font-size: 1.05rem }
