@@ -8,11 +8,15 @@
   --radius: 0.75rem;
   --background: light-dark(#faf5e9, #1c1a16);
   --card: light-dark(#fffdf7, #27241f);
+  --secondary: light-dark(#eee5cf, #38332a);
+  --muted: light-dark(#f1ead8, #332f27);
+  --border: light-dark(#e0d6bd, #454034);
   --mark: #ffd23f;
   --lift: 0 0.4rem 1.4rem -0.6rem rgb(40 30 10 / 0.5);
 }
 
-body { padding: 0 clamp(0.75rem, 3vw, 2rem) 1.25rem }
+body { min-height: 100dvh; padding: 0 clamp(0.75rem, 3vw, 2rem) 1.25rem }
+h1, h2, h3, p { margin: 0 }
 h1, h2, h3 { font-family: var(--font-heading); letter-spacing: -0.01em }
 h2 { font-size: clamp(1.45rem, 3vw, 2rem); line-height: 1.15; text-wrap: balance }
 

@@ -41,7 +41,8 @@ pub view Finale(eye: Eye) {
       for place, version in @order key place {
         letter = if place == 0 { "A" } else { "B" }
         <figure class.asking={@is_asking} class.picked={@picked == version}>
-          <div class="frame" on.click={pick(version)}>
+          // A click on the picture is a shortcut for the button below it.
+          <div class="frame" role="presentation" on.click={pick(version)}>
             <Picture
               shot={@shot}
               exit={if version == :real { @shot.exit_spot() } else { @expected }}

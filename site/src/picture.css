@@ -29,6 +29,10 @@
 .gap { stroke: var(--mark); stroke-width: 20; stroke-linecap: round }
 .far-wall { stroke: var(--mark); stroke-width: 16; stroke-linecap: round; stroke-dasharray: 0 40 }
 
+@media (max-width: 38rem) {
+  .trail, .trail.hidden { stroke-width: 18 }
+}
+
 /* The run-up takes as long as attempt.stet waits before it moves the ball. */
 @media (prefers-reduced-motion: no-preference) {
   .farmhand.kicking { animation: run-up 0.5s ease-in }

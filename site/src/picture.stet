@@ -3,7 +3,7 @@
 import ./arc { Point, Progress }
 import ./fairness { field_bottom, field_half_width, field_top }
 import ./kick { Kick, Spot, ball_radius, half_length }
-import ./scenery { Meadow }
+import ./scenery { Hay, Meadow }
 import ./shot { Shot }
 
 const field_width = 2.0 * field_half_width
@@ -39,6 +39,7 @@ pub view Barn(kick: Kick, is_open: Bool, children: view()) {
     rx="30"
   />
   <rect class="floor" x={-half_length} y={@top} width={2 * half_length} height={@width}/>
+  <Hay top={@top}/>
   children()
   <g class="roof" class.open={is_open}>
     <rect class="tiles" x={-half_length} y={@top} width={2 * half_length} height={@width}/>

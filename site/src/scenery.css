@@ -6,6 +6,8 @@
 .ripple { stroke: #b5e0e6; stroke-width: 9 }
 .pond { fill: #63b2c4; stroke: #c9bd86; stroke-width: 30 }
 .shade { fill: #12300f; opacity: 0.2 }
+.bale { fill: #e2b13f; stroke: #a97b22; stroke-width: 6 }
+.twine { stroke: #a97b22; stroke-width: 6 }
 .beak { fill: #f2a33c }
 .muzzle { fill: #3a332f }
 .wool { fill: #f6f1e4 }

@@ -36,6 +36,20 @@ pub view Meadow() {
   <Tree x={1500} y={1090} size={0.75}/>
 }
 
+// This is kept at the two ends of a barn, whose far wall is at `top`, out of any ball's way.
+pub view Hay(top: F64) {
+  <Bale x={-815} y={top + 62.0} turn={0}/>
+  <Bale x={-808} y={top + 150.0} turn={7}/>
+  <Bale x={830} y={-top - 90.0} turn={84}/>
+}
+
+view Bale(x: Int, y: F64, turn: Int) {
+  <g transform="translate({x} {y}) rotate({turn})">
+    <rect class="bale" x="-60" y="-36" width="120" height="72" rx="12"/>
+    <path class="twine" d="M-24 -36v72M24 -36v72"/>
+  </g>
+}
+
 view Pond() {
   live outline =
     "M880 1420c-30 -190 130 -290 300 -260s330 60 400 190v260h-560c-90 -30 -128 -110 -140 -190z"
