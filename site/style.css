@@ -39,3 +39,5 @@ h2 { font-size: clamp(1.45rem, 3vw, 2rem); line-height: 1.15; text-wrap: balance
   letter-spacing: 0.09em;
   text-transform: uppercase;
 }
+
+.section-title p { max-width: 46rem; margin-top: 0.5rem; color: var(--muted-foreground) }

@@ -1,18 +1,22 @@
 // The screen that follows a round.
 import ./eye { Eye }
 import ./finale { Finale }
+import ./findings { Findings }
 import ./game
 import ./pair { Pair }
+import ./report { Report }
 import ./round { shot_count }
 
 pub view Results(pairs: [Pair]) {
   live eye = Eye.fit(pairs)
+  live kick_count = 2 * pairs.size
 
   <div class="results">
     <Finale eye={@eye}/>
+    <Report findings={Findings(pairs, @eye)} kick_count={@kick_count}/>
     <footer>
       <p>
-        "All this rests on {2 * pairs.size} kicks, so small differences may be chance. "
+        "All this rests on {@kick_count} kicks, so small differences may be chance. "
         "Another round adds to them."
       </p>
       <button class="primary" on.click={game.begin_round()}>"Play {shot_count} more kicks"</button>

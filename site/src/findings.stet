@@ -1,0 +1,71 @@
+// The figures that sum up a player's mirror pairs.
+import ./examples { example }
+import ./eye { Eye }
+import ./pair { Pair }
+import ./setup { Roof, Setup, Slant, Width }
+import ./words { verdict }
+
+// One bar of a chart, with the pulls that it's the mean of. A bar that's estimated has none.
+pub data Bar { key label: Text, pull: F64, samples: List<F64> = [] }
+
+pub data Findings {
+  steep_pull: F64,
+  habit: F64,
+  curl_percent: F64,
+  mean_miss: F64,
+  spot_on_count: Int,
+  by_slant: List<Bar>,
+  by_width: List<Bar>,
+  by_roof: List<Bar>,
+}
+
+// The pairs come from one whole round or more, so every slant and width has some.
+pub fn Findings.new(pairs: [Pair], eye: Eye) -> Findings {
+  misses = pairs.flat_map(pair => [pair.miss(false).abs(), pair.miss(true).abs()])
+  by_slant = Slant.all.map(
+    slant => measured(slant.label, pairs.filter(pair => pair.kick.setup.slant == slant))
+  )
+  Findings {
+    steep_pull: by_slant[Int(Slant.steep)].pull,
+    habit: mean(pairs.map(pair => pair.habit())),
+    curl_percent: 100.0 * (1.0 - eye.curl_missed),
+    mean_miss: mean(misses.map(miss => F64(miss))),
+    spot_on_count: misses.count(miss => verdict(miss) == :spot_on),
+    by_slant,
+    by_width: Width.all.map(
+      width => measured(width.label, pairs.filter(pair => pair.kick.setup.width == width))
+    ),
+    by_roof: Roof.all.map(roof => estimated(roof, eye)),
+  }
+}
+
+fn measured(label: Str, pairs: [Pair]) -> Bar {
+  samples = pairs.map(pair => pair.pull())
+  Bar { label, pull: mean(samples), samples }
+}
+
+// A plain mean would flatter whichever roof was dealt the barn that's both steep and wide, so the
+// roofs are compared on one and the same barn.
+fn estimated(roof: Roof, eye: Eye) -> Bar {
+  shot = example(Setup { slant: :steep, width: :wide, roof, curl: :straight })
+  Bar { label: roof.label, pull: eye.pull(shot.kick) }
+}
+
+fn mean(values: [F64]) -> F64 { values.sum() / F64(values.size) }
+
+// The range of pulls that the charts share. It takes in zero and at least half a meter, so that
+// small pulls look small.
+pub data Scale { low: F64, high: F64 }
+
+pub fn Findings.scale(self) -> Scale {
+  var scale = Scale { low: 0.0, high: 50.0 }
+  for bar in @by_slant + @by_width + @by_roof {
+    for pull in bar.samples + [bar.pull] {
+      scale = Scale { low: min(scale.low, pull), high: max(scale.high, pull) }
+    }
+  }
+
+  scale
+}
+
+pub fn Scale.percent(self, pull: F64) -> F64 { 100.0 * (pull - @low) / (@high - @low) }

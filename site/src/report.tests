@@ -1,0 +1,79 @@
+import test_tabs { BrowserTab, css }
+
+import ./kick { Kick }
+import ./players { cutting_corners, play_round }
+import ./visits { open_with }
+
+with test_tabs
+
+// The angles add -20, 30 and 70 cm, and the widths add 0, 10 and 50, which is 20 on average.
+fn stepped(kick: Kick) -> F64 {
+  [-20.0, 30.0, 70.0][Int(kick.setup.slant)] + [0.0, 10.0, 50.0][Int(kick.setup.width)]
+}
+
+fn chart(title: Str, part: Str) -> Text { "[aria-label='Pull by {title}'] {part}" }
+
+fn rows(tab: BrowserTab, title: Str) -> List<Text> {
+  tab.texts(css(chart(title, ".bar-row > :not(svg)")))
+}
+
+fn figure(tab: BrowserTab, place: Int) -> List<Text> {
+  tab.texts(css(".figures > :nth-child({place}) dd"))
+}
+
+test "the figures and the means are those of the marks" {
+  tab = open_with([play_round(1, -15, stepped)])
+  expect figure(tab, 1) == ["90 cm", "toward the short way across"]
+  expect figure(tab, 3)[0] == "15 cm left"
+
+  // The pulls are -20, -10, 30, 30, 40, 80, 70, 80 and 120. A pair's two misses add up to twice its
+  // pull, or to 30 for the pull of -10, which makes 970 in all. Four misses are within 24 cm.
+  expect figure(tab, 4) == ["54 cm", "with 4 of 18 spot on"]
+  expect rows(tab, "angle") == ["Square", "0 cm", "25°", "50 cm", "50°", "90 cm"]
+  expect rows(tab, "width") == ["3 m", "27 cm", "4.5 m", "37 cm", "6 m", "77 cm"]
+}
+
+test "the bars and dots are drawn to one scale" {
+  tab = open_with([play_round(1, 0, kick => [-100.0, 0.0, 300.0][Int(kick.setup.slant)])])
+
+  // The roofs' estimates reach further than any pull that was measured.
+  highest =
+    rows(tab, "stripes").filter_map(text => text.replace(" cm", "").to_float()).max() else 0.0
+  span = max(highest, 300.0) + 100.0
+  for (row, part, attribute, centimeters) in [
+    (1, ".bar", "x", 0.0), (1, ".bar", "width", 100.0), (1, ".zero", "x1", 100.0),
+    (1, ".sample:last-child", "cx", 0.0), (2, ".bar", "width", 0.0), (3, ".bar", "x", 100.0),
+    (3, ".bar", "width", 300.0), (3, ".sample:last-child", "cx", 400.0),
+  ] {
+    drawn =
+      tab.attribute(css(chart("angle", ".bar-row:nth-of-type({row}) {part}")), attribute) else ""
+    expect (drawn.replace("%", "").to_float() else -1.0).is_near(100.0 * centimeters / span, 0.2)
+  }
+
+  expect tab.count(css(chart("angle", ".sample"))) == 9 and rows(tab, "angle")[1] == "−100 cm"
+}
+
+test "each roof is judged on the same barn, whichever barns it was dealt" {
+  shares = [0.0, 0.2, -0.2]
+  tab = open_with([play_round(1, 20, kick => cutting_corners(kick, shares[Int(kick.setup.roof)]))])
+
+  // A fifth of 600 × tan 50° is 143.
+  expect rows(tab, "stripes") == ["Plain", "0 cm", "Lengthwise", "143 cm", "Crosswise", "−143 cm"]
+  expect figure(tab, 2)[0] == "100%"
+}
+
+test "a player who follows every ball straight on has allowed for none of the curl" {
+  tab = open_with([
+    play_round(1, 0, kick => {
+      F64(kick.exit_spot()) - kick.point(kick.entry()).x - cutting_corners(kick, 1.0)
+    }),
+  ])
+  expect figure(tab, 2)[0] == "0%"
+}
+
+test "a second round adds to the first" {
+  tab = open_with([play_round(1, 10, _ => -20.0), play_round(2, 30, _ => -60.0)])
+  expect figure(tab, 1) == ["40 cm", "toward the long way across"]
+  expect figure(tab, 3)[0] == "20 cm right" and figure(tab, 4) == ["40 cm", "with 9 of 36 spot on"]
+  expect tab.has_text(css("footer"), "rests on 36 kicks")
+}
