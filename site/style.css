@@ -12,7 +12,12 @@
   --muted: light-dark(#f1ead8, #332f27);
   --border: light-dark(#e0d6bd, #454034);
   --mark: #ffd23f;
+  --chalk: 13;  /* This is the width of the ball's trail, which a small picture needs more of. */
   --lift: 0 0.4rem 1.4rem -0.6rem rgb(40 30 10 / 0.5);
+}
+
+@media (max-width: 38rem) {
+  :root { --chalk: 18 }
 }
 
 body { min-height: 100dvh; padding: 0 clamp(0.75rem, 3vw, 2rem) 1.25rem }

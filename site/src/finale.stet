@@ -84,7 +84,7 @@ view Headline(picked: Version?, is_asking: Bool) {
     )
     none => (
       "These barns can hardly fool you.",
-      "The kick that looks right to you is all but the real one. Try it with a curl.",
+      "The straight kick that looks right to you is all but the real one. Try one that curls.",
     )
     some(:perceived) => (
       "You picked the one that can't happen.",

@@ -41,7 +41,8 @@ test "the two kicks differ only by the player's illusion, with their habit left 
   }
 
   expect is_near(points(tab, "{figure(real)} .beyond")[0], 317.5, -300.0)
-  expect tab.count(css(".roof.open, .gap")) == 0 and not tab.is_visible("Really is right")
+  expect tab.count(css(".finale .roof.open, .finale .gap")) == 0
+    and not tab.is_visible("Really is right")
 }
 
 test "picking the kick that looks right lifts the roofs and shows the gap" {
@@ -49,7 +50,7 @@ test "picking the kick that looks right lifts the roofs and shows the gap" {
   (real, perceived) = letters(tab)
   tab.click("{perceived} is real")
   expect tab.is_visible("You picked the one that can't happen.")
-    and tab.count(css(".roof.open")) == 2
+    and tab.count(css(".finale .roof.open")) == 2
   expect caption(tab, perceived) == ["Looks right to you", "It comes out 143 cm too far left."]
   expect caption(tab, real) == ["Really is right", "It's one unbroken path."]
   expect (number(tab, ".finale .gap", "x1"), number(tab, ".finale .gap", "x2")) == (175.0, 318.0)

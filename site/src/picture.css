@@ -10,8 +10,8 @@
 .roof { transition: opacity 0.45s }
 .roof.open { opacity: 0.12 }
 
-.trail { fill: none; stroke: #fffdf5; stroke-width: 13; stroke-linecap: round; stroke-linejoin: round }
-.trail.hidden { stroke: #54190f; stroke-width: 11; stroke-dasharray: 20 26 }
+.trail { fill: none; stroke: #fffdf5; stroke-width: var(--chalk); stroke-linecap: round; stroke-linejoin: round }
+.trail.hidden { stroke: #54190f; stroke-linecap: butt; stroke-dasharray: calc(var(--chalk) * 2.6) calc(var(--chalk) * 1.4) }
 
 .ball circle { fill: #fff; stroke: #26221f; stroke-width: 5 }
 .ball path { fill: #26221f; stroke: #26221f; stroke-width: 4 }
@@ -28,10 +28,6 @@
 .mark .dot { fill: var(--mark); stroke: #26221f; stroke-width: 4 }
 .gap { stroke: var(--mark); stroke-width: 20; stroke-linecap: round }
 .far-wall { stroke: var(--mark); stroke-width: 16; stroke-linecap: round; stroke-dasharray: 0 40 }
-
-@media (max-width: 38rem) {
-  .trail, .trail.hidden { stroke-width: 18 }
-}
 
 /* The run-up takes as long as attempt.stet waits before it moves the ball. */
 @media (prefers-reduced-motion: no-preference) {

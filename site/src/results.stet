@@ -2,10 +2,11 @@
 import ./eye { Eye }
 import ./finale { Finale }
 import ./findings { Findings }
+import ./gallery { Gallery }
 import ./game
 import ./pair { Pair }
 import ./report { Report }
-import ./round { shot_count }
+import ./round { pair_count, shot_count }
 
 pub view Results(pairs: [Pair]) {
   live eye = Eye.fit(pairs)
@@ -14,6 +15,7 @@ pub view Results(pairs: [Pair]) {
   <div class="results">
     <Finale eye={@eye}/>
     <Report findings={Findings(pairs, @eye)} kick_count={@kick_count}/>
+    <Gallery pairs={pairs[pairs.size - pair_count..]}/>
     <footer>
       <p>
         "All this rests on {@kick_count} kicks, so small differences may be chance. "
