@@ -25,14 +25,19 @@ h1, h2, h3, p { margin: 0 }
 h1, h2, h3 { font-family: var(--font-heading); letter-spacing: -0.01em }
 h2 { font-size: clamp(1.45rem, 3vw, 2rem); line-height: 1.15; text-wrap: balance }
 
+.masthead, main { max-width: var(--page-width, 70rem); margin-inline: auto }
+
+/* Beside its panel, the field is as large as the window's height allows, so nothing scrolls. */
+@media (orientation: landscape) {
+  body:has(.attempt) { --page-width: calc(max(20rem, (100dvh - 6.5rem) * 30 / 26) + 23rem) }
+}
+
 .masthead {
   display: flex;
   align-items: center;
   justify-content: space-between;
   gap: 0.5rem;
-  max-width: 70rem;
   min-height: clamp(3.25rem, 9vh, 4.75rem);
-  margin-inline: auto;
 }
 .masthead h1 { color: var(--primary-text); font-size: clamp(1.15rem, 4vw, 1.9rem) }
 

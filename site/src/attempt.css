@@ -1,8 +1,6 @@
-/* The field is as large as the window's height allows, so that a kick never needs scrolling. */
 .attempt {
   display: grid;
-  grid-template: "stage about" auto "stage prompt" 1fr / minmax(0, max(24rem, (100dvh - 7rem) * 30 / 26)) 21rem;
-  justify-content: center;
+  grid-template: "stage about" auto "stage prompt" 1fr / minmax(0, 1fr) 21rem;
   gap: 1.25rem 2rem;
 }
 
@@ -44,7 +42,15 @@ button { min-height: 2.9rem; font-size: 1.05rem }
 }
 
 @media (max-width: 52rem) and (orientation: portrait), (max-width: 38rem) {
-  .attempt { grid-template: "about" "stage" "prompt" / minmax(0, 40rem); gap: 0.9rem }
-  .prompt { padding: 1rem }
-  [role=status] { min-height: 5.1rem }
+  .attempt { grid-template: "about" "stage" "prompt" / minmax(0, 1fr); gap: 0.9rem }
+}
+
+/* On a phone, the button has to be in sight along with the whole field. */
+@media (max-width: 38rem), (max-height: 32rem) {
+  .attempt { row-gap: 0.75rem }
+  .prompt { gap: 0.4rem; padding: 0.75rem }
+  [role=status] { min-height: 3.2rem }
+  h3 { margin-bottom: 0.1rem; font-size: 1.2rem }
+  p { font-size: 0.9rem }
+  .for-mouse + .for-mouse { display: none }
 }

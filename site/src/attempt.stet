@@ -156,7 +156,7 @@ view Prompt(shot: Shot, stage: Stage) {
         <p class="for-mouse">
           "Or use " <kbd>"←"</kbd> " " <kbd>"→"</kbd> " and " <kbd>"Enter"</kbd> "."
         </p>
-        <p class="for-touch">"Tap that spot on the far wall, and drag to adjust it."</p>
+        <p class="for-touch">"Tap the far wall there. Drag to adjust."</p>
       }
       :emerging(_) => <h3>"Here it comes…"</h3>
       :revealed(mark) => {

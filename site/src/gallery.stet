@@ -53,7 +53,7 @@ view Half(pair: Pair, is_mirrored: Bool) {
   live kick = pair.kick
   live shot = pair.shot(is_mirrored)
   live spot = @shot.flip(pair.mark(is_mirrored))
-  live name = if is_mirrored { "Its mirror image" } else { "The kick" }
+  live name = if is_mirrored { "Mirrored" } else { "The kick" }
 
   <figure class.mirrored={is_mirrored}>
     <div class="frame">

@@ -31,7 +31,7 @@ test "a pair's two misses are drawn where they were, and split into habit and pu
   tab = open_gallery()
   tab.click(css("[role=tab]:nth-child(7)"))
   expect tab.texts(css(".pair figcaption"))
-    == ["The kick: you aimed 55 cm left", "Its mirror image: you aimed 85 cm right"]
+    == ["The kick: you aimed 55 cm left", "Mirrored: you aimed 85 cm right"]
   expect tab.texts(css(".pair dd")) == ["15 cm right", "70 cm left, and right in the mirror"]
 
   for (half, scale, miss) in [

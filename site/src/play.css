@@ -19,7 +19,8 @@
 .went-off { --color: #e39a26; --fill: 56% }
 .went-fooled { --color: #c8402b; --fill: 36% }
 
-@media (max-width: 52rem) {
-  .lede { margin-top: 0.4rem; font-size: 0.92rem }
+@media (max-width: 52rem), (max-height: 32rem) {
+  .lede { margin-top: 0.4rem; font-size: 0.9rem; line-height: 1.4 }
+  .aside { display: none }
   .tally { grid-template-columns: repeat(18, 1fr); gap: 0.25rem; margin-top: 0.6rem }
 }

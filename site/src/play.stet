@@ -19,7 +19,7 @@ pub view WarmUp() {
       "A farmhand kicks a ball under a roof, and you mark where it will come out. Some kicks are "
       "straight and some curl, but none changes its curve while it's hidden."
     </p>
-    <p class="lede wide-only">
+    <p class="lede aside">
       "In about two minutes, you'll see a kick that looks right to you beside one that really is."
     </p>
   </Attempt>
@@ -36,7 +36,7 @@ pub view Play(cue: Cue) {
     <h2>"Kick {cue.turn + 1} of {shot_count}"</h2>
     // This kick is left out, since its dot would give away the answer before the ball does.
     <Tally misses={game.notebook.misses_before(cue.turn)}/>
-    <p class="lede wide-only">"Go by eye. A ruler would only measure the ruler."</p>
+    <p class="lede aside">"Go by eye. A ruler would only measure the ruler."</p>
   </Attempt>
 }
 

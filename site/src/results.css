@@ -1,4 +1,4 @@
-.results { display: grid; grid-template-columns: minmax(0, 1fr); gap: clamp(2.5rem, 6vw, 4rem); max-width: 70rem; margin: 0 auto 2.5rem }
+.results { display: grid; grid-template-columns: minmax(0, 1fr); gap: clamp(2.5rem, 6vw, 4rem); margin-bottom: 2.5rem }
 
 footer { display: grid; justify-items: center; gap: 1rem; text-align: center }
 footer p { color: var(--muted-foreground); text-wrap: balance }

@@ -1,0 +1,43 @@
+import test_tabs { css, wait }
+
+import ./deal { deal }
+import ./players { cutting_corners, play_round }
+import ./visits { open_with }
+
+with test_tabs
+
+test "the whole field and the button are in sight together" {
+  tab = open_with(if each(false, true) { [deal(1)] } else { [] })
+  wait(3s)
+  for (width, height) in [(375, 667), (844, 390), (820, 1180), (1280, 650)] {
+    tab.resize(width, height)
+    for part in [".field", ".prompt button"] {
+      box = tab.bounding_box(css(part))
+      expect box.x >= 0.0 and box.x + box.width <= F64(width)
+      expect box.y >= 0.0 and box.y + box.height <= F64(height)
+    }
+  }
+}
+
+test "the results fit a narrow phone" {
+  tab = open_with([play_round(1, -100, kick => cutting_corners(kick, -0.2))])
+  tab.resize(340, 700)
+  tab.click("A is real")
+  expect not tab.overflows_horizontally(css("html"))
+}
+
+test "the results open at their top, and so does the next round" {
+  var almost_over = deal(1)
+  for turn in 0..17 { almost_over.mark(turn, 0) }
+  tab = open_with([almost_over])
+  tab.resize(375, 667)
+  wait(3s)
+  tab.press("left")
+  tab.press("enter")
+  wait(2s)
+  tab.click("See my results")
+  expect tab.bounding_box(css("#finale-title")).y >= 0.0
+
+  tab.click("Play 18 more kicks")
+  expect tab.bounding_box(css(".about")).y >= 0.0
+}
