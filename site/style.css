@@ -8,7 +8,7 @@
   --radius: 0.75rem;
   --background: light-dark(#faf5e9, #1c1a16);
   --card: light-dark(#fffdf7, #27241f);
-  --secondary: light-dark(#eee5cf, #38332a);
+  --secondary: light-dark(#f1e9d5, #312d25);
   --muted: light-dark(#f1ead8, #332f27);
   --border: light-dark(#e0d6bd, #454034);
   --mark: #ffd23f;

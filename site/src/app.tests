@@ -1,6 +1,7 @@
 import test_tabs { BrowserTab, css, open_tab, wait }
 
 import ./deal { deal }
+import ./players { cutting_corners, play_round }
 import ./reading { is_near, points, position }
 import ./round { Round }
 import ./visits { open_with, saved_rounds, storage_key }
@@ -130,4 +131,42 @@ test "a damaged save gives a fresh start" {
   tab.store(:local, storage_key, `{"rounds":[{"openers":[],"marks":[]}]}`)
   tab.reload()
   expect tab.is_visible("Warm-up")
+}
+
+// A person's double click is slow enough for the page to change between the two.
+fn click_twice(tab: BrowserTab) {
+  for _ in 0..2 {
+    tab.pointer_down()
+    tab.pointer_up()
+    wait(400ms)
+  }
+}
+
+test "a double click on the wall doesn't skip the verdict, even on the shortest crossing" {
+  var seed = 0
+  while deal(seed).shot(0).kick.exit() > 151.0 { seed += 1 }
+  tab = open_with([deal(seed)])
+  tab.set_frame_rate(60)
+  wait(3s)
+  tab.point_at(css(".field"), 0.0, -150.0)
+  click_twice(tab)
+  expect heading(tab) == "Kick 1 of 18" and saved_rounds(tab)[0].marks.size == 1
+}
+
+test "a double click on the last kick doesn't also answer the final question" {
+  var almost_over = deal(1)
+  for turn in 0..17 { almost_over.mark(turn, 0) }
+  tab = open_with([almost_over])
+  mark_right_of_middle(tab)
+  tab.point_at(css(".field"), 0.0, 0.0)
+  click_twice(tab)
+  expect tab.is_visible("A is real")
+}
+
+test "nothing that's done at random breaks the page" {
+  finished = play_round(1, 10, kick => cutting_corners(kick, 0.2))
+  tab = open_with(if each(false, true) { [finished] } else { [finished, deal(2)] })
+  wait(3s)
+  tab.run_random_steps(60)
+  expect tab.is_visible("Out From Behind the Barn")
 }

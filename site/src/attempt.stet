@@ -7,6 +7,7 @@ import ./words { sideways, verdict }
 
 const ball_speed = 0.85  // This is in centimeters a millisecond.
 const wind_up = 500ms
+const roof_lift = 350ms    // This pause also outlasts a double click, which would skip the verdict.
 const out_of_sight = 80.0  // The ball waits this far past the near wall, which hides all of it.
 
 type Stage = approaching | aiming | emerging(mark: Spot) | revealed(mark: Spot)
@@ -52,6 +53,7 @@ pub view Attempt(shot: Shot, next_label: Str, children: view(), on.mark: Spot, o
     @stage = :emerging(spot)
     on.mark(spot)
     Window.focus("wall")  // The button may have had the focus, and it's now disabled.
+    await sleep(roof_lift)
     await roll_to(shot.kick.exit())
     @stage = :revealed(spot)
     await roll_to(shot.kick.rest())

@@ -1,4 +1,4 @@
-import test_tabs { BrowserTab, css }
+import test_tabs { BrowserTab, css, wait }
 
 import ./players { cutting_corners, play_round }
 import ./reading { is_near, number, points, position }
@@ -62,6 +62,7 @@ test "picking the kick that looks right lifts the roofs and shows the gap" {
 test "a click on a picture picks it, and the first pick stands" {
   tab = open_finale()
   (real, perceived) = letters(tab)
+  wait(1s)
   tab.click(css("{figure(real)} .frame"))
   tab.click(css("{figure(perceived)} .frame"))
   expect tab.is_visible("You found the real one.")
