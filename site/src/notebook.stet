@@ -23,11 +23,21 @@ pub fn Notebook.cue(self) -> Cue? {
 
 // A round that's under way is never abandoned for another.
 pub fn Notebook.begin(edit self, take round: Round) {
+  claim @rounds == if old @cue() is none { old @rounds + [round] } else { old @rounds }
+
   if @cue() is none { @rounds.push(round) }
 }
 
 // A mark is ignored if its shot is no longer the next one, as when another tab has played it.
 pub fn Notebook.mark(edit self, cue: Cue, spot: Spot) {
+  claim old @cue() == cue or identical(self, old self)
+
+  // No mark that has been made is ever changed or lost.
+  claim @rounds.size == old @rounds.size
+  claim every i, round in old @rounds {
+    @rounds[i].marks == round.marks or @rounds[i].marks == round.marks + [spot]
+  }
+
   if @cue() == cue { @rounds[@rounds.size - 1].mark(cue.turn, spot) }
 }
 

@@ -31,3 +31,11 @@ fn Shot.unmirrored(self, point: Point) -> Point {
 pub proof fn a_mirror_image_comes_out_opposite(shot: Shot) {
   claim shot.mirror().exit_spot() == -shot.exit_spot()
 }
+
+// This gives the limits as a player would, and doesn't take them from the code that applies them.
+pub proof fn every_shot_shows_more_than_it_hides(shot: Shot) {
+  kick = shot.kick
+  seen = (kick.point(kick.entry()) - kick.point(kick.start())).length()
+  hidden = (kick.point(kick.exit()) - kick.point(kick.entry())).length()
+  claim seen >= 900.0 and seen >= hidden
+}
