@@ -28,18 +28,7 @@
   background: var(--card);
 }
 
-/* The button stays put as the words change. */
-[role=status] { min-height: 6rem }
-h3 { margin-bottom: 0.35rem; font-size: 1.45rem }
-p { color: var(--muted-foreground) }
 button { min-height: 2.9rem; font-size: 1.05rem }
-
-.for-touch { display: none }
-
-@media (pointer: coarse) {
-  .for-mouse { display: none }
-  .for-touch { display: block }
-}
 
 @media (max-width: 52rem) and (orientation: portrait), (max-width: 38rem) {
   .attempt { grid-template: "about" "stage" "prompt" / minmax(0, 1fr); gap: 0.9rem }
@@ -49,8 +38,4 @@ button { min-height: 2.9rem; font-size: 1.05rem }
 @media (max-width: 38rem), (max-height: 32rem) {
   .attempt { row-gap: 0.75rem }
   .prompt { gap: 0.4rem; padding: 0.75rem }
-  [role=status] { min-height: 3.2rem }
-  h3 { margin-bottom: 0.1rem; font-size: 1.2rem }
-  p { font-size: 0.9rem }
-  .for-mouse + .for-mouse { display: none }
 }

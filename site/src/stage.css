@@ -1,0 +1,18 @@
+/* This keeps the button below in its place as the words change. */
+[role=status] { min-height: 6rem }
+h3 { margin-bottom: 0.35rem; font-size: 1.45rem }
+p { color: var(--muted-foreground) }
+
+.for-touch { display: none }
+
+@media (pointer: coarse) {
+  .for-mouse { display: none }
+  .for-touch { display: block }
+}
+
+@media (max-width: 38rem), (max-height: 32rem) {
+  [role=status] { min-height: 3.2rem }
+  h3 { margin-bottom: 0.1rem; font-size: 1.2rem }
+  p { font-size: 0.9rem }
+  .for-mouse + .for-mouse { display: none }
+}
