@@ -1,3 +1,4 @@
+import page
 import widgets/dialog
 
 import ./game
@@ -13,23 +14,30 @@ action start_over() {
   }
 }
 
+// The arrow keys go back to the field after a click elsewhere has taken the focus from it.
+fn refocus(event: KeyEvent) {
+  if event.key is "ArrowLeft" | "ArrowRight" and page.exists("#wall") { Window.focus("wall") }
+}
+
 view Page() {
   live is_new_player = game.notebook.rounds.is_empty()
 
-  <header class="masthead">
-    <h1>"Out From Behind the Barn"</h1>
-    if not @is_new_player {
-      <button class="ghost small" on.click={start_over()}>"Start over"</button>
-    }
-  </header>
-  <main>
-    if game.cue is some(cue) {
-      <Play key={cue} cue={cue}/>
-    } else if @is_new_player {
-      <WarmUp/>
-    } else {
-      <Results key={game.notebook.rounds.size} pairs={game.notebook.pairs()}/>
-    }
-  </main>
-  <dialog.ConfirmDialog/>
+  <div on.keydown={refocus(event)}>
+    <header class="masthead">
+      <h1>"Out From Behind the Barn"</h1>
+      if not @is_new_player {
+        <button class="ghost small" on.click={start_over()}>"Start over"</button>
+      }
+    </header>
+    <main>
+      if game.cue is some(cue) {
+        <Play key={cue} cue={cue}/>
+      } else if @is_new_player {
+        <WarmUp/>
+      } else {
+        <Results key={game.notebook.rounds.size} pairs={game.notebook.pairs()}/>
+      }
+    </main>
+    <dialog.ConfirmDialog/>
+  </div>
 }

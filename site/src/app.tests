@@ -115,6 +115,23 @@ test "starting over asks first" {
   expect tab.is_visible("Warm-up") and saved_rounds(tab).is_empty()
 }
 
+test "the arrow keys still work after a click somewhere else" {
+  tab = open_with([deal(1)])
+  tab.click(css("h1"))
+  expect not tab.is_focused(css(".stage"))
+  tab.press("right")
+  mark_right_of_middle(tab)
+  expect saved_rounds(tab)[0].marks == [50]
+}
+
+test "starting over from the results takes every tab back to the warm-up" {
+  first = open_with([play_round(1, 0, _ => 40.0)])
+  second = open_tab("/")
+  first.click("Start over")
+  first.click("Erase")
+  expect first.is_visible("Warm-up") and second.is_visible("Warm-up")
+}
+
 test "the game goes on when nothing can be saved" {
   tab = open_with([deal(1)])
   tab.set_storage_full(true)
