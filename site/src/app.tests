@@ -2,7 +2,7 @@ import test_tabs { BrowserTab, css, open_tab, wait }
 
 import ./deal { deal }
 import ./players { cutting_corners, play_round }
-import ./reading { is_near, points, position }
+import ./reading { is_near, number, points, position }
 import ./round { Round }
 import ./visits { open_with, saved_rounds, storage_key }
 import ./words { sideways }
@@ -61,6 +61,8 @@ test "left and right are the player's own, in a mirror image too" {
   expect tab.attribute(css(".mirror"), "transform") == "scale({flip.to_fixed(0)} 1)"
   expect is_near(position(tab, ".mark"), flip * 50.0, exit.y)
 
+  expect (number(tab, ".gap", "x1"), number(tab, ".gap", "x2")) == (flip * 50.0, exit.x.round())
+
   miss = sideways(50.0 - flip * exit.x.round())
   expect tab.texts(css(".miss")) == ["Your mark was {miss} of the ball."]
   expect tab.texts(css(".tally span")).is_empty()
@@ -80,6 +82,18 @@ test "a click lands where the ball is seen to come out, in a mirror image too" {
   tab.pointer_up()
   wait(2s)
   expect tab.is_visible("Spot on!") and ring.overlaps(tab.bounding_box(css(".beyond")))
+}
+
+test "the tally has a dot for how each kick went, on whichever side it missed" {
+  var played = deal(1)
+  for turn, miss in [-24, 25, -61, -121, 200] {
+    played.mark(turn, played.shot(turn).exit_spot() + miss)
+  }
+
+  tab = open_with([played])
+  expect [1, 2, 3, 4, 5, 6].map(
+    place => tab.attribute(css(".tally li:nth-child({place})"), "class") else ""
+  ) == ["went-spot_on", "went-close", "went-off", "went-fooled", "went-fooled", "current"]
 }
 
 test "a reload keeps a mark, even if its ball hadn't come out yet" {

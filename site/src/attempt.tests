@@ -26,6 +26,18 @@ test "the ball rolls out of sight, and nothing gives away the rest of its path" 
   expect tab.count(css(".trail")) == 1 and tab.count(css(".roof.open")) == 0
 }
 
+test "the barn is turned and roofed, with the farmhand at the start and the far wall lit" {
+  tab = open_and_watch()
+  expect tab.attribute(css(".tilt"), "transform") == "rotate(-12)"
+  for part in [".tiles", ".walls", ".floor"] {
+    expect ["x", "y", "width", "height"].map(name => number(tab, part, name))
+      == [-900.0, -300.0, 1800.0, 600.0]
+  }
+
+  expect is_near(position(tab, "g:has(> .farmhand)"), -1224.9, 994.2)
+  expect number(tab, ".far-wall", "y1") == -300.0 and number(tab, ".far-wall", "y2") == -300.0
+}
+
 test "the keys place a mark, and then the roof lifts to show the miss" {
   tab = open_and_watch()
   for _ in 0..5 { tab.press("shift+right") }
@@ -85,6 +97,20 @@ test "a click where the ball comes out is spot on, and a stray click marks nothi
   click_at(tab, 248.0, -359.0)
   wait(3s)
   expect status(tab)[0] == "Spot on!"
+}
+
+test "the ring is drawn under the mouse, and goes when the mouse leaves the field" {
+  tab = open_and_watch()
+
+  // This point is on the far wall, 700 cm to the right of its middle.
+  tab.point_at(css(".field"), 622.0, -439.0)
+  (field, ring) = (tab.bounding_box(css(".field")), tab.bounding_box(css(".mark .dot")))
+  scale = 3000.0 / field.width
+  expect ((ring.x + ring.width / 2.0 - field.x) * scale - 1500.0).is_near(622.0, 2.0 * scale)
+  expect ((ring.y + ring.height / 2.0 - field.y) * scale - 1050.0).is_near(-439.0, 2.0 * scale)
+
+  tab.hover(css("h1"))
+  expect tab.count(css(".mark")) == 0 and tab.is_disabled("Let it out")
 }
 
 test "a finger places the ring, and only the button lets the ball out" {

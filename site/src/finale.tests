@@ -66,6 +66,7 @@ test "a click on a picture picks it, and the first pick stands" {
   tab.click(css("{figure(real)} .frame"))
   tab.click(css("{figure(perceived)} .frame"))
   expect tab.is_visible("You found the real one.")
+  expect tab.texts(css(".picked strong")) == ["Really is right"]
 }
 
 test "the real kick may be on either side" {

@@ -41,6 +41,7 @@ test "a pair's two misses are drawn where they were, and split into habit and pu
     exit = points(tab, "{half} .beyond")[0]
     expect tab.attribute(css("{half} .mirror"), "transform") == scale
     expect position(tab, "{half} .mark").x - exit.x.round() == miss
+    expect number(tab, "{half} .gap", "x1") - number(tab, "{half} .gap", "x2") == miss
     expect number(tab, "{half} .tiles", "height") == 300.0
   }
 }

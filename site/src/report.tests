@@ -53,6 +53,17 @@ test "the bars and dots are drawn to one scale" {
   expect tab.count(css(chart("angle", ".sample"))) == 9 and rows(tab, "angle")[1] == "−100 cm"
 }
 
+test "the charts make room for a dot that's beyond every bar" {
+  tab = open_with([
+    play_round(1, 0, kick => if kick.setup.slant == :square and kick.setup.width == :narrow {
+      240.0
+    } else {
+      0.0
+    }),
+  ])
+  expect tab.count(css(chart("angle", ".sample[cx='100.0%']"))) == 1
+}
+
 test "each roof is judged on the same barn, whichever barns it was dealt" {
   shares = [0.0, 0.2, -0.2]
   tab = open_with([play_round(1, 20, kick => cutting_corners(kick, shares[Int(kick.setup.roof)]))])
