@@ -64,3 +64,7 @@ test "on a fair kick, more of the path is seen before the barn than is hidden by
   // Each of the two sums can be out by one step.
   expect seen >= 899.0 and seen >= hidden - 2.0
 }
+
+test "a fair kick leaves 2.5 m of wall on each side of its exit" (kick: Kick) {
+  expect not is_fair(kick) or kick.point(kick.exit()).x.abs() <= 650.5
+}
