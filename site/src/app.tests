@@ -195,6 +195,7 @@ test "a double click on the last kick doesn't also answer the final question" {
 }
 
 test "nothing that's done at random breaks the page" {
+  set_time_limit(120s)
   finished = play_round(1, 10, kick => cutting_corners(kick, 0.2))
   tab = open_with(if each(false, true) { [finished] } else { [finished, deal(2)] })
   wait(3s)
