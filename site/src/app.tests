@@ -1,3 +1,4 @@
+import json
 import test_tabs { BrowserTab, css, open_tab, wait }
 
 import ./deal { deal }
@@ -162,6 +163,18 @@ test "a damaged save gives a fresh start" {
   tab.store(:local, storage_key, `{"rounds":[{"openers":[],"marks":[]}]}`)
   tab.reload()
   expect tab.is_visible("Warm-up")
+}
+
+test "a save with an abandoned round gives a fresh start, and its text is set aside" {
+  abandoned = "\{\"rounds\":{json.encode([deal(1), play_round(2, 0, _ => 0.0)])}}"
+  tab = open_with([])
+  tab.store(:local, storage_key, abandoned)
+  tab.reload()
+  expect tab.is_visible("Warm-up")
+
+  mark_right_of_middle(tab)
+  tab.click("Play 18 kicks")
+  expect saved_rounds(tab).size == 1 and tab.stored(:local, "{storage_key}.unread") == abandoned
 }
 
 // A person's double click is slow enough for the page to change between the two.

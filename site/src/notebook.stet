@@ -3,16 +3,23 @@ import json { Json }
 
 import ./kick { Spot }
 import ./pair { Pair, pairs_of }
-import ./round { Round, Turn }
+import ./round { Round, Turn, shot_count }
 import ./shot { Shot }
 
 // A shot, with its place in the round.
 pub data Cue { turn: Turn, shot: Shot }
 
 pub type Notebook { pub readonly rounds: List<Round> }
+  // A round is never abandoned, so only the latest can be unfinished. A save is held to this too.
+  claim every i in 0..@rounds.size - 1 { @rounds[i].marks.size == shot_count }
+
 pub Notebook is Json
 
-pub fn Notebook.new() -> Notebook { Notebook { rounds: [] } }
+pub fn Notebook.new() -> Notebook {
+  claim result.rounds.is_empty()
+
+  Notebook { rounds: [] }
+}
 
 // The shot to play next, which is none between rounds.
 pub fn Notebook.cue(self) -> Cue? {

@@ -25,3 +25,18 @@ test "pairs add up over the rounds that are finished" {
   notebook.begin(deal(3))
   expect notebook.pairs().size == 18 and notebook.misses_before(2).is_empty()
 }
+
+test "a save is refused if an unfinished round comes before a later one" {
+  finished = play_round(1, 0, _ => 0.0)
+  var unfinished = deal(2)
+  for turn in 0..each(0, 17) { unfinished.mark(turn, 0) }
+
+  expect read_back([finished, unfinished])?.rounds == [finished, unfinished]
+  expect read_back([unfinished, finished]) is none
+  expect read_back([unfinished, deal(3)]) is none
+  expect read_back([finished, unfinished, finished]) is none
+}
+
+fn read_back(rounds: [Round]) -> Notebook? {
+  json.try_decode<Notebook>("\{\"rounds\":{json.encode(rounds)}}")
+}
