@@ -12,8 +12,19 @@ pub data Cue { turn: Turn, shot: Shot }
 pub type Notebook { pub readonly rounds: List<Round> }
   // A round is never abandoned, so only the latest can be unfinished. A save is held to this too.
   claim every i in 0..@rounds.size - 1 { @rounds[i].marks.size == shot_count }
+  // No method, including one that's added later, can take back or alter what has been played.
+  claim every method { keeps_the_record(old self, self) }
 
 pub Notebook is Json
+
+// Every round is still there, with the same shots and with all the marks that it had.
+spec fn keeps_the_record(was: Notebook, now: Notebook) -> Bool {
+  was.rounds.size <= now.rounds.size and every i, round in was.rounds {
+    (every turn: Turn { now.rounds[i].shot(turn) == round.shot(turn) })
+      and round.marks.size <= now.rounds[i].marks.size
+      and every turn, mark in round.marks { now.rounds[i].marks[turn] == mark }
+  }
+}
 
 pub fn Notebook.new() -> Notebook {
   claim result.rounds.is_empty()
@@ -23,6 +34,12 @@ pub fn Notebook.new() -> Notebook {
 
 // The shot to play next, which is none between rounds.
 pub fn Notebook.cue(self) -> Cue? {
+  claim (result is none) == (every round in @rounds { round.marks.size == shot_count })
+  claim if result is some(cue) {
+    latest = @rounds[@rounds.size - 1]
+    cue.turn == latest.marks.size and cue.shot == latest.shot(cue.turn)
+  }
+
   round = try @rounds.last()
   turn = try round.next_turn()
   Cue { turn, shot: round.shot(turn) }
@@ -44,6 +61,14 @@ pub fn Notebook.mark(edit self, cue: Cue, spot: Spot) {
   claim every i, round in old @rounds {
     @rounds[i].marks == round.marks or @rounds[i].marks == round.marks + [spot]
   }
+
+  // A mark for the next shot is always taken, and a second one for that shot never is.
+  claim if old @cue() == cue {
+    latest = @rounds.size - 1
+    @rounds[latest].marks == (old @rounds)[latest].marks + [spot]
+  }
+
+  claim @cue() != cue
 
   if @cue() == cue { @rounds[@rounds.size - 1].mark(cue.turn, spot) }
 }
