@@ -1,11 +1,10 @@
-import json
 import test_tabs { BrowserTab, css, open_tab, wait }
 
 import ./deal { deal }
 import ./players { cutting_corners, play_round }
 import ./reading { is_near, number, points, position }
 import ./round { Round }
-import ./visits { open_with, saved_rounds, storage_key }
+import ./visits { open_with, save_of, saved_rounds, storage_key }
 import ./words { sideways }
 
 with test_tabs
@@ -118,12 +117,41 @@ test "two tabs share one round, and a kick takes only the first mark" {
   expect heading(second) == "Kick 2 of 18" and saved_rounds(first)[0].marks == [5]
 }
 
+// Saves these rounds as another tab would, a moment before this one could hear of it.
+fn save_unheard(tab: BrowserTab, rounds: [Round]) {
+  tab.store(:local, storage_key, save_of(rounds), is_heard: false)
+}
+
+test "a late mark doesn't undo what another tab has just played or erased" {
+  var ahead = deal(1)
+  for turn in 0..2 { ahead.mark(turn, 7) }
+  newer: List<Round> = if each(false, true) { [ahead] } else { [] }
+
+  tab = open_with([deal(1)])
+  save_unheard(tab, newer)
+  mark_right_of_middle(tab)
+  expect saved_rounds(tab) == newer
+}
+
+test "a new round doesn't replace one that another tab has just begun" {
+  finished = play_round(1, 0, _ => 0.0)
+  var begun = deal(2)
+  begun.mark(0, 7)
+
+  tab = open_with([finished])
+  save_unheard(tab, [finished, begun])
+  tab.click("Play 18 more kicks")
+  expect saved_rounds(tab) == [finished, begun] and heading(tab) == "Kick 2 of 18"
+}
+
 test "starting over asks first" {
   tab = open_with([deal(1)])
   mark_right_of_middle(tab)
   tab.click("Start over")
   tab.click("Cancel")
-  expect saved_rounds(tab).size == 1
+  tab.click("Start over")
+  tab.press("escape")
+  expect saved_rounds(tab).map(round => round.marks) == [[50]]
 
   tab.click("Start over")
   tab.click("Erase")
@@ -166,7 +194,7 @@ test "a damaged save gives a fresh start" {
 }
 
 test "a save with an abandoned round gives a fresh start, and its text is set aside" {
-  abandoned = "\{\"rounds\":{json.encode([deal(1), play_round(2, 0, _ => 0.0)])}}"
+  abandoned = save_of([deal(1), play_round(2, 0, _ => 0.0)])
   tab = open_with([])
   tab.store(:local, storage_key, abandoned)
   tab.reload()

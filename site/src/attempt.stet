@@ -1,6 +1,6 @@
 // One shot, played from the kick to the reveal.
 import ./arc { Progress }
-import ./kick { Spot, half_length, nearest_spot }
+import ./kick { Spot, ball_radius, half_length, nearest_spot }
 import ./picture { point_under }
 import ./shot { Shot }
 import ./stage { Prompt, Scene, Stage }
@@ -20,6 +20,14 @@ pub view Attempt(shot: Shot, next_label: Str, children: view(), on.mark: Spot, o
   live mark: Spot? = match @stage {
     :emerging(spot) | :revealed(spot) => spot
     else => none
+  }
+
+  // Nobody is asked for a mark, or can make one, until the whole approach has been shown.
+  tested claim @stage == :approaching or @ball >= shot.kick.entry()
+
+  // While they aim, all of the ball is under the roof.
+  tested claim if @stage == :aiming {
+    shot.kick.point(@ball).y.abs() <= shot.kick.half_width() - ball_radius
   }
 
   fn roll_to(end: Progress) {

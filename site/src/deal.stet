@@ -8,6 +8,8 @@ import ./setup { Curl, Roof, Setup, Slant, Width }
 import ./shot { Shot }
 
 pub fn deal(seed: Int) -> Round {
+  claim result.marks.is_empty()
+
   var rng = random.new(seed)
   var setups = balanced_setups(rng.below(3), rng.below(3))
   rng.shuffle(edit setups)

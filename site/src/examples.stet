@@ -5,8 +5,9 @@ import ./setup { Setup }
 import ./shot { Shot }
 
 // The warm-up has the steepest and widest barn, where the illusion has the most to work with.
-pub const warm_up =
+pub fn warm_up() -> Shot {
   example(Setup { slant: :steep, width: :wide, roof: :lengthwise, curl: :straight })
+}
 
 pub fn example(setup: Setup) -> Shot {
   kick = Kick { setup, heading: 38, radius: 2600, offset: -40, run_up: 1080 }

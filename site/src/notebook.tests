@@ -1,5 +1,6 @@
 import ./deal { deal }
 import ./players { play_round }
+import ./visits { save_of }
 
 test "a second round can't begin until the first is over" {
   var notebook = Notebook()
@@ -37,6 +38,4 @@ test "a save is refused if an unfinished round comes before a later one" {
   expect read_back([finished, unfinished, finished]) is none
 }
 
-fn read_back(rounds: [Round]) -> Notebook? {
-  json.try_decode<Notebook>("\{\"rounds\":{json.encode(rounds)}}")
-}
+fn read_back(rounds: [Round]) -> Notebook? { json.try_decode<Notebook>(save_of(rounds)) }

@@ -8,7 +8,7 @@ import ./words { sideways, verdict }
 
 pub view WarmUp() {
   <Attempt
-    shot={warm_up}
+    shot={warm_up()}
     next_label="Play {shot_count} kicks"
     on.mark={}
     on.next={game.begin_round()}

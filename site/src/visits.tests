@@ -7,13 +7,13 @@ import ./round { Round }
 
 pub const storage_key = "barn-notebook"
 
-pub fn open_with(rounds: [Round]) -> BrowserTab {
-  var notebook = Notebook()
-  for round in rounds { notebook.begin(round) }
+// The saved text for these rounds, whether or not a Notebook would allow them.
+pub fn save_of(rounds: [Round]) -> Text { "\{\"rounds\":{json.encode(rounds)}}" }
 
+pub fn open_with(rounds: [Round]) -> BrowserTab {
   tab = open_blank_tab()
   tab.set_frame_rate(10)
-  tab.store(:local, storage_key, json.encode(notebook))
+  tab.store(:local, storage_key, save_of(rounds))
   tab.visit("/")
   tab
 }
