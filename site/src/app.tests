@@ -205,6 +205,21 @@ test "a save with an abandoned round gives a fresh start, and its text is set as
   expect saved_rounds(tab).size == 1 and tab.stored(:local, "{storage_key}.unread") == abandoned
 }
 
+test "starting over also erases the marks that were set aside" {
+  tab = open_with([deal(1), play_round(2, 0, _ => 0.0)])
+  mark_right_of_middle(tab)
+  tab.click("Play 18 kicks")
+
+  // The slot sets aside a save that had a field which it doesn't know, too.
+  tab.store(:local, storage_key, save_of([deal(1)]).replace(`{"rounds"`, `{"newer":1,"rounds"`))
+  mark_right_of_middle(tab)
+  expect tab.stored_keys(:local).size == 3
+
+  tab.click("Start over")
+  tab.click("Erase")
+  expect tab.stored_keys(:local) == [storage_key] and saved_rounds(tab).is_empty()
+}
+
 // A person's double click is slow enough for the page to change between the two.
 fn click_twice(tab: BrowserTab) {
   for _ in 0..2 {

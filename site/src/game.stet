@@ -5,7 +5,9 @@ import ./deal { deal }
 import ./kick { Spot }
 import ./notebook { Cue, Notebook }
 
-live saved = storage.slot("barn-notebook", Notebook(), on.outside_change: move_on())
+const storage_key = "barn-notebook"
+
+live saved = storage.slot(storage_key, Notebook(), on.outside_change: move_on())
 
 // A mark is saved as soon as it's made, so that a reload can't take it back. Its shot stays on the
 // screen until the player moves on.
@@ -29,4 +31,7 @@ pub fn move_on() { @answered = none }
 pub fn forget_player() {
   @answered = none
   @saved.set(Notebook())
+
+  // The slot keeps a copy of a save that it couldn't read in full, and that has marks in it too.
+  for suffix in ["unread", "replaced"] { _ = Storage.set(:local, "{storage_key}.{suffix}", none) }
 }
