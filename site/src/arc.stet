@@ -21,15 +21,25 @@ pub data Arc { anchor_x: F64, sine: F64, cosine: F64, curvature: Curvature }
 
 // This is zero on the arc's circle, or on its line if it's straight. Close by, it's the distance
 // from there.
-spec fn stray(arc: Arc, point: Point) -> F64 {
+pub spec fn stray(arc: Arc, point: Point) -> F64 {
   (x, y) = (point.x - arc.anchor_x, point.y)
   arc.curvature * (x * x + y * y) / 2.0 - (x * arc.cosine + y * arc.sine)
+}
+
+// How far a point is in front of the anchor, in the direction that the arc heads there.
+spec fn distance_ahead(arc: Arc, point: Point) -> F64 {
+  (point.x - arc.anchor_x) * arc.sine - point.y * arc.cosine
 }
 
 // This traces a circle by the tangent of half the turn, so that a straight kick is no special case.
 pub fn Arc.at(self, progress: Progress) -> Point {
   // Wherever the ball is, seen or hidden, it's on one and the same circle.
   claim stray(self, result).abs() <= 1e-6
+  claim (result.x - @anchor_x).abs() <= 7500.0 and result.y.abs() <= 7500.0
+
+  // This says where on that circle it is, so the ball can't stand still or roll backward.
+  spec tangent = @curvature * progress / 2.0
+  claim (distance_ahead(self, result) * (1.0 + tangent * tangent) - progress).abs() <= 1e-6
 
   half_turn = @curvature * progress / 2.0
   ahead = progress / (1.0 + half_turn * half_turn)
@@ -55,6 +65,10 @@ pub fn Arc.drift(self, progress: Progress) -> F64 {
 // Points along a stretch of the arc, close enough together to be drawn as a smooth line.
 pub fn Arc.points(self, from: Progress, to: Progress) -> List<Point> {
   claim every point in result { stray(self, point).abs() <= 1e-6 }
+
+  // They're evenly spaced, from one end of the stretch to the other.
+  claim result.size == 25
+  claim every i, point in result { identical(point, @at(from + (to - from) * F64(i) / 24.0)) }
 
   steps = 24
   List.filled_by(steps + 1, i => @at(from + (to - from) * F64(i) / F64(steps)))

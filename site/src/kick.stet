@@ -2,8 +2,10 @@
 // runs to the right along the ridge, and the ball goes in at the bottom and comes out at the top.
 import json { Json }
 
-import ./arc { Arc, Point, Progress }
+import ./arc { Arc, Point, Progress, stray }
 import ./setup { Setup }
+
+part proofs/kick
 
 pub const half_length = 900  // The barn reaches this far on each side of its middle.
 pub const ball_radius = 24.0
@@ -33,7 +35,41 @@ pub data Kick {
 
 pub Kick is Json
 
+// The way that the ball heads as it passes under the ridge. These are the sines and cosines of 0°,
+// 25° and 50°, written out so that the claims don't take them from the code.
+spec fn ridge_direction(kick: Kick) -> Point {
+  match kick.setup.slant {
+    :square => Point { x: 0.0, y: -1.0 }
+    :gentle => Point { x: 0.42261826174069944, y: -0.9063077870366499 }
+    :steep => Point { x: 0.766044443118978, y: -0.6427876096865394 }
+  }
+}
+
+// How far a point is from the path that a kick's settings describe. That's a line through its place
+// on the ridge, or a circle of its radius that touches the line there, on the side that it curls
+// to.
+pub spec fn distance_from_path(kick: Kick, point: Point) -> F64 {
+  forward = ridge_direction(kick)
+  (x, y) = (point.x - F64(kick.offset), point.y)
+  if kick.setup.curl == :straight { return (y * forward.x - x * forward.y).abs() }
+
+  to_center = F64(kick.radius) * if kick.setup.curl == :right { 1.0 } else { -1.0 }
+  (across, down) = (x + to_center * forward.y, y - to_center * forward.x)
+  ((across * across + down * down).sqrt() - F64(kick.radius)).abs()
+}
+
+spec fn is_arc_of(kick: Kick, arc: Arc) -> Bool {
+  forward = ridge_direction(kick)
+  arc.anchor_x == F64(kick.offset)
+    and (arc.sine - forward.x).abs() <= 1e-15
+    and (arc.cosine + forward.y).abs() <= 1e-15
+    and (arc.curvature * F64(kick.radius) - F64(kick.setup.curl.sign)).abs() <= 1e-15
+}
+
 pub fn Kick.arc(self) -> Arc {
+  claim is_arc_of(self, result)
+
+  proof slants_are_as_written(self)
   slant = F64(@setup.slant.degrees).to_radians()
   curvature = F64(@setup.curl.sign) / F64(@radius)
   Arc { anchor_x: F64(@offset), sine: slant.sin(), cosine: slant.cos(), curvature }
@@ -54,7 +90,12 @@ fn Kick.crossing(self, y: F64) -> Progress {
   @arc().crossing(y) else panic("no curl is tight enough to miss a wall")
 }
 
-pub fn Kick.point(self, progress: Progress) -> Point { @arc().at(progress) }
+pub fn Kick.point(self, progress: Progress) -> Point {
+  // Seen or hidden, the ball is on the path of the kick's own slant, curl and radius.
+  claim distance_from_path(self, result) <= 0.001 by { stray_is_distance(self, @arc(), result) }
+
+  @arc().at(progress)
+}
 
 // Where the ball really comes out.
 pub fn Kick.exit_spot(self) -> Spot { nearest_spot(@point(@exit()).x) }
