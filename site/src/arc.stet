@@ -47,9 +47,23 @@ pub fn Arc.at(self, progress: Progress) -> Point {
   Point { x: @anchor_x + ahead * @sine + aside * @cosine, y: aside * @sine - ahead * @cosine }
 }
 
+// This takes in every kick's arc: it heads within 50° of straight up, on a radius of 24 m or more.
+pub spec fn is_gentle(arc: Arc) -> Bool {
+  arc.cosine >= 0.64 and arc.sine <= 0.77 and arc.curvature.abs() <= 0.00042
+}
+
 // Where the arc first meets the level line at y, going out from its anchor. It's none if the arc
 // curls away before it gets there.
 pub fn Arc.crossing(self, y: F64) -> Progress? {
+  claim if is_gentle(self) and y.abs() <= 300.0 {
+    result is some(progress)
+      and (@at(progress).y - y).abs() <= 1e-6
+      and (@at(progress).x - @anchor_x).abs() <= 600.0
+      and progress.abs() <= 600.0
+      and (if y >= 150.0 { progress <= -100.0 })
+      and (if y <= -150.0 { progress >= 100.0 })
+  }
+
   // Setting `at(progress).y` to y gives a quadratic, and this form of its root allows a zero curve.
   bend = @curvature * y
   discriminant = @cosine * @cosine + 2.0 * bend * @sine - bend * bend
@@ -72,4 +86,16 @@ pub fn Arc.points(self, from: Progress, to: Progress) -> List<Point> {
 
   steps = 24
   List.filled_by(steps + 1, i => @at(from + (to - from) * F64(i) / F64(steps)))
+}
+
+// Up to 20 m from its anchor, a gentle arc doesn't come back to a level that it had near there.
+pub proof fn keeps_climbing(arc: Arc, near: Progress, other: Progress) {
+  require is_gentle(arc), near.abs() <= 600.0, other.abs() <= 2000.0
+  claim if other <= near { arc.at(other).y >= arc.at(near).y - 1e-6 }
+  claim if other >= near { arc.at(other).y <= arc.at(near).y + 1e-6 }
+
+  (a, b) = (arc.curvature * near / 2.0, arc.curvature * other / 2.0)
+  rate = (arc.cosine * (1.0 - a * b) - arc.sine * (a + b)) / ((1.0 + a * a) * (1.0 + b * b))
+  prove 0.1 <= rate <= 2.0
+  prove (arc.at(other).y - arc.at(near).y - (near - other) * rate).abs() <= 1e-7
 }

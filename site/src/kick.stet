@@ -2,7 +2,7 @@
 // runs to the right along the ridge, and the ball goes in at the bottom and comes out at the top.
 import json { Json }
 
-import ./arc { Arc, Point, Progress, stray }
+import ./arc { Arc, Point, Progress, is_gentle, keeps_climbing, stray }
 import ./setup { Setup }
 
 part proofs/kick
@@ -67,26 +67,69 @@ spec fn is_arc_of(kick: Kick, arc: Arc) -> Bool {
 }
 
 pub fn Kick.arc(self) -> Arc {
-  claim is_arc_of(self, result)
+  claim is_arc_of(self, result) and is_gentle(result)
+  claim never panics
 
   proof slants_are_as_written(self)
   slant = F64(@setup.slant.degrees).to_radians()
   curvature = F64(@setup.curl.sign) / F64(@radius)
+  prove (slant.sin() * slant.sin() + slant.cos() * slant.cos() - 1.0).abs() <= 1e-14
+  prove curvature.abs() <= 0.001
   Arc { anchor_x: F64(@offset), sine: slant.sin(), cosine: slant.cos(), curvature }
 }
 
 // How far the barn is turned clockwise on the field, in degrees.
 pub fn Kick.tilt(self) -> Int { @heading - @setup.slant.degrees }
 
-pub fn Kick.half_width(self) -> F64 { F64(@setup.width.centimeters) / 2.0 }
+pub fn Kick.half_width(self) -> F64 {
+  claim result == match @setup.width {
+    :narrow => 150.0
+    :middling => 225.0
+    :wide => 300.0
+  }
 
-// The ball passes these four places in turn.
-pub fn Kick.start(self) -> Progress { @entry() - F64(@run_up) }
-pub fn Kick.entry(self) -> Progress { @crossing(@half_width()) }
-pub fn Kick.exit(self) -> Progress { @crossing(-@half_width()) }
-pub fn Kick.rest(self) -> Progress { @exit() + run_out }
+  F64(@setup.width.centimeters) / 2.0
+}
+
+// The ball passes these four places in turn. It's kicked, goes in at the near wall, comes out at
+// the far one, and stops.
+pub fn Kick.start(self) -> Progress {
+  claim -1900.0 <= result < @entry()
+
+  @entry() - F64(@run_up)
+}
+
+pub fn Kick.entry(self) -> Progress {
+  claim is_on_wall(@point(result), @half_width()) and -600.0 <= result <= -100.0
+
+  @crossing(@half_width())
+}
+
+pub fn Kick.exit(self) -> Progress {
+  claim is_on_wall(@point(result), -@half_width()) and 100.0 <= result <= 600.0
+
+  @crossing(-@half_width())
+}
+
+pub fn Kick.rest(self) -> Progress {
+  claim @exit() < result <= 1200.0
+
+  @exit() + run_out
+}
+
+// It's on the long wall at y, and well short of either corner.
+spec fn is_on_wall(point: Point, y: F64) -> Bool {
+  (point.y - y).abs() <= 1e-6 and point.x.abs() <= 751.0
+}
 
 fn Kick.crossing(self, y: F64) -> Progress {
+  proved require 150.0 <= y.abs() <= 300.0
+  claim is_on_wall(@point(result), y)
+  claim if y > 0.0 { -600.0 <= result <= -100.0 } else { 100.0 <= result <= 600.0 }
+  claim never panics
+
+  prove @arc().anchor_x.abs() <= 150.0
+  proof meets_the_wall(@arc(), y)
   @arc().crossing(y) else panic("no curl is tight enough to miss a wall")
 }
 
@@ -97,10 +140,32 @@ pub fn Kick.point(self, progress: Progress) -> Point {
   @arc().at(progress)
 }
 
-// Where the ball really comes out.
-pub fn Kick.exit_spot(self) -> Spot { nearest_spot(@point(@exit()).x) }
+// No part of the approach is under the roof, and nor is any of the path that follows the exit.
+pub proof fn the_ball_is_between_the_walls_just_once(kick: Kick, progress: Progress) {
+  require kick.start() <= progress <= kick.rest()
 
-pub fn nearest_spot(x: F64) -> Spot { x.round().to_int_clamped(-half_length, half_length) }
+  (y, wall) = (kick.point(progress).y, kick.half_width())
+  claim if progress <= kick.entry() { y >= wall - 1e-5 }
+  claim if kick.entry() <= progress <= kick.exit() { y.abs() <= wall + 1e-5 }
+  claim if kick.exit() <= progress { y <= -wall + 1e-5 }
+
+  passes_each_wall_once(kick.arc(), kick.entry(), kick.exit(), wall, progress)
+}
+
+// Where the ball really comes out.
+pub fn Kick.exit_spot(self) -> Spot {
+  claim (F64(result) - @point(@exit()).x).abs() <= 0.501
+
+  nearest_spot(@point(@exit()).x)
+}
+
+pub fn nearest_spot(x: F64) -> Spot {
+  claim if x.abs() <= 900.0 { (F64(result) - x).abs() <= 0.5001 }
+  claim if x >= 900.0 { result == 900 }
+  claim if x <= -900.0 { result == -900 }
+
+  x.round().to_int_clamped(-half_length, half_length)
+}
 
 // A point of the barn's frame as it lies on the field, whose origin is the barn's middle too.
 pub fn Kick.on_field(self, point: Point) -> Point { turned(point, @tilt()) }

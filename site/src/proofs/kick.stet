@@ -3,7 +3,12 @@ part of kick
 
 spec fn is_direction_of(degrees: Int, direction: Point) -> Bool {
   angle = F64(degrees).to_radians()
-  (angle.sin() - direction.x).abs() <= 1e-15 and (angle.cos() + direction.y).abs() <= 1e-15
+  (sine, cosine) = (angle.sin(), angle.cos())
+  0.0 <= sine <= 1.0
+    and 0.0 <= cosine <= 1.0
+    and (sine * sine + cosine * cosine - 1.0).abs() <= 1e-14
+    and (sine - direction.x).abs() <= 1e-15
+    and (cosine + direction.y).abs() <= 1e-15
 }
 
 proof fn slants_are_as_written(kick: Kick) {
@@ -68,4 +73,30 @@ proof fn stray_is_distance(kick: Kick, arc: Arc, point: Point) {
     prove (to_center * to_center - radius * radius).abs() <= 1e-6
     root_is_near(across * across + down * down, radius)
   }
+}
+
+proof fn meets_the_wall(arc: Arc, y: F64) {
+  require is_gentle(arc), arc.anchor_x.abs() <= 150.0, y.abs() <= 300.0
+  claim arc.crossing(y) is some(progress) and is_on_wall(arc.at(progress), y)
+}
+
+proof fn passes_each_wall_once(
+  arc: Arc,
+  entry: Progress,
+  exit: Progress,
+  wall: F64,
+  progress: Progress,
+) {
+  require is_gentle(arc), entry.abs() <= 600.0, exit.abs() <= 600.0, progress.abs() <= 2000.0
+  require 150.0 <= wall <= 300.0, is_on_wall(arc.at(entry), wall), is_on_wall(arc.at(exit), -wall)
+
+  y = arc.at(progress).y
+  claim if progress <= entry { y >= wall - 1e-5 }
+  claim if entry <= progress <= exit { y.abs() <= wall + 1e-5 }
+  claim if exit <= progress { y <= -wall + 1e-5 }
+
+  keeps_climbing(arc, entry, progress)
+  keeps_climbing(arc, exit, progress)
+  prove if entry <= progress { y <= wall + 1e-5 }
+  prove if progress <= exit { y >= -wall - 1e-5 }
 }
