@@ -99,3 +99,18 @@ pub proof fn keeps_climbing(arc: Arc, near: Progress, other: Progress) {
   prove 0.1 <= rate <= 2.0
   prove (arc.at(other).y - arc.at(near).y - (near - other) * rate).abs() <= 1e-7
 }
+
+// Two points that are close along a gentle arc are close on the ground.
+pub proof fn moves_smoothly(arc: Arc, one: Progress, other: Progress) {
+  require is_gentle(arc), one.abs() <= 2000.0, other.abs() <= 2000.0, (one - other).abs() <= 28.0
+  claim arc.at(one).x.abs() <= 1e4 and arc.at(one).y.abs() <= 1e4
+  claim (arc.at(one).x - arc.at(other).x).abs() <= 56.0
+  claim (arc.at(one).y - arc.at(other).y).abs() <= 56.0
+
+  (a, b) = (arc.curvature * one / 2.0, arc.curvature * other / 2.0)
+  right = (arc.sine * (1.0 - a * b) + arc.cosine * (a + b)) / ((1.0 + a * a) * (1.0 + b * b))
+  up = (arc.cosine * (1.0 - a * b) - arc.sine * (a + b)) / ((1.0 + a * a) * (1.0 + b * b))
+  prove right.abs() <= 1.9 and up.abs() <= 1.9
+  prove (arc.at(one).x - arc.at(other).x - (one - other) * right).abs() <= 1e-6
+  prove (arc.at(other).y - arc.at(one).y - (one - other) * up).abs() <= 1e-6
+}

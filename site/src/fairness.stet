@@ -1,6 +1,8 @@
 // Which kicks show enough of themselves to be judged.
-import ./arc { Point }
-import ./kick { Kick, ball_radius, half_length }
+import ./arc { Point, Progress, moves_smoothly }
+import ./kick { Kick, ball_radius, half_length, turns_smoothly }
+
+part proofs/fairness
 
 // The part of the field that's drawn. It's as wide on the left as on the right, so a mirror image
 // shows just as much as its original.
@@ -21,6 +23,34 @@ pub fn is_fair(kick: Kick) -> Bool {
     and is_approach_long_enough(kick)
     and is_curl_plain(kick)
     and has_room_to_miss(kick)
+}
+
+// These give the limits as a player would, and don't take them from the code that applies them.
+pub proof fn the_whole_approach_is_on_the_field(kick: FairKick, progress: Progress) {
+  require kick.start() <= progress <= kick.entry()
+  claim is_ball_in_picture(kick.on_field(kick.point(progress)))
+
+  is_near_a_checked_point(kick, progress)
+}
+
+// The picture is 30 m by 26 m, and all of a 48 cm ball is inside it, mirrored or not.
+spec fn is_ball_in_picture(place: Point) -> Bool {
+  place.x.abs() <= 1500.0 - 24.0 and -1050.0 + 24.0 <= place.y <= 1550.0 - 24.0
+}
+
+pub proof fn a_curl_bows_by_a_balls_width(kick: FairKick) {
+  require kick.setup.curl != :straight
+
+  start = kick.point(kick.start())
+  chord = kick.point(kick.entry()) - start
+  halfway = kick.point((kick.start() + kick.entry()) / 2.0) - start
+
+  // The cross product is the chord's length times the halfway point's distance from it.
+  claim chord.length() >= 900.0 and chord.cross(halfway).abs() >= 48.0 * chord.length()
+}
+
+pub proof fn a_mark_can_miss_on_either_side(kick: FairKick) {
+  claim -900 <= kick.exit_spot() - 250 and kick.exit_spot() + 250 <= 900
 }
 
 fn is_approach_in_view(kick: Kick) -> Bool {

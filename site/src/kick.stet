@@ -170,6 +170,17 @@ pub fn nearest_spot(x: F64) -> Spot {
 // A point of the barn's frame as it lies on the field, whose origin is the barn's middle too.
 pub fn Kick.on_field(self, point: Point) -> Point { turned(point, @tilt()) }
 
+// Points that are close in the barn's frame are close on the field too.
+pub proof fn turns_smoothly(kick: Kick, a: Point, b: Point) {
+  require a.x.abs() <= 1e4, a.y.abs() <= 1e4, (a.x - b.x).abs() <= 56.0, (a.y - b.y).abs() <= 56.0
+  claim (kick.on_field(a).x - kick.on_field(b).x).abs() <= 113.0
+  claim (kick.on_field(a).y - kick.on_field(b).y).abs() <= 113.0
+
+  tilt_is_a_turn(kick)
+  angle = F64(kick.tilt()).to_radians()
+  rotates_smoothly(Point { x: angle.cos(), y: angle.sin() }, a, b)
+}
+
 // The place on the far wall that's nearest to a point on the field.
 pub fn Kick.spot_near(self, point: Point) -> Spot { nearest_spot(turned(point, -@tilt()).x) }
 

@@ -100,3 +100,37 @@ proof fn passes_each_wall_once(
   prove if entry <= progress { y <= wall + 1e-5 }
   prove if progress <= exit { y >= -wall - 1e-5 }
 }
+
+fn is_a_turn(degrees: Int) -> Bool {
+  angle = F64(degrees).to_radians()
+  angle.cos().abs() <= 1.0 and angle.sin().abs() <= 1.0
+}
+
+fn are_turns(from: Int, to: Int) -> Bool {
+  claim result == every degrees in from..to { is_a_turn(degrees) }
+
+  for degrees in from..to {
+    if not is_a_turn(degrees) { return false }
+  }
+
+  true
+}
+
+proof fn tilt_is_a_turn(kick: Kick) {
+  claim is_a_turn(kick.tilt())
+
+  // The prover works this out for each tilt that a barn can have.
+  prove are_turns(-30, 41)
+}
+
+proof fn rotates_smoothly(turn: Point, a: Point, b: Point) {
+  require turn.x.abs() <= 1.0, turn.y.abs() <= 1.0
+  require a.x.abs() <= 1e4, a.y.abs() <= 1e4, (a.x - b.x).abs() <= 56.0, (a.y - b.y).abs() <= 56.0
+  claim (a.rotate(turn).x - b.rotate(turn).x).abs() <= 113.0
+  claim (a.rotate(turn).y - b.rotate(turn).y).abs() <= 113.0
+
+  (x, y) = (a.x - b.x, a.y - b.y)
+  prove b.x.abs() <= 2e4 and b.y.abs() <= 2e4
+  prove (a.rotate(turn).x - b.rotate(turn).x - (x * turn.x - y * turn.y)).abs() <= 1e-6
+  prove (a.rotate(turn).y - b.rotate(turn).y - (x * turn.y + y * turn.x)).abs() <= 1e-6
+}
