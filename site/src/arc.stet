@@ -73,7 +73,17 @@ pub fn Arc.crossing(self, y: F64) -> Progress? {
 
 // How far the ball moves to the right for each centimeter that it moves up, at this point.
 pub fn Arc.drift(self, progress: Progress) -> F64 {
-  (@sine.atan2(@cosine) + 2.0 * (@curvature * progress / 2.0).atan()).tan()
+  // Near the anchor, a step that way is square to the radius, so it's along the arc.
+  claim if is_gentle(self) and progress.abs() <= 600.0 {
+    point = @at(progress)
+    (radius_x, radius_y) =
+      (@curvature * (point.x - @anchor_x) - @cosine, @curvature * point.y - @sine)
+    result.abs() <= 4.0 and (result * radius_x - radius_y).abs() <= 1e-9
+  }
+
+  half_turn = @curvature * progress / 2.0
+  (ahead, aside) = (1.0 - half_turn * half_turn, 2.0 * half_turn)
+  (ahead * @sine + aside * @cosine) / (ahead * @cosine - aside * @sine)
 }
 
 // Points along a stretch of the arc, close enough together to be drawn as a smooth line.

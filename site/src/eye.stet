@@ -2,32 +2,56 @@
 //
 // Under the roof, a ball moves along the barn for two reasons: it went in at a slant, and it curls.
 // The model has the player overlook some share of each, and the first share depends on the roof.
+import ./arc { Arc, Progress, is_gentle }
 import ./kick { Kick, Spot, nearest_spot }
-import ./pair { Pair }
+import ./pair { Pair, a_habit_changes_no_pull, is_shifted }
 import ./setup { Roof }
+
+part proofs/eye
 
 // Each share is 0 for a perfect eye, 1 for one that overlooks all of it, and negative for one that
 // allows too much. `slant_missed` has a share for each roof.
 pub type Eye { slant_missed: List<F64>, pub readonly curl_missed: F64 }
+  claim @slant_missed.size == 3
+
+// How far the ball really moves along the barn, from where it goes in to where it comes out.
+spec fn whole_run(kick: Kick) -> F64 { kick.point(kick.exit()).x - kick.point(kick.entry()).x }
 
 // How far the ball would move along the barn, under the roof, if it went straight on.
-fn slant_run(kick: Kick) -> F64 { 2.0 * kick.half_width() * kick.arc().drift(kick.entry()) }
+fn slant_run(kick: Kick) -> F64 {
+  claim result.abs() <= 2500.0
+
+  2.0 * kick.half_width() * kick.arc().drift(kick.entry())
+}
 
 // How much further it moves because it curls.
 fn curl_run(kick: Kick) -> F64 {
+  claim result.abs() <= 5000.0 and (slant_run(kick) + result - whole_run(kick)).abs() <= 1e-6
+  claim if kick.setup.curl == :straight { result.abs() <= 0.001 }
+
+  proof runs_add_up(kick.point(kick.exit()).x, kick.point(kick.entry()).x, slant_run(kick))
+  proof if kick.setup.curl == :straight {
+    a_line_keeps_its_drift(kick.arc(), kick.entry(), kick.exit(), kick.half_width())
+  }
+
   kick.point(kick.exit()).x - kick.point(kick.entry()).x - slant_run(kick)
 }
+
+// This is all that the fit is told of a pair. It has no marks, so no habit can get in.
+type Reading { kick: Kick, pull: F64 }
+
+fn reading(pair: Pair) -> Reading { Reading { kick: pair.kick, pull: pair.pull() } }
 
 // The sums that least squares needs, for the pairs that were played under one roof.
 type Sums { slant_slant: F64, slant_curl: F64, curl_curl: F64, slant_pull: F64, curl_pull: F64 }
 
-fn sums(pairs: [Pair]) -> Sums {
+fn sums(readings: [Reading]) -> Sums {
   Sums {
-    slant_slant: pairs.sum(pair => slant_run(pair.kick) * slant_run(pair.kick)),
-    slant_curl: pairs.sum(pair => slant_run(pair.kick) * curl_run(pair.kick)),
-    curl_curl: pairs.sum(pair => curl_run(pair.kick) * curl_run(pair.kick)),
-    slant_pull: pairs.sum(pair => slant_run(pair.kick) * pair.pull()),
-    curl_pull: pairs.sum(pair => curl_run(pair.kick) * pair.pull()),
+    slant_slant: readings.sum(it => slant_run(it.kick) * slant_run(it.kick)),
+    slant_curl: readings.sum(it => slant_run(it.kick) * curl_run(it.kick)),
+    curl_curl: readings.sum(it => curl_run(it.kick) * curl_run(it.kick)),
+    slant_pull: readings.sum(it => slant_run(it.kick) * it.pull),
+    curl_pull: readings.sum(it => curl_run(it.kick) * it.pull),
   }
 }
 
@@ -36,7 +60,25 @@ fn sums(pairs: [Pair]) -> Sums {
 pub fn Eye.fit(pairs: [Pair]) -> Eye {
   require not pairs.is_empty()
 
-  roofs = Roof.all.map(roof => sums(pairs.filter(pair => pair.kick.setup.roof == roof)))
+  least_squares(pairs.map(reading))
+}
+
+// However far to one side a player moves all of their marks, the same eye is found. So the kick
+// that looks right to them is the same too.
+pub proof fn a_habit_changes_no_eye(pairs: [Pair], shifted: [Pair], habit: Int) {
+  require pairs.size == shifted.size > 0
+  require every i, pair in pairs { is_shifted(pair, shifted[i], habit) }
+  claim if Eye.fit(pairs) returns eye and Eye.fit(shifted) returns other { identical(eye, other) }
+
+  prove every i in 0..pairs.size { identical(reading(pairs[i]), reading(shifted[i])) } by {
+    a_habit_changes_no_pull(pairs[i], shifted[i], habit)
+  }
+
+  prove identical(pairs.map(reading), shifted.map(reading))
+}
+
+fn least_squares(readings: [Reading]) -> Eye {
+  roofs = Roof.all.map(roof => sums(readings.filter(it => it.kick.setup.roof == roof)))
 
   // The curl's share comes from what's left once each roof's slant has explained all that it can.
   pull_left =
@@ -57,6 +99,35 @@ pub fn Eye.pull(self, kick: Kick) -> F64 {
 // Where the kick looks to this eye as if it comes out. A sideways habit has no part in it.
 pub fn Eye.expected_spot(self, kick: Kick) -> Spot {
   nearest_spot(F64(kick.exit_spot()) - @pull(kick))
+}
+
+// To an eye that overlooks nothing, the kick that looks right is the real one.
+pub proof fn a_perfect_eye_expects_the_real_kick(eye: Eye, kick: Kick) {
+  require eye.slant_missed[Int(kick.setup.roof)] == 0.0, eye.curl_missed == 0.0
+  claim eye.expected_spot(kick) == kick.exit_spot()
+
+  nothing_is_missed(terms(eye, kick))
+}
+
+// An eye that overlooks everything expects the ball straight across from where it went in.
+pub proof fn a_blind_eye_expects_the_short_way(eye: Eye, kick: Kick) {
+  require eye.slant_missed[Int(kick.setup.roof)] == 1.0, eye.curl_missed == 1.0
+  claim (F64(eye.expected_spot(kick)) - kick.point(kick.entry()).x).abs() <= 1.1
+
+  all_is_missed(terms(eye, kick), kick.point(kick.exit()).x, kick.point(kick.entry()).x)
+}
+
+// The final question is about a straight kick, which is slid back by its own roof's share of its
+// run.
+pub proof fn a_straight_kick_is_slid_by_its_share(eye: Eye, kick: Kick) {
+  share = eye.slant_missed[Int(kick.setup.roof)]
+
+  require kick.setup.curl == :straight, share.abs() <= 20.0, eye.curl_missed.abs() <= 100.0
+
+  wanted = F64(kick.exit_spot()) - share * whole_run(kick)
+  claim (F64(eye.expected_spot(kick)) - wanted.clamp(-900.0, 900.0)).abs() <= 1.0
+
+  a_share_is_missed(terms(eye, kick), whole_run(kick))
 }
 
 // The roof whose slant misleads this eye the most, in either direction.

@@ -3,7 +3,7 @@ import json { Json }
 
 import ./kick { Spot }
 import ./pair { Pair, pairs_of }
-import ./round { Round, Turn, shot_count }
+import ./round { Round, Turn, pair_count, shot_count }
 import ./shot { Shot }
 
 // A shot, with its place in the round.
@@ -75,8 +75,24 @@ pub fn Notebook.mark(edit self, cue: Cue, spot: Spot) {
 
 // How far each of the latest round's earlier marks was to the right of its ball.
 pub fn Notebook.misses_before(self, now: Turn) -> List<Int> {
+  // It never tells how the kick that's being played will go.
+  claim result.size == if @rounds.last() is some(round) { min(now, round.marks.size) } else { 0 }
+  claim every turn, miss in result {
+    round = @rounds[@rounds.size - 1]
+    miss == round.marks[turn] - round.shot(turn).exit_spot()
+  }
+
   round = @rounds.last() else return []
   List.filled_by(min(now, round.marks.size), turn => round.shot(turn).miss(round.marks[turn]))
 }
 
-pub fn Notebook.pairs(self) -> List<Pair> { @rounds.flat_map(pairs_of) }
+// Every finished round's pairs are there, once each and in order.
+pub fn Notebook.pairs(self) -> List<Pair> {
+  spec finished = if @cue() is none { @rounds.size } else { @rounds.size - 1 }
+  claim result.size == pair_count * finished
+  claim every i in 0..finished {
+    every turn in 0..pair_count { result[pair_count * i + turn] == pairs_of(@rounds[i])[turn] }
+  }
+
+  @rounds.flat_map(pairs_of)
+}

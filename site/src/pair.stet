@@ -21,17 +21,47 @@ fn Pair.twice_habit(self) -> Int { @miss(false) + @miss(true) }
 fn Pair.twice_pull(self) -> Int { @miss(true) - @miss(false) }
 
 // How far to the right the player aimed, whichever way round the picture was.
-pub fn Pair.habit(self) -> F64 { F64(@twice_habit()) / 2.0 }
+pub fn Pair.habit(self) -> F64 {
+  claim (2.0 * result - F64(@plain_mark + @mirrored_mark)).abs() <= 1e-10
+
+  half(@twice_habit())
+}
 
 // How far the picture pulled the marks back along the wall, toward the short way across the barn.
 // That's to the left before mirroring, where a ball crosses a slanted barn to the right.
-pub fn Pair.pull(self) -> F64 { F64(@twice_pull()) / 2.0 }
+pub fn Pair.pull(self) -> F64 {
+  claim (2.0 * result - F64(2 * @kick.exit_spot() + @mirrored_mark - @plain_mark)).abs() <= 1e-10
+
+  half(@twice_pull())
+}
+
+fn half(doubled: Int) -> F64 {
+  proved require doubled.abs() <= 3600
+  claim (2.0 * result - F64(doubled)).abs() <= 1e-10
+
+  F64(doubled) / 2.0
+}
 
 // Whatever a player's habit and pull are, each is measured exactly, with none of the other in it.
 pub proof fn habit_and_pull_come_apart(pair: Pair, habit: Int, pull: Int) {
   require pair.plain_mark == pair.kick.exit_spot() - pull + habit
   require pair.mirrored_mark == -pair.kick.exit_spot() + pull + habit
   claim pair.twice_habit() == 2 * habit and pair.twice_pull() == 2 * pull
+
+  // These are the two figures that the page uses.
+  claim (pair.habit() - F64(habit)).abs() <= 1e-9 and (pair.pull() - F64(pull)).abs() <= 1e-9
+}
+
+// The second pair has the same kick as the first, with both of its marks moved to the right.
+pub spec fn is_shifted(pair: Pair, shifted: Pair, habit: Int) -> Bool {
+  shifted.kick == pair.kick
+    and shifted.plain_mark == pair.plain_mark + habit
+    and shifted.mirrored_mark == pair.mirrored_mark + habit
+}
+
+pub proof fn a_habit_changes_no_pull(pair: Pair, shifted: Pair, habit: Int) {
+  require is_shifted(pair, shifted, habit)
+  claim identical(shifted.pull(), pair.pull())
 }
 
 // A round counts only once it's over, since until then some kicks have no mirror image.
