@@ -46,7 +46,7 @@ pub fn settings_shared(a: Setup, b: Setup) -> Int {
 
 pub fn Round.new(take openers: List<Shot>) -> Round {
   require is_balanced(openers)
-  claim result.marks.is_empty()
+  claim result.marks.is_empty() and result.openers == openers
 
   Round { openers, marks: [] }
 }
@@ -67,6 +67,16 @@ pub proof fn every_kick_is_played_once_each_way(round: Round, turn: Turn, other:
 
   // A mirror image never comes so soon that its original's answer is fresh in mind.
   claim (twin(turn) - turn).abs() >= 7
+}
+
+// Two kicks that share a setting differ in all the others. This doesn't go by `settings_shared`.
+pub proof fn no_two_settings_go_together(round: Round, turn: Turn, other: Turn) {
+  require other != turn, other != twin(turn)
+
+  (a, b) = (round.shot(turn).kick.setup, round.shot(other).kick.setup)
+  claim if a.slant == b.slant { a.width != b.width and a.roof != b.roof and a.curl != b.curl }
+  claim if a.width == b.width { a.roof != b.roof and a.curl != b.curl }
+  claim if a.roof == b.roof { a.curl != b.curl }
 }
 
 // This is none once the round is over.

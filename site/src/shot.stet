@@ -32,6 +32,18 @@ pub proof fn a_mirror_image_comes_out_opposite(shot: Shot) {
   claim shot.mirror().exit_spot() == -shot.exit_spot()
 }
 
+pub proof fn a_mirror_image_is_the_same_kick(shot: Shot) {
+  claim shot.mirror().kick == shot.kick and shot.mirror().is_mirrored != shot.is_mirrored
+}
+
+// Pointing at the same place in a mirror image misses by just as much, on the other side.
+pub proof fn a_mirrored_aim_gets_the_mirrored_miss(kick: FairKick, point: Point) {
+  (plain, mirrored) = (Shot { kick }, Shot { kick, is_mirrored: true })
+  reflected = Point { x: -point.x, y: point.y }
+  claim mirrored.miss(mirrored.spot_near(point)) == -plain.miss(plain.spot_near(reflected))
+  claim mirrored.is_near_wall(point) == plain.is_near_wall(reflected)
+}
+
 // This gives the limits as a player would, and doesn't take them from the code that applies them.
 pub proof fn every_shot_shows_more_than_it_hides(shot: Shot) {
   kick = shot.kick
