@@ -2,6 +2,7 @@
 import test_tabs { BrowserTab, css }
 
 import ./arc { Point }
+import ./kick { Kick }
 
 pub fn number(tab: BrowserTab, selector: Str, attribute: Str) -> F64 {
   text = tab.attribute(css(selector), attribute) else panic("the attribute is missing")
@@ -26,3 +27,16 @@ fn parse_point(text: Str) -> Point {
 }
 
 pub fn is_near(point: Point, x: F64, y: F64) -> Bool { (point - Point { x, y }).length() <= 1.0 }
+
+// How far a point is from the circle or the line that a kick's numbers describe.
+pub fn distance_from_circle(kick: Kick, point: Point) -> F64 {
+  slant = F64(kick.setup.slant.degrees).to_radians()
+  right = Point { x: slant.cos(), y: slant.sin() }
+  from_ridge = point - Point { x: F64(kick.offset), y: 0.0 }
+  radius = F64(kick.radius)
+  match kick.setup.curl {
+    :left => ((from_ridge + right.scale(radius)).length() - radius).abs()
+    :straight => from_ridge.dot(right).abs()
+    :right => ((from_ridge - right.scale(radius)).length() - radius).abs()
+  }
+}
