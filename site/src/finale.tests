@@ -1,7 +1,9 @@
 import test_tabs { BrowserTab, css, wait }
 
+import ./kick { Kick }
 import ./players { cutting_corners, play_round }
-import ./reading { is_near, number, points, position }
+import ./reading { distance_from_circle, is_near, number, points, position }
+import ./setup { Curl, Setup }
 import ./visits { open_with }
 
 with test_tabs
@@ -110,4 +112,45 @@ test "a player who only has a habit isn't asked to tell two equal kicks apart" {
   tab = open_with([play_round(1, 60, _ => 0.0)])
   expect tab.is_visible("These barns can hardly fool you.") and not tab.is_visible("A is real")
   expect slide(tab, "A") == 0.0 and slide(tab, "B") == 0.0
+}
+
+test "both pictures have the whole of the real path, with the curl that's chosen" {
+  curl = each(Curl.left, :straight, :right)
+  tab = open_finale()
+  tab.click("A is real")
+  tab.click(css(".controls button", text: curl.label))
+
+  setup = Setup { slant: :steep, width: :wide, roof: :crosswise, curl }
+  kick = Kick { setup, heading: 38, radius: 2600, offset: -40, run_up: 1080 }
+  for letter in ["A", "B"] {
+    approach = points(tab, "{figure(letter)} .approach")
+    hidden = points(tab, "{figure(letter)} .hidden")
+    beyond = points(tab, "{figure(letter)} .beyond")
+    expect (approach + hidden + beyond).all(point => distance_from_circle(kick, point) <= 0.1)
+    expect approach[0] == position(tab, "{figure(letter)} g:has(> .farmhand)")
+    expect (approach[24] - approach[0]).length() >= 900.0
+    expect approach[24] == hidden[0] and hidden[0].y == 300.0
+    expect hidden[24] == beyond[0] and beyond[0].y == -300.0
+    expect beyond[24] == position(tab, "{figure(letter)} .far-half .ball")
+  }
+}
+
+test "a player who follows every ball straight on is shown a curl that comes out straight ahead" {
+  tab = open_with([
+    play_round(1, -20, kick => {
+      F64(kick.exit_spot()) - kick.point(kick.entry()).x - cutting_corners(kick, 1.0)
+    }),
+  ])
+  for choice in ["Square", "Right"] { tab.click(css(".controls button", text: choice)) }
+
+  // On a radius of 2600, this ball comes out level with where it went in. It was then heading left,
+  // at an angle whose sine is 300 / 2600, which would have taken it 69.7 cm in 6 m.
+  expect slide(tab, letters(tab).1) == -70.0
+}
+
+test "the question is asked once the two kicks are 15 cm apart" {
+  // These are 12 cm and 18 cm of the 715 cm run.
+  (share, is_asked) = each((0.017, false), (0.025, true))
+  tab = open_with([play_round(1, 0, kick => cutting_corners(kick, share))])
+  expect tab.is_visible("A is real") == is_asked
 }

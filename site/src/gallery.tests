@@ -43,6 +43,8 @@ test "a pair's two misses are drawn where they were, and split into habit and pu
     expect position(tab, "{half} .mark").x - exit.x.round() == miss
     expect number(tab, "{half} .gap", "x1") - number(tab, "{half} .gap", "x2") == miss
     expect number(tab, "{half} .tiles", "height") == 300.0
+    expect position(tab, "{half} .ball") == points(tab, "{half} .beyond")[24]
+    expect tab.count(css("{half} .roof.open")) == 1
   }
 }
 
@@ -56,6 +58,10 @@ test "each pair's words match its picture" {
     expect words.contains("crosswise") == stripes.contains("v")
 
     trail = points(tab, ".pair figure:not(.mirrored) .approach")
+    thumbnail = "[role=tab]:nth-child({place})"
+    expect points(tab, "{thumbnail} .approach") == trail
+    expect tab.attribute(css("{thumbnail} .mirror"), "transform") == "scale(1 1)"
+
     turn = (trail[12] - trail[0]).cross(trail[24] - trail[12])
     expect words.contains("to the right") == (turn > 1000.0)
     expect words.contains("to the left") == (turn < -1000.0)

@@ -42,8 +42,8 @@ test "the bars and dots are drawn to one scale" {
   span = max(highest, 300.0) + 100.0
   for (row, part, attribute, centimeters) in [
     (1, ".bar", "x", 0.0), (1, ".bar", "width", 100.0), (1, ".zero", "x1", 100.0),
-    (1, ".sample:last-child", "cx", 0.0), (2, ".bar", "width", 0.0), (3, ".bar", "x", 100.0),
-    (3, ".bar", "width", 300.0), (3, ".sample:last-child", "cx", 400.0),
+    (1, ".zero", "x2", 100.0), (1, ".sample:last-child", "cx", 0.0), (2, ".bar", "width", 0.0),
+    (3, ".bar", "x", 100.0), (3, ".bar", "width", 300.0), (3, ".sample:last-child", "cx", 400.0),
   ] {
     drawn =
       tab.attribute(css(chart("angle", ".bar-row:nth-of-type({row}) {part}")), attribute) else ""
