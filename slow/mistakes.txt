@@ -1,0 +1,243 @@
+# Mistakes for plant_mistakes.py. A line with = names a file in site/src, and the checks of which
+# one has to catch each of its mistakes: tests to run, a file to prove, or a script in test/. A mistake
+# has a title, the text to take out, and the text to put in.
+
+= picture.stet: picture.tests, gallery.tests, attempt.tests
+A mirror image isn't mirrored
+  - { -1 } else { 1 }
+  + { 1 } else { 1 }
+The barn is turned the wrong way
+  - rotate({shot.kick.tilt()})
+  + rotate({-shot.kick.tilt()})
+The picture is cut off at the bottom
+  - field_height = field_bottom - field_top
+  + field_height = field_bottom - field_top - 400.0
+The pointer is read a meter too low
+  - event.y * scale + field_top
+  + event.y * scale + field_top + 100.0
+The roof covers half of the barn
+  - class="tiles" x={-half_length} y={@top} width={2 * half_length}
+  + class="tiles" x={-half_length} y={@top} width={half_length}
+The roof's shaded slope hangs over the approach
+  - y="0" width={2 * half_length} height={-@top}
+  + y="0" width={2 * half_length} height={@width}
+The ball is drawn on top of the roof
+  -   <rect class="walls"
+  +   children()\n  <rect class="walls"
+Lengthwise stripes cover half of the roof
+  - stripe_gap..width / 2 by
+  + stripe_gap..0 by
+Crosswise stripes stick out past the wall
+  - {-width / 2}v{width}
+  + 0v{width}
+A plain roof has a stripe
+  - :plain => {}
+  + :plain => path.add("M0 0L90 90")
+The hidden stretch is drawn before the ball gets there
+  - from={kick.entry()} to={min(until, kick.exit())}
+  + from={kick.entry()} to={if until > kick.entry() { kick.exit() } else { until }}
+The approach is drawn before the ball gets there
+  - to={min(until, kick.entry())}
+  + to={kick.entry()}
+The trail runs on ahead of the ball
+  - from={kick.exit()} to={until}
+  + from={kick.exit()} to={if until > kick.exit() { until + 200.0 } else { until }}
+The hidden stretch bends
+  - points={kick.arc().points(from, to).map(coordinates)
+  + points={kick.arc().points(from, to).map(point => coordinates(Point { ..point, x: point.x + max(0.0, 100.0 - point.y.abs()) / 4.0 }))
+The ball rolls beside its trail
+  - {coordinates(kick.point(at))}
+  + {coordinates(kick.point(at) + Point { x: 30.0, y: 0.0 })}
+The ball is too big for the roof to hide
+  - r={ball_radius}
+  + r={3.0 * ball_radius}
+The farmhand faces the wrong way
+  - rotate({@facing.round()})
+  + rotate({-@facing.round()})
+Half of the far wall is lit
+  - class="far-wall" x1={-half_length}
+  + class="far-wall" x1={0}
+The ring is on the near wall
+  - translate({spot},{-kick.half_width()})
+  + translate({spot},{kick.half_width()})
+The gap slants across the barn
+  - x2={kick.exit_spot()} y2={@y}
+  + x2={kick.exit_spot()} y2={-@y}
+
+= picture.css: pixels.py
+The roof can be seen through
+  - .roof { transition
+  + .roof { opacity: 0.6; transition
+The roof doesn't lift
+  - opacity: 0.12
+  + opacity: 1
+The stripes can't be seen
+  - .stripes { stroke: #f7dfc4;
+  + .stripes {
+The approach can't be seen
+  - fill: none; stroke: #fffdf5;
+  + fill: none;
+
+= stage.stet: picture.tests, attempt.tests, app.tests
+The roof is open while the player aims
+  - stage is :emerging(_) | :revealed(_)
+  + stage != :approaching
+The ring isn't mirrored
+  - spot={shot.flip(spot)}
+  + spot={spot}
+The gap isn't mirrored
+  - spot={shot.flip(mark)}
+  + spot={mark}
+The ball vanishes once it's out
+  - if stage is :revealed(_) { <Ball kick={@kick} at={ball}/> }
+  +
+The ball stays in sight over the roof
+  - if stage is :revealed(_) { <Ball
+  + if stage != :approaching { <Ball
+A miss to the left is always spot on
+  - verdict(miss.abs())
+  + verdict(max(miss, 0))
+
+= attempt.stet: picture.tests, attempt.tests, app.tests
+The player is asked before the approach is over
+  - shot.kick.entry() + out_of_sight
+  + shot.kick.entry() - out_of_sight
+The ball peeps out from the roof of a steep barn
+  - out_of_sight = 80.0
+  + out_of_sight = 40.0
+A mark is taken during the approach
+  - :aiming => if @aim
+  + :aiming | :approaching => if @aim
+The ball stops at the far wall
+  - await roll_to(shot.kick.rest())
+  +
+The ball is gone in a flash
+  - ball_speed = 0.85
+  + ball_speed = 8.5
+A tab that was hidden skips the approach
+  - min(now - last_frame, 100.0)
+  + (now - last_frame)
+The saved mark is on the wrong side
+  - on.mark(spot)
+  + on.mark(shot.flip(spot))
+
+= finale.stet: finale.tests
+The captions are on the wrong kicks
+  - if version == :real { @shot.exit_spot() }
+  + if version != :real { @shot.exit_spot() }
+The far half is slid the wrong way
+  - translate({@slide},0)
+  + translate({-@slide},0)
+The roofs are off during the question
+  - var are_roofs_off = false
+  + var are_roofs_off = true
+The final ball isn't at the end of its trail
+  - at={@kick.rest()}
+  + at={@kick.exit()}
+The final approach is cut short
+  - from={@kick.start()}
+  + from={@kick.entry() - 300.0}
+The final path under the roof stops halfway
+  - from={@kick.entry()} to={@kick.exit()}
+  + from={@kick.entry()} to={0.0}
+The prediction ignores the chosen curl
+  - live shot = example(@setup)
+  + live shot = example(Setup { ..@setup, curl: :straight })
+The question is asked about the wrong roof
+  - eye.worst_roof()
+  + :plain
+A small illusion is never asked about
+  - least_visible_gap = 15
+  + least_visible_gap = 100
+
+= gallery.stet: gallery.tests
+A pair's mirrored mark isn't mirrored
+  - @shot.flip(pair.mark(is_mirrored))
+  + pair.mark(is_mirrored)
+A pair's roofs are on
+  - is_open={true}
+  + is_open={false}
+A pair's ball is at its start
+  - at={@kick.rest()}
+  + at={@kick.start()}
+A thumbnail is mirrored
+  - pair.shot(false)
+  + pair.shot(true)
+
+= report.stet: report.tests
+A bar starts at its end
+  - min(@zero, @end)
+  + @end
+The zero line leans
+  - x2={percent(@zero)}
+  + x2={percent(@end)}
+Every dot is at the mean
+  - scale.percent(pull)
+  + @end + 0.0 * pull
+The chart of widths shows the angles
+  - bars={findings.by_width}
+  + bars={findings.by_slant}
+
+= arc.stet: arc.stet
+Rule: the ball never moves
+  - ahead = progress / (1.0 + half_turn * half_turn)
+  + ahead = 0.0 * progress
+Rule: a stretch has no points
+  - List.filled_by(steps + 1,
+  + List.filled_by(0 * steps,
+
+= kick.stet: kick.stet
+Rule: the ball goes straight on under the roof
+  -   @arc().at(progress)
+  +   if progress > 0.0 { Arc { ..@arc(), curvature: 0.0 }.at(progress) } else { @arc().at(progress) }
+Rule: a kick curls the wrong way
+  - curvature = F64(@setup.curl.sign)
+  + curvature = F64(-@setup.curl.sign)
+Rule: the approach ends under the roof
+  -   @crossing(@half_width())
+  +   @crossing(150.0)
+
+= fairness.stet: fairness.stet
+Rule: an approach may start off the field
+  - point.y > kick.half_width() and is_on_field(kick.on_field(point))
+  + point.y > kick.half_width()
+Rule: a curl needn't bow enough
+  - least_bow = 2.0 * ball_radius
+  + least_bow = ball_radius
+
+= notebook.stet: notebook.stet
+Rule: no mark is ever taken
+  - if @cue() == cue { @rounds[
+  + if @cue() == cue and cue.turn < 0 { @rounds[
+Rule: a new method takes a round back
+  - pub fn Notebook.cue(self)
+  + pub fn Notebook.undo(edit self) { _ = @rounds.pop() }\n\npub fn Notebook.cue(self)
+
+= pair.stet: pair.stet
+Rule: the pull has the habit in it
+  - half(@twice_pull())
+  + half(2 * @miss(true))
+
+= eye.stet: eye.stet
+Rule: the fit is given the habit too
+  - pull: pair.pull() }
+  + pull: pair.pull() + pair.habit() }
+Rule: the kick that looks right is slid the wrong way
+  - F64(kick.exit_spot()) - @pull(kick)
+  + F64(kick.exit_spot()) + @pull(kick)
+
+= app.stet: app.stet
+Rule: the marks are erased after a no
+  - if await dialog.confirm(
+  + if not await dialog.confirm(
+
+= game.stet: app.stet, app.tests
+Rule: a new round begins in a blank notebook
+  - it => it.begin(round)
+  + it => { it = Notebook(); it.begin(round) }
+Rule: moving on writes to storage
+  - pub fn move_on() { @answered = none }
+  + pub fn move_on() { @answered = none; _ = Storage.set(:local, storage_key, none) }
+Rule: a mark is saved over another tab's newer ones
+  - @saved.change(it => it.mark(cue, spot))
+  + var stale = copy @notebook\n  stale.mark(cue, spot)\n  @saved.set(stale)
