@@ -73,8 +73,6 @@ pub proof fn a_habit_changes_no_eye(pairs: [Pair], shifted: [Pair], habit: Int) 
   prove every i in 0..pairs.size { identical(reading(pairs[i]), reading(shifted[i])) } by {
     a_habit_changes_no_pull(pairs[i], shifted[i], habit)
   }
-
-  prove identical(pairs.map(reading), shifted.map(reading))
 }
 
 fn least_squares(readings: [Reading]) -> Eye {

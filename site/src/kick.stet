@@ -67,14 +67,15 @@ spec fn is_arc_of(kick: Kick, arc: Arc) -> Bool {
 }
 
 pub fn Kick.arc(self) -> Arc {
-  claim is_arc_of(self, result) and is_gentle(result)
+  claim is_arc_of(self, result)
+  claim is_gentle(result) by { a_kicks_arc_is_gentle(self, result) }
   claim never panics
 
   proof slants_are_as_written(self)
   slant = F64(@setup.slant.degrees).to_radians()
   curvature = F64(@setup.curl.sign) / F64(@radius)
   prove (slant.sin() * slant.sin() + slant.cos() * slant.cos() - 1.0).abs() <= 1e-14
-  prove curvature.abs() <= 0.001
+  proof curvature_is_one_over_radius(@setup.curl.sign, @radius)
   Arc { anchor_x: F64(@offset), sine: slant.sin(), cosine: slant.cos(), curvature }
 }
 
@@ -94,7 +95,7 @@ pub fn Kick.half_width(self) -> F64 {
 // The ball passes these four places in turn. It's kicked, goes in at the near wall, comes out at
 // the far one, and stops.
 pub fn Kick.start(self) -> Progress {
-  claim -1900.0 <= result < @entry()
+  claim -1900.0 <= result < @entry() and (@entry() - result - F64(@run_up)).abs() <= 1e-6
 
   @entry() - F64(@run_up)
 }
@@ -112,7 +113,7 @@ pub fn Kick.exit(self) -> Progress {
 }
 
 pub fn Kick.rest(self) -> Progress {
-  claim @exit() < result <= 1200.0
+  claim result <= 1200.0 and (result - @exit() - 560.0).abs() <= 1e-6
 
   @exit() + run_out
 }
@@ -128,7 +129,6 @@ fn Kick.crossing(self, y: F64) -> Progress {
   claim if y > 0.0 { -600.0 <= result <= -100.0 } else { 100.0 <= result <= 600.0 }
   claim never panics
 
-  prove @arc().anchor_x.abs() <= 150.0
   proof meets_the_wall(@arc(), y)
   @arc().crossing(y) else panic("no curl is tight enough to miss a wall")
 }

@@ -27,10 +27,6 @@ proof fn close_products(run: F64, rise: F64, width: F64, drift: F64, other: F64)
   require 0.0 <= width <= 600.0, drift.abs() <= 2.0, (other - drift).abs() <= 1e-9
   require (rise - width).abs() <= 1e-5, (run - rise * drift).abs() <= 1e-6
   claim (run - width * other).abs() <= 0.001
-
-  prove rise.abs() <= 601.0 and other.abs() <= 3.0 and run.abs() <= 1300.0
-  prove (rise * drift - width * drift).abs() <= 1e-4
-  prove (width * other - width * drift).abs() <= 1e-4
 }
 
 // The numbers that an expected spot is worked out from.

@@ -20,6 +20,21 @@ proof fn slants_are_as_written(kick: Kick) {
   prove is_direction_of(50, Point { x: 0.766044443118978, y: -0.6427876096865394 })
 }
 
+proof fn curvature_is_one_over_radius(sign: Int, radius: Radius) {
+  require -1 <= sign <= 1
+
+  curvature = F64(sign) / F64(radius)
+  claim curvature.abs() <= 0.00042 and (curvature * F64(radius) - F64(sign)).abs() <= 1e-15
+}
+
+proof fn a_kicks_arc_is_gentle(kick: Kick, arc: Arc) {
+  require is_arc_of(kick, arc)
+  claim is_gentle(arc) by { cases kick.setup.slant }
+
+  prove (arc.curvature * F64(kick.radius)).abs() <= 1.001
+  prove arc.curvature.abs() <= 0.00042
+}
+
 proof fn root_is_near(square: F64, radius: F64) {
   require 2400.0 <= radius <= 3600.0, (square - radius * radius).abs() <= 0.1
   claim (square.sqrt() - radius).abs() <= 0.001
@@ -36,8 +51,6 @@ proof fn stray_times_diameter(curvature: F64, to_center: F64, square: F64, right
 
   (strayed, rounded) = (curvature * square / 2.0 - right, curvature * to_center - 1.0)
   prove (to_center * strayed).abs() <= 0.004 and (square * rounded).abs() <= 1e-5
-  prove (square - 2.0 * to_center * right - 2.0 * (to_center * strayed) + square * rounded).abs()
-    <= 1e-5
 }
 
 proof fn square_from_center(x: F64, y: F64, forward: Point, to_center: F64, right: F64) {
@@ -128,9 +141,4 @@ proof fn rotates_smoothly(turn: Point, a: Point, b: Point) {
   require a.x.abs() <= 1e4, a.y.abs() <= 1e4, (a.x - b.x).abs() <= 56.0, (a.y - b.y).abs() <= 56.0
   claim (a.rotate(turn).x - b.rotate(turn).x).abs() <= 113.0
   claim (a.rotate(turn).y - b.rotate(turn).y).abs() <= 113.0
-
-  (x, y) = (a.x - b.x, a.y - b.y)
-  prove b.x.abs() <= 2e4 and b.y.abs() <= 2e4
-  prove (a.rotate(turn).x - b.rotate(turn).x - (x * turn.x - y * turn.y)).abs() <= 1e-6
-  prove (a.rotate(turn).y - b.rotate(turn).y - (x * turn.y + y * turn.x)).abs() <= 1e-6
 }
