@@ -1,0 +1,91 @@
+"""Drives a real Chromium, for what a page test can't do. The scripts beside this one import it."""
+import contextlib
+import functools
+import http.server
+import json
+import os
+import shutil
+import signal
+import subprocess
+import threading
+import time
+
+
+class QuietHandler(http.server.SimpleHTTPRequestHandler):
+    def log_message(self, *_):
+        pass
+
+
+def serve_site():
+    """Serves the built site until the script ends, and returns its address."""
+    handler = functools.partial(QuietHandler, directory=os.environ["SITE"])
+    server = http.server.ThreadingHTTPServer(("127.0.0.1", 0), handler)
+    threading.Thread(target=server.serve_forever, daemon=True).start()
+    return f"http://127.0.0.1:{server.server_port}/"
+
+
+class Tab:
+    def __init__(self, browser):
+        self.browser, self.session, self.calls, self.unread = browser, {}, 0, b""
+        target = self.call("Target.createTarget", url="about:blank")["targetId"]
+        self.session = self.call("Target.attachToTarget", targetId=target, flatten=True)
+
+    def call(self, method, **params):
+        """Makes one call of the DevTools protocol, and skips the events that come meanwhile."""
+        self.calls += 1
+        message = {"id": self.calls, "method": method, "params": params, **self.session}
+        self.browser.stdin.write(json.dumps(message).encode() + b"\0")
+        while True:
+            while b"\0" not in self.unread:
+                more = self.browser.stdout.read(65536)
+                assert more, "Chromium has gone"
+                self.unread += more
+            text, self.unread = self.unread.split(b"\0", 1)
+            reply = json.loads(text)
+            if reply.get("id") == self.calls:
+                assert "result" in reply, reply
+                return reply["result"]
+
+    def evaluate(self, script):
+        reply = self.call("Runtime.evaluate", expression=script, returnByValue=True)
+        return reply["result"].get("value")
+
+    def text(self):
+        return self.evaluate("document.body?.innerText") or ""
+
+    def wait_for(self, words):
+        deadline = time.monotonic() + 20
+        while words not in self.text():
+            assert time.monotonic() < deadline, f"failed: {words!r} isn't in\n{self.text()}"
+            time.sleep(0.05)
+
+    def press(self, key):
+        for kind in ("keyDown", "keyUp"):
+            self.call("Input.dispatchKeyEvent", type=kind, key=key)
+
+    def click(self, label):
+        self.evaluate(
+            f"[...document.querySelectorAll('button')].find(it => it.innerText == {label!r}).click()"
+        )
+
+
+@contextlib.contextmanager
+def open_tab(address, profile):
+    """Starts a browser with its data in the folder `profile`, and kills it afterward."""
+    program = os.environ.get("CHROME_PATH") or shutil.which("chromium") or "google-chrome"
+
+    # Chromium takes its calls on descriptor 3, and replies on 4.
+    browser = subprocess.Popen(
+        ["sh", "-c", 'exec "$@" 3<&0 4>&1 >/dev/null', "sh", program, "--headless", "--no-sandbox",
+         "--disable-background-networking", "--remote-debugging-pipe", "--window-size=1280,900",
+         f"--user-data-dir={profile}"],
+        stdin=subprocess.PIPE, stdout=subprocess.PIPE, stderr=subprocess.DEVNULL, bufsize=0,
+        start_new_session=True,
+    )
+    try:
+        tab = Tab(browser)
+        tab.call("Page.navigate", url=address)
+        yield tab
+    finally:
+        os.killpg(browser.pid, signal.SIGKILL)
+        browser.wait()
