@@ -1,4 +1,4 @@
-import test_tabs { BrowserTab, css, open_tab, wait }
+import test_tabs { BrowserTab, css, open_blank_tab, open_tab, wait }
 
 import ./deal { deal }
 import ./players { cutting_corners, play_round }
@@ -119,7 +119,7 @@ test "two tabs share one round, and a kick takes only the first mark" {
 
 // Saves these rounds as another tab would, a moment before this one could hear of it.
 fn save_unheard(tab: BrowserTab, rounds: [Round]) {
-  tab.store(:local, storage_key, save_of(rounds), is_heard: false)
+  tab.store(:unsent, storage_key, save_of(rounds), is_heard: false)
 }
 
 test "a late mark doesn't undo what another tab has just played or erased" {
@@ -188,7 +188,7 @@ test "the game goes on when nothing can be saved" {
 
 test "a damaged save gives a fresh start" {
   tab = open_with([deal(1)])
-  tab.store(:local, storage_key, `{"rounds":[{"openers":[],"marks":[]}]}`)
+  tab.store(:unsent, storage_key, `{"rounds":[{"openers":[],"marks":[]}]}`)
   tab.reload()
   expect tab.is_visible("Warm-up")
 }
@@ -196,13 +196,13 @@ test "a damaged save gives a fresh start" {
 test "a save with an abandoned round gives a fresh start, and its text is set aside" {
   abandoned = save_of([deal(1), play_round(2, 0, _ => 0.0)])
   tab = open_with([])
-  tab.store(:local, storage_key, abandoned)
+  tab.store(:unsent, storage_key, abandoned)
   tab.reload()
   expect tab.is_visible("Warm-up")
 
   mark_right_of_middle(tab)
   tab.click("Play 18 kicks")
-  expect saved_rounds(tab).size == 1 and tab.stored(:local, "{storage_key}.unread") == abandoned
+  expect saved_rounds(tab).size == 1 and tab.stored(:unsent, "{storage_key}.unread") == abandoned
 }
 
 test "starting over also erases the marks that were set aside" {
@@ -211,13 +211,42 @@ test "starting over also erases the marks that were set aside" {
   tab.click("Play 18 kicks")
 
   // The slot sets aside a save that had a field which it doesn't know, too.
-  tab.store(:local, storage_key, save_of([deal(1)]).replace(`{"rounds"`, `{"newer":1,"rounds"`))
+  tab.store(:unsent, storage_key, save_of([deal(1)]).replace(`{"rounds"`, `{"newer":1,"rounds"`))
   mark_right_of_middle(tab)
-  expect tab.stored_keys(:local).size == 3
+  expect tab.stored_keys(:unsent).size == 3
 
   tab.click("Start over")
   tab.click("Erase")
-  expect tab.stored_keys(:local) == [storage_key] and saved_rounds(tab).is_empty()
+  expect tab.stored_keys(:unsent) == [storage_key] and saved_rounds(tab).is_empty()
+}
+
+// Opens the page on a save from a version that kept it in `:local`.
+fn open_inherited(rounds: [Round]) -> BrowserTab {
+  tab = open_blank_tab()
+  tab.store(:local, storage_key, save_of(rounds))
+  tab.visit("/")
+  tab
+}
+
+test "a game that an earlier version saved goes on from where it was" {
+  finished = play_round(1, 0, _ => 0.0)
+  var begun = deal(2)
+  begun.mark(0, 7)
+
+  tab = open_inherited([finished, begun])
+  mark_right_of_middle(tab)
+  tab.reload()
+  begun.mark(1, 50)
+  expect heading(tab) == "Kick 3 of 18" and saved_rounds(tab) == [finished, begun]
+}
+
+test "starting over erases all that an earlier version saved" {
+  tab = open_inherited([deal(1)])
+  for suffix in ["unread", "replaced"] { tab.store(:local, "{storage_key}.{suffix}", "marks") }
+  tab.click("Start over")
+  tab.click("Erase")
+  tab.reload()
+  expect tab.is_visible("Warm-up") and tab.stored_keys(:local).is_empty()
 }
 
 // A person's double click is slow enough for the page to change between the two.

@@ -1,4 +1,5 @@
 // The page's state.
+import page { StorageArea }
 import storage
 
 import ./deal { deal }
@@ -7,7 +8,12 @@ import ./notebook { Cue, Notebook }
 
 const storage_key = "barn-notebook"
 
-live saved = storage.slot(storage_key, Notebook(), on.outside_change: move_on())
+// Earlier versions saved in `:local`, and their notebook stands in until this one has saved.
+live inherited = storage.slot(storage_key, Notebook(), on.outside_change: move_on())
+
+// This is the one area in which a save outlasts a killed browser.
+live saved =
+  storage.slot(storage_key, @inherited.value, area: :unsent, on.outside_change: move_on())
 
 // A mark is saved as soon as it's made, so that a reload can't take it back. Its shot stays on the
 // screen until the player moves on.
@@ -31,7 +37,10 @@ pub fn move_on() { @answered = none }
 pub fn forget_player() {
   @answered = none
   @saved.set(Notebook())
+  _ = Storage.set(:local, storage_key, none)
 
-  // The slot keeps a copy of a save that it couldn't read in full, and that has marks in it too.
-  for suffix in ["unread", "replaced"] { _ = Storage.set(:local, "{storage_key}.{suffix}", none) }
+  // A slot keeps a copy of a save that it couldn't read in full, and that has marks in it too.
+  for area in [StorageArea.unsent, :local] {
+    for suffix in ["unread", "replaced"] { _ = Storage.set(area, "{storage_key}.{suffix}", none) }
+  }
 }

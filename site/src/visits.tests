@@ -13,11 +13,14 @@ pub fn save_of(rounds: [Round]) -> Text { "\{\"rounds\":{json.encode(rounds)}}" 
 pub fn open_with(rounds: [Round]) -> BrowserTab {
   tab = open_blank_tab()
   tab.set_frame_rate(10)
-  tab.store(:local, storage_key, save_of(rounds))
+
+  // A test can reach this area only once the page is open.
   tab.visit("/")
+  tab.store(:unsent, storage_key, save_of(rounds), is_heard: false)
+  tab.reload()
   tab
 }
 
 pub fn saved_rounds(tab: BrowserTab) -> List<Round> {
-  json.decode<Notebook>(tab.stored(:local, storage_key) else return []).rounds
+  json.decode<Notebook>(tab.stored(:unsent, storage_key) else return []).rounds
 }
