@@ -151,3 +151,26 @@ test "with reduced motion, the whole approach appears at once" {
   wait(600ms)
   expect status(tab) == ["Where will it come out?"]
 }
+
+// The window is that of a small phone with its toolbars, where the button is below the fold.
+fn open_on_phone() -> BrowserTab {
+  tab = open_blank_tab()
+  tab.add_touch_screen()
+  tab.resize(375, 553)
+  tab.visit("/")
+  wait(3s)
+  tab
+}
+
+test "scrolling down to the button doesn't move the ring" {
+  tab = open_on_phone()
+  tab.finger_down(css(".field"), 248.0, -359.0)
+  tab.finger_up()
+
+  tab.finger_down(css(".field"), -600.0, 1200.0)
+  tab.finger_move(css(".field"), -600.0, 0.0)
+  tab.finger_up()
+  tab.tap("Let it out")
+  wait(3s)
+  expect status(tab)[0] == "Spot on!"
+}
