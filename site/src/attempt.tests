@@ -174,3 +174,65 @@ test "scrolling down to the button doesn't move the ring" {
   wait(3s)
   expect status(tab)[0] == "Spot on!"
 }
+
+// These are the ways to place a ring that then waits for the button.
+type Placing = keys | tap | drag
+
+// Nobody means to aim by any of these.
+type Detour = scroll | pinch | interrupted_touch | mouse_passes | stray_click
+
+fn place_ring(tab: BrowserTab, placing: Placing) {
+  match placing {
+    :keys => for _ in 0..6 { tab.press("shift+right") }
+    :tap => {
+      tab.finger_down(css(".field"), 248.0, -359.0)
+      tab.finger_up()
+    }
+    :drag => {
+      tab.finger_down(css(".field"), -400.0, 0.0)
+      tab.finger_move(css(".field"), 311.0, -66.0)
+      tab.finger_up()
+    }
+  }
+}
+
+fn take_detour(tab: BrowserTab, detour: Detour) {
+  match detour {
+    :scroll => {
+      tab.finger_down(css(".field"), -600.0, 1200.0)
+      tab.finger_move(css(".field"), -600.0, 0.0)
+      tab.finger_up()
+    }
+    :pinch => {
+      tab.finger_down(css(".field"), -300.0, -300.0)
+      tab.finger_down(css(".field"), 500.0, -300.0, finger: 2)
+      tab.finger_move(css(".field"), 1200.0, -300.0, finger: 2)
+      tab.finger_up()
+      tab.finger_up(finger: 2)
+    }
+    :interrupted_touch => {
+      tab.finger_down(css(".field"), -600.0, -200.0)
+      tab.cancel_touch()
+    }
+    :mouse_passes => {
+      tab.point_at(css(".field"), -600.0, -200.0)
+      tab.hover(css("h1"))
+    }
+    :stray_click => click_at(tab, 900.0, 1200.0)
+  }
+}
+
+test "however the ring was placed, it's the mark until the player aims again" {
+  set_time_limit(120s)
+  tab = open_on_phone()
+  place_ring(tab, Placing.all[each(0..3)])
+  placed = position(tab, ".mark")
+  expect placed.x.is_near(310.0, 15.0)
+
+  take_detour(tab, Detour.all[each(0..5)])
+  expect status(tab) == ["Where will it come out?"] and position(tab, ".mark") == placed
+
+  tab.click("Let it out")
+  wait(3s)
+  expect number(tab, ".gap", "x1") == placed.x
+}
