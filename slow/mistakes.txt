@@ -106,8 +106,8 @@ The ball peeps out from the roof of a steep barn
   - out_of_sight = 80.0
   + out_of_sight = 40.0
 A mark is taken during the approach
-  - :aiming => if @aim
-  + :aiming | :approaching => if @aim
+  - :aiming => if @ring
+  + :aiming | :approaching => if @ring
 The ball stops at the far wall
   - await roll_to(shot.kick.rest())
   +
@@ -117,6 +117,12 @@ The ball is gone in a flash
 A tab that was hidden skips the approach
   - min(now - last_frame, 100.0)
   + (now - last_frame)
+A scroll places the ring
+  - on.pointercancel={@aim.cancel_touch()}
+  + on.pointercancel={@aim.lift()}
+A click on the grass lets the ball out
+  - and not is_stray
+  + and (is_stray or true)
 The saved mark is on the wrong side
   - on.mark(spot)
   + on.mark(shot.flip(spot))

@@ -1,6 +1,7 @@
 // One shot, played from the kick to the reveal.
+import ./aim { Aim }
 import ./arc { Progress }
-import ./kick { Spot, ball_radius, half_length, nearest_spot }
+import ./kick { Spot, ball_radius, half_length }
 import ./picture { point_under }
 import ./shot { Shot }
 import ./stage { Prompt, Scene, Stage }
@@ -14,9 +15,10 @@ const out_of_sight = 80.0  // The ball waits this far past the near wall, which 
 pub view Attempt(shot: Shot, next_label: Str, children: view(), on.mark: Spot, on.next) {
   var stage = Stage.approaching
   var ball: Progress = shot.kick.start()
-  var aim: Spot? = none
+  var aim = Aim()
   var was_pressed_by_mouse = false
 
+  live ring = @aim.ring()
   live mark: Spot? = match @stage {
     :emerging(spot) | :revealed(spot) => spot
     else => none
@@ -68,29 +70,44 @@ pub view Attempt(shot: Shot, next_label: Str, children: view(), on.mark: Spot, o
   // No mark is taken until the whole approach has been seen.
   fn go_on() {
     match @stage {
-      :aiming => if @aim is some(spot) { emerge(spot) }
+      :aiming => if @ring is some(spot) { emerge(spot) }
       :revealed(_) => on.next()
       else => {}
     }
   }
 
-  // A mouse only aims from near the wall, so a stray click marks nothing. A finger can aim from
-  // anywhere, so that it needn't cover the ring.
-  fn aim_at(event: PointerEvent) {
+  // A mouse only aims from near the wall. A finger can aim from anywhere, so that it needn't cover
+  // the ring.
+  fn move_pointer(event: PointerEvent) {
     point = point_under(event)
-    @aim = if is_mouse(event) and not shot.is_near_wall(point) {
-      none
+    if is_mouse(event) {
+      @aim.hover(if shot.is_near_wall(point) { shot.spot_near(point) } else { none })
     } else {
-      shot.spot_near(point)
+      @aim.drag(shot.spot_near(point))
     }
+  }
+
+  fn press_pointer(event: PointerEvent) {
+    @was_pressed_by_mouse = is_mouse(event)
+    if is_mouse(event) {
+      move_pointer(event)
+    } else {
+      @aim.touch(shot.spot_near(point_under(event)))
+    }
+  }
+
+  // A stray click marks nothing, even if a ring has been placed.
+  fn click_field() {
+    is_stray = @stage == :aiming and @aim.hovered is none
+    if @was_pressed_by_mouse and not is_stray { go_on() }
   }
 
   fn press_key(event: KeyEvent) {
     if event.ctrl or event.alt or event.meta { return }
     step = if event.shift { 50 } else { 5 }
     match event.key {
-      "ArrowLeft" => @aim = nearest_spot(F64((@aim else 0) - step))
-      "ArrowRight" => @aim = nearest_spot(F64((@aim else 0) + step))
+      "ArrowLeft" => @aim.nudge(-step)
+      "ArrowRight" => @aim.nudge(step)
       "Enter" | " " => if not event.repeat { go_on() }
       else => return
     }
@@ -103,30 +120,29 @@ pub view Attempt(shot: Shot, next_label: Str, children: view(), on.mark: Spot, o
     <div
       id="wall"
       class="stage"
-      class.aiming={@stage == :aiming and @aim is not none}
+      class.aiming={@stage == :aiming and @ring is not none}
       role="slider"
       tabindex="0"
       autofocus
       aria-label="Your mark on the far wall"
       aria-valuemin={-half_length}
       aria-valuemax={half_length}
-      aria-valuenow={@mark else @aim else 0}
+      aria-valuenow={@mark else @ring else 0}
       on.keydown={press_key(event)}
-      on.pointerdown={
-        @was_pressed_by_mouse = is_mouse(event)
-        aim_at(event)
-      }
-      on.pointermove={aim_at(event)}
-      on.pointerleave={if is_mouse(event) { @aim = none }}
-      on.click={if @was_pressed_by_mouse { go_on() }}
+      on.pointerdown={press_pointer(event)}
+      on.pointermove={move_pointer(event)}
+      on.pointerup={@aim.lift()}
+      on.pointercancel={@aim.cancel_touch()}
+      on.pointerleave={if is_mouse(event) { @aim.hover(none) }}
+      on.click={click_field()}
     >
-      <Scene shot={shot} stage={@stage} ball={@ball} ring={@mark else @aim}/>
+      <Scene shot={shot} stage={@stage} ball={@ball} ring={@mark else @ring}/>
     </div>
     <div class="prompt">
       <Prompt shot={shot} stage={@stage}/>
       <button
         class="primary"
-        disabled={not (@stage is :revealed(_) or (@stage == :aiming and @aim is not none))}
+        disabled={not (@stage is :revealed(_) or (@stage == :aiming and @ring is not none))}
         on.click={go_on()}
       >
         if @stage is :revealed(_) { {next_label} } else { "Let it out" }

@@ -157,6 +157,7 @@ fn open_on_phone() -> BrowserTab {
   tab = open_blank_tab()
   tab.add_touch_screen()
   tab.resize(375, 553)
+  tab.set_frame_rate(10)
   tab.visit("/")
   wait(3s)
   tab
