@@ -82,6 +82,17 @@ test "a player who follows every ball straight on has allowed for none of the cu
   expect figure(tab, 2)[0] == "0%"
 }
 
+test "a player who only overlooks the curl isn't told that the walls pull them" {
+  tab = open_with([
+    play_round(7, 0, kick => {
+      F64(kick.exit_spot()) - kick.point(kick.entry()).x - cutting_corners(kick, 1.0)
+    }),
+  ])
+  expect tab.is_visible("These barns can hardly fool you.")
+  expect figure(tab, 1) == ["0 cm", "in either direction"]
+  expect rows(tab, "width") == ["3 m", "0 cm", "4.5 m", "0 cm", "6 m", "0 cm"]
+}
+
 test "a second round adds to the first" {
   tab = open_with([play_round(1, 10, _ => -20.0), play_round(2, 30, _ => -60.0)])
   expect figure(tab, 1) == ["40 cm", "toward the long way across"]
