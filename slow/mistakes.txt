@@ -184,6 +184,11 @@ The chart of widths shows the angles
   - bars={findings.by_width}
   + bars={findings.by_slant}
 
+= findings.stet: findings.tests
+Curl and stripes are blamed on the walls
+  - eye.evened_pull(pair)
+  + pair.pull() + 0.0 * eye.curl_missed
+
 = arc.stet: arc.stet
 Rule: the ball never moves
   - ahead = progress / (1.0 + half_turn * half_turn)

@@ -5,7 +5,7 @@
 import ./arc { Arc, Progress, is_gentle }
 import ./kick { Kick, Spot, nearest_spot }
 import ./pair { Pair, a_habit_changes_no_pull, is_shifted }
-import ./setup { Roof }
+import ./setup { Roof, Setup }
 
 part proofs/eye
 
@@ -92,6 +92,15 @@ fn least_squares(readings: [Reading]) -> Eye {
 // How far this eye is pulled the short way across, on any kick.
 pub fn Eye.pull(self, kick: Kick) -> F64 {
   @slant_missed[Int(kick.setup.roof)] * slant_run(kick) + @curl_missed * curl_run(kick)
+}
+
+// The pull that a pair would have had with a straight kick under an average roof, at the same angle
+// and width. Whatever the shares don't explain is left in it.
+pub fn Eye.evened_pull(self, pair: Pair) -> F64 {
+  kick = pair.kick
+  straight_pulls =
+    Roof.all.map(roof => @pull(Kick { ..kick, setup: Setup { ..kick.setup, roof, curl: :straight } }))
+  pair.pull() - @pull(kick) + straight_pulls.sum() / F64(straight_pulls.size)
 }
 
 // Where the kick looks to this eye as if it comes out. A sideways habit has no part in it.

@@ -23,7 +23,7 @@ pub data Findings {
 pub fn Findings.new(pairs: [Pair], eye: Eye) -> Findings {
   misses = pairs.flat_map(pair => [pair.miss(false).abs(), pair.miss(true).abs()])
   by_slant = Slant.all.map(
-    slant => measured(slant.label, pairs.filter(pair => pair.kick.setup.slant == slant))
+    slant => measured(slant.label, pairs.filter(pair => pair.kick.setup.slant == slant), eye)
   )
   Findings {
     steep_pull: by_slant[Int(Slant.steep)].pull,
@@ -33,14 +33,16 @@ pub fn Findings.new(pairs: [Pair], eye: Eye) -> Findings {
     spot_on_count: misses.count(miss => verdict(miss) == :spot_on),
     by_slant,
     by_width: Width.all.map(
-      width => measured(width.label, pairs.filter(pair => pair.kick.setup.width == width))
+      width => measured(width.label, pairs.filter(pair => pair.kick.setup.width == width), eye)
     ),
     by_roof: Roof.all.map(roof => estimated(roof, eye)),
   }
 }
 
-fn measured(label: Str, pairs: [Pair]) -> Bar {
-  samples = pairs.map(pair => pair.pull())
+// Curl and stripes do more at a wide or steep barn, so they don't cancel out of a plain mean, even
+// though each angle and width meets each of them once.
+fn measured(label: Str, pairs: [Pair], eye: Eye) -> Bar {
+  samples = pairs.map(pair => eye.evened_pull(pair))
   Bar { label, pull: mean(samples), samples }
 }
 

@@ -38,7 +38,8 @@ pub view Report(findings: Findings, kick_count: Int) {
     </dl>
     <div class="charts">
       <Chart title="Pull by angle" bars={findings.by_slant} scale={@scale}>
-        "Each dot is a kick and its mirror image. A square barn has no shorter way, so it's your baseline."
+        "Each dot is a kick and its mirror image, with curl and stripes evened out. "
+        "A square barn has no shorter way, so it's your baseline."
       </Chart>
       <Chart title="Pull by width" bars={findings.by_width} scale={@scale}>
         "These are the same dots, sorted by how far it is from wall to wall."

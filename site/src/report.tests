@@ -21,29 +21,46 @@ fn figure(tab: BrowserTab, place: Int) -> List<Text> {
   tab.texts(css(".figures > :nth-child({place}) dd"))
 }
 
-test "the figures and the means are those of the marks" {
+test "the habit and the misses are those of the marks" {
   tab = open_with([play_round(1, -15, stepped)])
-  expect figure(tab, 1) == ["90 cm", "toward the short way across"]
   expect figure(tab, 3)[0] == "15 cm left"
 
   // The pulls are -20, -10, 30, 30, 40, 80, 70, 80 and 120. A pair's two misses add up to twice its
   // pull, or to 30 for the pull of -10, which makes 970 in all. Four misses are within 24 cm.
   expect figure(tab, 4) == ["54 cm", "with 4 of 18 spot on"]
-  expect rows(tab, "angle") == ["Square", "0 cm", "25°", "50 cm", "50°", "90 cm"]
-  expect rows(tab, "width") == ["3 m", "27 cm", "4.5 m", "37 cm", "6 m", "77 cm"]
+}
+
+// No share explains a pull on a straight kick at a square barn. In round 1, that barn is 3 m wide.
+fn square_on(kick: Kick, pull: F64) -> F64 {
+  if kick.setup.slant == :square and kick.setup.curl == :straight { pull } else { 0.0 }
+}
+
+test "the bars for angle and width have what the shares explain, and what they don't" {
+  tab = open_with([play_round(1, -15, kick => cutting_corners(kick, 0.2) + square_on(kick, 60.0))])
+
+  // A fifth of 450 × tan 25° is 42, and at 50° it's 107. The widths get 33, 50 and 66. A third of
+  // the 60 cm goes to each of that pair's bars.
+  expect figure(tab, 1) == ["107 cm", "toward the short way across"]
+  expect rows(tab, "angle") == ["Square", "20 cm", "25°", "42 cm", "50°", "107 cm"]
+  expect rows(tab, "width") == ["3 m", "53 cm", "4.5 m", "50 cm", "6 m", "66 cm"]
 }
 
 test "the bars and dots are drawn to one scale" {
-  tab = open_with([play_round(1, 0, kick => [-100.0, 0.0, 300.0][Int(kick.setup.slant)])])
+  shares = [0.2, 0.4, 0.6]
+  tab = open_with([
+    play_round(
+      1,
+      0,
+      kick => cutting_corners(kick, shares[Int(kick.setup.roof)]) + square_on(kick, -300.0),
+    ),
+  ])
 
-  // The roofs' estimates reach further than any pull that was measured.
-  highest =
-    rows(tab, "stripes").filter_map(text => text.replace(" cm", "").to_float()).max() else 0.0
-  span = max(highest, 300.0) + 100.0
+  // The scale runs from the dot at -300 to the last roof's estimate, which is 0.6 × 715 = 429.
+  span = 729.0
   for (row, part, attribute, centimeters) in [
-    (1, ".bar", "x", 0.0), (1, ".bar", "width", 100.0), (1, ".zero", "x1", 100.0),
-    (1, ".zero", "x2", 100.0), (1, ".sample:last-child", "cx", 0.0), (2, ".bar", "width", 0.0),
-    (3, ".bar", "x", 100.0), (3, ".bar", "width", 300.0), (3, ".sample:last-child", "cx", 400.0),
+    (1, ".bar", "x", 200.0), (1, ".bar", "width", 100.0), (1, ".zero", "x1", 300.0),
+    (1, ".zero", "x2", 300.0), (1, ".sample:last-child", "cx", 0.0), (2, ".bar", "width", 84.0),
+    (3, ".bar", "x", 300.0), (3, ".bar", "width", 214.5), (3, ".sample:last-child", "cx", 586.0),
   ] {
     drawn =
       tab.attribute(css(chart("angle", ".bar-row:nth-of-type({row}) {part}")), attribute) else ""
@@ -95,7 +112,13 @@ test "a player who only overlooks the curl isn't told that the walls pull them" 
 
 test "a second round adds to the first" {
   tab = open_with([play_round(1, 10, _ => -20.0), play_round(2, 30, _ => -60.0)])
-  expect figure(tab, 1) == ["40 cm", "toward the long way across"]
   expect figure(tab, 3)[0] == "20 cm right" and figure(tab, 4) == ["40 cm", "with 9 of 36 spot on"]
   expect tab.has_text(css("footer"), "rests on 36 kicks")
+}
+
+test "the pull of the steepest barns is the mean of every round's" {
+  tab = open_with([-0.1, -0.2].map(share => play_round(1, 0, kick => cutting_corners(kick, share))))
+
+  // That's 0.15 of 450 × tan 50°.
+  expect figure(tab, 1) == ["80 cm", "toward the long way across"]
 }
