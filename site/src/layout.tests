@@ -19,6 +19,15 @@ test "the whole field and the button are in sight together" {
   }
 }
 
+test "the approach is in sight on a small phone that's held sideways" {
+  tab = open_with([deal(1)])
+  tab.resize(592, 360)
+  tab.reload()
+  wait(3s)
+  approach = tab.bounding_box(css(".approach"))
+  expect tab.is_visible("Where will it come out?") and approach.y + approach.height <= 360.0
+}
+
 test "the results fit a narrow phone" {
   tab = open_with([play_round(1, -100, kick => cutting_corners(kick, -0.2))])
   tab.resize(340, 700)
