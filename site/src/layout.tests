@@ -28,6 +28,26 @@ test "the approach is in sight on a small phone that's held sideways" {
   expect tab.is_visible("Where will it come out?") and approach.y + approach.height <= 360.0
 }
 
+// The sizes are on both sides of each one at which the layout changes.
+test "in a window of any shape, the whole field is in sight without scrolling" {
+  set_time_limit(120s)
+  tab = open_with(if each(false, true) { [deal(1)] } else { [] })
+  for width in [320, 400, 500, 608, 609, 700, 832, 833, 1280] {
+    for height in [280, 320, 400, 512, 513, 610, 700, 834, 1200] {
+      tab.resize(width, height)
+      box = tab.bounding_box(css(".field"))
+      is_in_sight = box.x >= 0.0
+        and box.y >= 0.0
+        and box.x + box.width <= F64(width)
+        and box.y + box.height <= F64(height)
+      expect (width, height, is_in_sight) == (width, height, true)
+
+      // It isn't made to fit by being tiny.
+      expect box.width >= 0.45 * F64(min(width, height))
+    }
+  }
+}
+
 test "the results fit a narrow phone" {
   tab = open_with([play_round(1, -100, kick => cutting_corners(kick, -0.2))])
   tab.resize(340, 700)
