@@ -11,6 +11,7 @@
   --secondary: light-dark(#f1e9d5, #312d25);
   --muted: light-dark(#f1ead8, #332f27);
   --border: light-dark(#e0d6bd, #454034);
+  --masthead-height: clamp(3.25rem, 9vh, 4.75rem);
   --mark: #ffd23f;
   --chalk: 13;  /* This is the width of the ball's trail, which a small picture needs more of. */
   --lift: 0 0.4rem 1.4rem -0.6rem rgb(40 30 10 / 0.5);
@@ -37,7 +38,7 @@ h2 { font-size: clamp(1.45rem, 3vw, 2rem); line-height: 1.15; text-wrap: balance
   align-items: center;
   justify-content: space-between;
   gap: 0.5rem;
-  min-height: clamp(3.25rem, 9vh, 4.75rem);
+  min-height: var(--masthead-height);
 }
 .masthead h1 { color: var(--primary-text); font-size: clamp(1.15rem, 4vw, 1.9rem) }
 

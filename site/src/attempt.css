@@ -1,14 +1,17 @@
 .attempt {
+  --above-field: calc(var(--masthead-height) + 0.5rem);
   display: grid;
-  grid-template: "stage about" auto "stage prompt" 1fr / minmax(0, 1fr) 21rem;
-  gap: 1.25rem 2rem;
+  grid-template: "stage about" auto "stage prompt" 1fr / minmax(0, 1fr) min(21rem, 45%);
+  gap: 1.25rem min(2rem, 3vw);
 }
 
 .about { grid-area: about }
 
+/* The field is never taller than the room that's left, since the approach is at its bottom. */
 .stage {
   grid-area: stage;
-  align-self: start;
+  place-self: start center;
+  width: min(100%, (100dvh - var(--above-field)) * 30 / 26);
   overflow: hidden;
   border-radius: var(--radius);
   box-shadow: var(--lift);
@@ -30,8 +33,12 @@
 
 button { min-height: 2.9rem; font-size: 1.05rem }
 
-@media (max-width: 52rem) and (orientation: portrait), (max-width: 38rem) {
-  .attempt { grid-template: "about" "stage" "prompt" / minmax(0, 1fr); gap: 0.9rem }
+@media (max-width: 52rem) and (min-height: 25rem) and (orientation: portrait) {
+  .attempt {
+    --above-field: 13.5rem;
+    grid-template: "about" "stage" "prompt" / minmax(0, 1fr);
+    gap: 0.9rem;
+  }
 }
 
 /* On a phone, the button has to be in sight along with the whole field. */
