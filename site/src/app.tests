@@ -279,6 +279,17 @@ test "a double click on the last kick doesn't also answer the final question" {
   expect tab.is_visible("A is real")
 }
 
+test "on a phone, pressing the last button twice doesn't press the answer that takes its place" {
+  var almost_over = deal(1)
+  for turn in 0..17 { almost_over.mark(turn, 0) }
+  tab = open_with([almost_over])
+  tab.resize(375, 667)
+  mark_right_of_middle(tab)
+  tab.point_at("See my results", 160.0, 10.0)
+  click_twice(tab)
+  expect tab.texts(css("#finale-title")) == ["Only one of these kicks is real. Which?"]
+}
+
 test "nothing that's done at random breaks the page" {
   set_time_limit(120s)
   finished = play_round(1, 10, kick => cutting_corners(kick, 0.2))
