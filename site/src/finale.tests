@@ -71,6 +71,18 @@ test "a click on a picture picks it, and the first pick stands" {
   expect tab.texts(css(".picked strong")) == ["Really is right"]
 }
 
+test "nothing answers the question within the half second that a double click can take" {
+  answer = "{figure(each("A", "B"))} {each(".frame", "button")}"
+  tab = open_with([play_round(1, 0, kick => cutting_corners(kick, 0.2))])
+  wait(each(0ms, 450ms))
+  tab.click(css(answer))
+  expect tab.count(css(".picked")) == 0
+
+  wait(1s)
+  tab.click(css(answer))
+  expect tab.count(css(".picked")) == 1
+}
+
 test "the real kick may be on either side" {
   tab = open_finale()
   var places = Set<Text>()
