@@ -29,14 +29,14 @@ pub view Finale(eye: Eye) {
   live gap = @expected - @shot.exit_spot()
   live is_asking = @picked is none and is_worth_asking(eye)
 
-  // The second half of a double click on the last kick would land on one of these pictures.
+  // The second half of a double click on the last kick could land on a picture or its button.
   task settle {
     await sleep(600ms)
     @is_settled = true
   }
 
   fn pick(version: Version) {
-    if not @is_asking { return }
+    if not (@is_asking and @is_settled) { return }
     @picked = version
     @are_roofs_off = true
     Window.focus("finale-title")
@@ -49,7 +49,7 @@ pub view Finale(eye: Eye) {
         letter = if place == 0 { "A" } else { "B" }
         <figure class.asking={@is_asking} class.picked={@picked == version}>
           // A click on the picture is a shortcut for the button below it.
-          <div class="frame" role="presentation" on.click={if @is_settled { pick(version) }}>
+          <div class="frame" role="presentation" on.click={pick(version)}>
             <Picture
               shot={@shot}
               exit={if version == :real { @shot.exit_spot() } else { @expected }}

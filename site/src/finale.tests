@@ -20,6 +20,11 @@ fn open_finale() -> BrowserTab {
   ])
 }
 
+fn answer(tab: BrowserTab, letter: Str) {
+  wait(1s)
+  tab.click("{letter} is real")
+}
+
 fn figure(letter: Str) -> Text { "figure:has([aria-label='Kick {letter}'])" }
 fn slide(tab: BrowserTab, letter: Str) -> F64 { position(tab, "{figure(letter)} .far-half").x }
 
@@ -50,7 +55,7 @@ test "the two kicks differ only by the player's illusion, with their habit left 
 test "picking the kick that looks right lifts the roofs and shows the gap" {
   tab = open_finale()
   (real, perceived) = letters(tab)
-  tab.click("{perceived} is real")
+  answer(tab, perceived)
   expect tab.is_visible("You picked the one that can't happen.")
     and tab.count(css(".finale .roof.open")) == 2
   expect caption(tab, perceived) == ["Looks right to you", "It comes out 143 cm too far left."]
@@ -72,14 +77,14 @@ test "a click on a picture picks it, and the first pick stands" {
 }
 
 test "nothing answers the question within the half second that a double click can take" {
-  answer = "{figure(each("A", "B"))} {each(".frame", "button")}"
+  target = "{figure(each("A", "B"))} {each(".frame", "button")}"
   tab = open_with([play_round(1, 0, kick => cutting_corners(kick, 0.2))])
   wait(each(0ms, 450ms))
-  tab.click(css(answer))
+  tab.click(css(target))
   expect tab.count(css(".picked")) == 0
 
   wait(1s)
-  tab.click(css(answer))
+  tab.click(css(target))
   expect tab.count(css(".picked")) == 1
 }
 
@@ -97,7 +102,7 @@ test "the real kick may be on either side" {
 test "the prediction follows the barn that's chosen" {
   tab = open_finale()
   (_, perceived) = letters(tab)
-  tab.click("A is real")
+  answer(tab, "A")
 
   // The run is 300 × tan 25° = 140 cm, and a tenth of that is 14.
   for choice in ["25°", "3 m", "Plain"] { tab.click(css(".controls button", text: choice)) }
@@ -116,7 +121,7 @@ test "a player who allows too much for the slant sees it slid the other way" {
       kick => cutting_corners(kick, if kick.setup.roof == :plain { -0.2 } else { 0.0 }),
     ),
   ])
-  tab.click("A is real")
+  answer(tab, "A")
   expect caption(tab, letters(tab).1)[1] == "It comes out 143 cm too far right."
 }
 
@@ -129,7 +134,7 @@ test "a player who only has a habit isn't asked to tell two equal kicks apart" {
 test "both pictures have the whole of the real path, with the curl that's chosen" {
   curl = each(Curl.left, :straight, :right)
   tab = open_finale()
-  tab.click("A is real")
+  answer(tab, "A")
   tab.click(css(".controls button", text: curl.label))
 
   setup = Setup { slant: :steep, width: :wide, roof: :crosswise, curl }

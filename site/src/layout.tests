@@ -51,8 +51,9 @@ test "in a window of any shape, the whole field is in sight without scrolling" {
 test "the results fit a narrow phone" {
   tab = open_with([play_round(1, -100, kick => cutting_corners(kick, -0.2))])
   tab.resize(340, 700)
+  wait(1s)
   tab.click("A is real")
-  expect not tab.overflows_horizontally(css("html"))
+  expect tab.is_visible("Roofs off") and not tab.overflows_horizontally(css("html"))
 }
 
 test "the results open at their top, and so does the next round" {
