@@ -144,6 +144,32 @@ test "a new round doesn't replace one that another tab has just begun" {
   expect saved_rounds(tab) == [finished, begun] and heading(tab) == "Kick 2 of 18"
 }
 
+// These are a new player, one who's partway through a round, and three who have results.
+fn some_rounds(which: Int) -> List<Round> {
+  first = play_round(1, 10, kick => cutting_corners(kick, 0.2))
+  second = play_round(2, -30, kick => cutting_corners(kick, 0.1))
+  match which {
+    0 => []
+    1 => [first, deal(3)]
+    2 => [first]
+    3 => [second]
+    else => [second, first]
+  }
+}
+
+test "whatever a tab was showing, once its save is replaced it shows what a reload would" {
+  (before, after) = (each(0..5), each(0..5))
+  if before == after { return }
+  tab = open_with(some_rounds(before))
+  wait(1s)
+  if tab.is_visible("A is real") { tab.click("A is real") }
+
+  tab.store(:unsent, storage_key, save_of(some_rounds(after)))
+  shown = tab.screen()
+  tab.reload()
+  expect shown == tab.screen()
+}
+
 test "starting over asks first" {
   tab = open_with([deal(1)])
   mark_right_of_middle(tab)
