@@ -48,7 +48,7 @@ view Page() {
       } else if @is_new_player {
         <WarmUp/>
       } else {
-        <Results key={game.notebook.rounds.size} pairs={game.notebook.pairs()}/>
+        <Results key={game.notebook} pairs={game.notebook.pairs()}/>
       }
     </main>
     <dialog.ConfirmDialog/>
