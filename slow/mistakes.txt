@@ -152,6 +152,9 @@ The prediction ignores the chosen curl
 The question is asked about the wrong roof
   - eye.worst_roof()
   + :plain
+A double click answers the question
+  - (@is_asking and @is_settled)
+  + (@is_asking and (@is_settled or true))
 A small illusion is never asked about
   - least_visible_gap = 15
   + least_visible_gap = 100
@@ -241,6 +244,11 @@ Rule: the kick that looks right is slid the wrong way
 Rule: the marks are erased after a no
   - if await dialog.confirm(
   + if not await dialog.confirm(
+
+= app.stet: app.tests
+The results outlast the notebook that they're of
+  - key={game.notebook}
+  + key={game.notebook.rounds.size}
 
 = game.stet: app.stet, app.tests
 Rule: a new round begins in a blank notebook
