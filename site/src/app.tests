@@ -275,6 +275,22 @@ test "starting over erases all that an earlier version saved" {
   expect tab.is_visible("Warm-up") and tab.stored_keys(:local).is_empty()
 }
 
+fn marked(seed: Int, count: Int) -> Round {
+  var round = deal(seed)
+  for turn in 0..count { round.mark(turn, 7) }
+  round
+}
+
+fn cut_short(text: Str) -> Text { text.first_bytes(text.size - 9) }
+
+test "a damaged save doesn't bring back the marks that an earlier version saved" {
+  tab = open_inherited([marked(1, 4)])
+  mark_right_of_middle(tab)
+  tab.store(:unsent, storage_key, cut_short(save_of(saved_rounds(tab))), is_heard: false)
+  tab.reload()
+  expect heading(tab) == "Can a barn bend your eye?"
+}
+
 // A person's double click is slow enough for the page to change between the two.
 fn click_twice(tab: BrowserTab) {
   for _ in 0..2 {
