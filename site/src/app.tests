@@ -249,6 +249,7 @@ test "starting over also erases the marks that were set aside" {
 // Opens the page on a save from a version that kept it in `:local`.
 fn open_inherited(rounds: [Round]) -> BrowserTab {
   tab = open_blank_tab()
+  tab.set_frame_rate(10)
   tab.store(:local, storage_key, save_of(rounds))
   tab.visit("/")
   tab
@@ -289,6 +290,38 @@ test "a damaged save doesn't bring back the marks that an earlier version saved"
   tab.store(:unsent, storage_key, cut_short(save_of(saved_rounds(tab))), is_heard: false)
   tab.reload()
   expect heading(tab) == "Can a barn bend your eye?"
+}
+
+// The ways in which an open page can come upon a save that it didn't write.
+type Discovery = reloading | hearing | marking
+
+// The page has been on the earlier version's fifth kick, and may have saved a mark for it.
+fn open_damaged(text: Str, has_played: Bool, discovery: Discovery) -> BrowserTab {
+  tab = open_inherited([marked(1, 4)])
+  if has_played {
+    mark_right_of_middle(tab)
+    tab.click("Next kick")
+  }
+
+  tab.store(:unsent, storage_key, text, is_heard: discovery == :hearing)
+  match discovery {
+    :reloading => tab.reload()
+    :hearing => {}
+    :marking => mark_right_of_middle(tab)
+  }
+
+  tab
+}
+
+test "however a damaged save comes to light, no old kick is shown or saved again" {
+  set_time_limit(120s)
+  text = each("", cut_short(save_of([marked(1, 9)])), save_of([marked(1, 9), deal(2)]))
+  tab = open_damaged(text, each(false, true), each(Discovery.reloading, :hearing, :marking))
+  expect heading(tab) == "Can a barn bend your eye?" and tab.stored(:unsent, storage_key) == text
+
+  mark_right_of_middle(tab)
+  tab.click("Play 18 kicks")
+  expect heading(tab) == "Kick 1 of 18" and saved_rounds(tab).map(round => round.marks.size) == [0]
 }
 
 // A person's double click is slow enough for the page to change between the two.
