@@ -10,9 +10,9 @@ import ./results { Results }
 claim before game.forget_player() { dialog.confirm returned true }
 
 // Nothing goes around that, by writing to storage or by putting a blank notebook in place of the
-// saved one. `game.inherited` only starts with a blank one if there's none to read.
+// saved one. The game only starts with a blank one if there's none to read.
 claim never uses Storage.set except [game.begin_round, game.mark, game.forget_player]
-claim never uses Notebook.new except [game.inherited, game.forget_player]
+claim never uses Notebook.new except [game.inherited, game.readable, game.forget_player]
 
 // Every saved mark comes from a kick that's being played, so none comes with a round that's new.
 claim never uses Notebook.mark except [Play]

@@ -274,6 +274,11 @@ test "starting over erases all that an earlier version saved" {
   tab.click("Erase")
   tab.reload()
   expect tab.is_visible("Warm-up") and tab.stored_keys(:local).is_empty()
+
+  // A crash may bring back what was in that area.
+  tab.store(:local, storage_key, save_of([deal(1)]))
+  tab.reload()
+  expect tab.is_visible("Warm-up")
 }
 
 fn marked(seed: Int, count: Int) -> Round {
@@ -322,6 +327,23 @@ test "however a damaged save comes to light, no old kick is shown or saved again
   mark_right_of_middle(tab)
   tab.click("Play 18 kicks")
   expect heading(tab) == "Kick 1 of 18" and saved_rounds(tab).map(round => round.marks.size) == [0]
+}
+
+test "a tab that slept through some marks doesn't ask for them again if the save is damaged" {
+  tab = open_with([marked(1, 4)])
+  tab.store(:unsent, storage_key, cut_short(save_of([marked(1, 9)])))
+  expect heading(tab) == "Can a barn bend your eye?"
+}
+
+test "the game goes on from a damaged save when nothing can be saved" {
+  tab = open_damaged("", each(false, true), :hearing)
+  tab.set_storage_full(true)
+  for label in ["Play 18 kicks", "Next kick"] {
+    mark_right_of_middle(tab)
+    tab.click(label)
+  }
+
+  expect heading(tab) == "Kick 2 of 18"
 }
 
 // A person's double click is slow enough for the page to change between the two.

@@ -98,8 +98,11 @@ pub fn Eye.pull(self, kick: Kick) -> F64 {
 // and width. Whatever the shares don't explain is left in it.
 pub fn Eye.evened_pull(self, pair: Pair) -> F64 {
   kick = pair.kick
-  straight_pulls =
-    Roof.all.map(roof => @pull(Kick { ..kick, setup: Setup { ..kick.setup, roof, curl: :straight } }))
+  straight_pulls = Roof.all.map(roof => @pull(Kick {
+    ..kick,
+    setup: Setup { ..kick.setup, roof, curl: :straight },
+  }))
+
   pair.pull() - @pull(kick) + straight_pulls.sum() / F64(straight_pulls.size)
 }
 

@@ -8,28 +8,40 @@ import ./notebook { Cue, Notebook }
 
 const storage_key = "barn-notebook"
 
-// Earlier versions saved in `:local`, and their notebook stands in until this one has saved.
+// Earlier versions saved in `:local`, and their notebook stands in only while there's no newer
+// save.
 live inherited = storage.slot(storage_key, Notebook(), on.outside_change: move_on())
 
 // This is the one area in which a save outlasts a killed browser.
 live saved =
   storage.slot(storage_key, @inherited.value, area: :unsent, on.outside_change: move_on())
 
+// In place of a save that can't be read, the slot has the inherited notebook or the last one that
+// it read, and either may be behind the player. After a failed write, it has the game that they're
+// in.
+live is_damaged = @saved.is_unreadable and not @saved.has_failed
+live readable = if @is_damaged { Notebook() } else { @saved.value }
+
 // A mark is saved as soon as it's made, so that a reload can't take it back. Its shot stays on the
 // screen until the player moves on.
 var answered: Cue? = none
 
-pub live notebook = @saved.value
-pub live cue: Cue? = if @answered is none { @notebook.cue() } else { @answered }
+pub live notebook = @readable
+pub live cue: Cue? = if @answered is none or @is_damaged { @notebook.cue() } else { @answered }
 
 pub fn begin_round() {
+  @answered = none
+  @saved.read_again()
+  if @is_damaged { @saved.set(@notebook) }
+
   round = deal(Random.below(1_000_000_000))
   @saved.change(it => it.begin(round))
 }
 
 pub fn mark(cue: Cue, spot: Spot) {
   @answered = cue
-  @saved.change(it => it.mark(cue, spot))
+  @saved.read_again()
+  if not @is_damaged { @saved.change(it => it.mark(cue, spot)) }
 }
 
 pub fn move_on() { @answered = none }
