@@ -42,6 +42,26 @@ h2 { font-size: clamp(1.45rem, 3vw, 2rem); line-height: 1.15; text-wrap: balance
 }
 .masthead h1 { color: var(--primary-text); font-size: clamp(1.15rem, 4vw, 1.9rem) }
 
+/* Beside its panel, the field gives up the room that this takes. */
+main:has(> .lost-save) { --notice-height: 2.75rem }
+.lost-save {
+  display: flex;
+  align-items: center;
+  min-height: calc(var(--notice-height) - 0.5rem);
+  margin-bottom: 0.5rem;
+  padding-inline: 0.6rem;
+  border-left: 3px solid var(--primary-text);
+  background: var(--secondary);
+  font-size: 0.9rem;
+  font-weight: 600;
+  line-height: 1.2;
+}
+
+/* In a small window, it takes the place of the introduction, which this player has read before. */
+@media (max-width: 52rem), (max-height: 32rem) {
+  .lost-save + * .lede { display: none }
+}
+
 .eyebrow {
   margin-bottom: 0.2rem;
   color: var(--primary-text);

@@ -38,7 +38,7 @@ view Page() {
   <div on.keydown={refocus(event)}>
     <header class="masthead">
       <h1>"Out From Behind the Barn"</h1>
-      if not @is_new_player {
+      if game.is_save_lost or not @is_new_player {
         <button class="ghost small" on.click={start_over()}>"Start over"</button>
       }
     </header>
@@ -46,7 +46,13 @@ view Page() {
       if game.cue is some(cue) {
         <Play key={cue} cue={cue}/>
       } else if @is_new_player {
-        <WarmUp/>
+        if game.is_save_lost {
+          <p class="lost-save" role="alert">
+            "Your saved marks couldn't be read, so you're starting afresh."
+          </p>
+        }
+        // Erasing removes the button that had the focus, and a new warm-up takes it.
+        <WarmUp key={game.is_save_lost}/>
       } else {
         <Results key={game.notebook} pairs={game.notebook.pairs()}/>
       }

@@ -323,6 +323,7 @@ test "however a damaged save comes to light, no old kick is shown or saved again
   text = each("", cut_short(save_of([marked(1, 9)])), save_of([marked(1, 9), deal(2)]))
   tab = open_damaged(text, each(false, true), each(Discovery.reloading, :hearing, :marking))
   expect heading(tab) == "Can a barn bend your eye?" and tab.stored(:unsent, storage_key) == text
+  expect is_told(tab)
 
   mark_right_of_middle(tab)
   tab.click("Play 18 kicks")
@@ -344,6 +345,89 @@ test "the game goes on from a damaged save when nothing can be saved" {
   }
 
   expect heading(tab) == "Kick 2 of 18"
+}
+
+const notice = "Your saved marks couldn't be read, so you're starting afresh."
+
+fn is_told(tab: BrowserTab) -> Bool {
+  [notice, "Warm-up", "Start over"].all(words => tab.is_visible(words))
+}
+
+test "a first visit has no notice, and nothing to start over" {
+  tab = open_tab("/")
+  expect tab.is_visible("Warm-up")
+    and not tab.is_visible(notice)
+    and not tab.is_visible("Start over")
+}
+
+test "with no newer save at all, an earlier version's is used without a notice" {
+  tab = open_inherited([marked(1, 4)])
+  expect heading(tab) == "Kick 5 of 18" and not tab.is_visible(notice)
+}
+
+test "the notice of a damaged save stays until it's erased, which asks first" {
+  damaged = cut_short(save_of([marked(1, 9)]))
+  (earlier, newer): (Text?, Text?) =
+    each((save_of([marked(1, 4)]), damaged), (none, damaged), (damaged, none), (damaged, damaged))
+  tab = open_tab("/")
+  tab.store(:local, storage_key, earlier, is_heard: false)
+  tab.store(:unsent, storage_key, newer, is_heard: false)
+  for _ in 0..2 {
+    tab.reload()
+    tab.click("Start over")
+    tab.click("Cancel")
+    expect is_told(tab)
+    expect (tab.stored(:local, storage_key), tab.stored(:unsent, storage_key)) == (earlier, newer)
+  }
+
+  tab.click("Start over")
+  tab.click("Erase")
+  for _ in 0..2 {
+    expect tab.is_focused(css(".stage")) and tab.is_visible("Warm-up")
+    expect not tab.is_visible(notice) and not tab.is_visible("Start over")
+    expect tab.stored_keys(:local).is_empty() and tab.stored_keys(:unsent) == [storage_key]
+    expect tab.stored(:unsent, storage_key) == save_of([])
+    tab.reload()
+  }
+}
+
+test "erasing a damaged save takes the notice from every tab, even when storage is full" {
+  tab = open_damaged("", each(false, true), :hearing)
+  other = open_tab("/")
+  expect is_told(other)
+  tab.set_storage_full(each(false, true))
+  tab.click("Start over")
+  tab.click("Erase")
+  for it in [tab, other, open_tab("/")] {
+    expect it.is_visible("Warm-up") and not it.is_visible(notice)
+  }
+}
+
+test "the notice goes for good once a round has begun" {
+  finished = [1, 2].map(seed => play_round(seed, 0, _ => 0.0))
+  off_the_wall = save_of(finished + [marked(3, 1)]).replace(`"marks":[7]`, `"marks":[901]`)
+  tab = open_tab("/")
+  if each(false, true) {
+    tab.store(:unsent, storage_key, off_the_wall)
+  } else {
+    tab.store(:local, storage_key, off_the_wall)
+  }
+
+  tab.reload()
+  mark_right_of_middle(tab)
+  expect is_told(tab)
+  tab.click("Play 18 kicks")
+  mark_right_of_middle(tab)
+  expect not tab.is_visible(notice)
+  tab.reload()
+  expect heading(tab) == "Kick 2 of 18" and tab.is_visible("Round 1") and not tab.is_visible(notice)
+}
+
+test "a player is told of a damaged save that's only found as they ask for another round" {
+  tab = open_with([play_round(1, 0, _ => 0.0)])
+  tab.store(:unsent, storage_key, "", is_heard: false)
+  tab.click("Play 18 more kicks")
+  expect is_told(tab)
 }
 
 // A person's double click is slow enough for the page to change between the two.

@@ -1,5 +1,5 @@
 .attempt {
-  --above-field: calc(var(--masthead-height) + 0.5rem);
+  --above-field: calc(var(--masthead-height) + var(--notice-height, 0rem) + 0.5rem);
   display: grid;
   grid-template: "stage about" auto "stage prompt" 1fr / minmax(0, 1fr) min(21rem, 45%);
   gap: 1.25rem min(2rem, 3vw);

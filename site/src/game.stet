@@ -1,4 +1,5 @@
 // The page's state.
+import json
 import page { StorageArea }
 import storage
 
@@ -27,11 +28,16 @@ live readable = if @is_damaged { Notebook() } else { @saved.value }
 var answered: Cue? = none
 
 pub live notebook = @readable
+pub live is_save_lost = @is_damaged or (@saved.found is none and @inherited.is_unreadable)
 pub live cue: Cue? = if @answered is none or @is_damaged { @notebook.cue() } else { @answered }
 
 pub fn begin_round() {
+  was_told = @is_save_lost
   @answered = none
   @saved.read_again()
+
+  // A round would take the notice away, so none begins until the player has had it.
+  if @is_save_lost and not was_told { return }
   if @is_damaged { @saved.set(@notebook) }
 
   round = deal(Random.below(1_000_000_000))
@@ -49,10 +55,13 @@ pub fn move_on() { @answered = none }
 pub fn forget_player() {
   @answered = none
   @saved.set(Notebook())
-  _ = Storage.set(:local, storage_key, none)
 
   // A slot keeps a copy of a save that it couldn't read in full, and that has marks in it too.
-  for area in [StorageArea.unsent, :local] {
-    for suffix in ["unread", "replaced"] { _ = Storage.set(area, "{storage_key}.{suffix}", none) }
+  for area in [StorageArea.local, :unsent] {
+    for suffix in ["", ".unread", ".replaced"] { _ = Storage.set(area, storage_key + suffix, none) }
   }
+
+  // A crash can bring back what was in `:local`, so a blank save has to hide it. The slot won't
+  // write one if the notebook that it has is blank already.
+  _ = Storage.set(:unsent, storage_key, json.encode(Notebook()))
 }

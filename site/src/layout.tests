@@ -1,13 +1,31 @@
-import test_tabs { css, wait }
+import test_tabs { BrowserTab, css, wait }
 
 import ./deal { deal }
 import ./players { cutting_corners, play_round }
-import ./visits { open_with }
+import ./visits { open_with, storage_key }
 
 with test_tabs
 
+type Screen = warm_up | notice | kick
+
+fn open_screen(screen: Screen) -> BrowserTab {
+  tab = open_with(if screen == :kick { [deal(1)] } else { [] })
+  if screen == :notice { tab.store(:unsent, storage_key, "damaged") }
+  tab
+}
+
+test "the notice of a damaged save is above the warm-up" {
+  tab = open_screen(:notice)
+  for (width, height) in [(320, 280), (320, 568), (1280, 650)] {
+    tab.resize(width, height)
+    notice = tab.bounding_box(css(".lost-save"))
+    expect notice.y >= 0.0 and notice.y + notice.height <= tab.bounding_box(css(".attempt")).y
+    expect not tab.overflows_horizontally(css("html"))
+  }
+}
+
 test "the whole field and the button are in sight together" {
-  tab = open_with(if each(false, true) { [deal(1)] } else { [] })
+  tab = open_screen(each(Screen.warm_up, :notice, :kick))
   wait(3s)
   for (width, height) in [(375, 667), (844, 390), (820, 1180), (1280, 650)] {
     tab.resize(width, height)
@@ -31,7 +49,7 @@ test "the approach is in sight on a small phone that's held sideways" {
 // The sizes are on both sides of each one at which the layout changes.
 test "in a window of any shape, the whole field is in sight without scrolling" {
   set_time_limit(120s)
-  tab = open_with(if each(false, true) { [deal(1)] } else { [] })
+  tab = open_screen(each(Screen.warm_up, :notice, :kick))
   for width in [320, 400, 500, 608, 609, 700, 832, 833, 1280] {
     for height in [280, 320, 400, 512, 513, 610, 700, 834, 1200] {
       tab.resize(width, height)
