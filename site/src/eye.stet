@@ -75,15 +75,22 @@ pub proof fn a_habit_changes_no_eye(pairs: [Pair], shifted: [Pair], habit: Int) 
   }
 }
 
+fn sums_by_roof(readings: [Reading]) -> List<Sums> {
+  Roof.all.map(roof => sums(readings.filter(it => it.kick.setup.roof == roof)))
+}
+
+// The sum of the squares of the curls' runs, less the part that goes along with the slants'.
+fn curl_left(roofs: [Sums]) -> F64 {
+  roofs.sum(roof => roof.curl_curl - roof.slant_curl * roof.slant_curl / roof.slant_slant)
+}
+
 fn least_squares(readings: [Reading]) -> Eye {
-  roofs = Roof.all.map(roof => sums(readings.filter(it => it.kick.setup.roof == roof)))
+  roofs = sums_by_roof(readings)
 
   // The curl's share comes from what's left once each roof's slant has explained all that it can.
   pull_left =
     roofs.sum(roof => roof.curl_pull - roof.slant_curl * roof.slant_pull / roof.slant_slant)
-  curl_left =
-    roofs.sum(roof => roof.curl_curl - roof.slant_curl * roof.slant_curl / roof.slant_slant)
-  curl_missed = pull_left / curl_left
+  curl_missed = pull_left / curl_left(roofs)
   slant_missed =
     roofs.map(roof => (roof.slant_pull - curl_missed * roof.slant_curl) / roof.slant_slant)
   Eye { slant_missed, curl_missed }
@@ -143,4 +150,55 @@ pub proof fn a_straight_kick_is_slid_by_its_share(eye: Eye, kick: Kick) {
 // The roof whose slant misleads this eye the most, in either direction.
 pub fn Eye.worst_roof(self) -> Roof {
   Roof.all.max_by(roof => @slant_missed[Int(roof)].abs()) else panic("there are three roofs")
+}
+
+// How far chance could have put the fit out, given how much one player's marks scatter.
+pub type Margins { scatter: F64, roofs: List<Sums> }
+
+// Like the fit, this needs the pairs of at least one whole round.
+pub fn Margins.new(pairs: [Pair]) -> Margins {
+  require not pairs.is_empty()
+
+  margins_of(pairs.map(reading), pairs.map(pair => pair.habit_beyond(pairs[0])))
+}
+
+// The habits may be measured from anywhere, since only their spread counts.
+fn margins_of(readings: [Reading], habits: [F64]) -> Margins {
+  eye = least_squares(readings)
+  mean_habit = habits.sum() / F64(habits.size)
+  squares = readings.sum(it => (it.pull - eye.pull(it.kick)).powi(2))
+    + habits.sum(habit => (habit - mean_habit).powi(2))
+
+  // Each pair gives two figures, and five are used up by the four shares and the mean habit.
+  Margins { scatter: (squares / F64(2 * readings.size - 5)).sqrt(), roofs: sums_by_roof(readings) }
+}
+
+// Three standard errors of the pull that the fit gives this kick, to the nearest centimeter.
+pub fn Margins.for_kick(self, kick: Kick) -> Int {
+  roof = @roofs[Int(kick.setup.roof)]
+  slant = slant_run(kick)
+
+  // With the part of the curl that goes along with the slant taken out, the two errors are
+  // independent, and their variances add up.
+  curl = curl_run(kick) - slant * roof.slant_curl / roof.slant_slant
+  variance_ratio = slant * slant / roof.slant_slant + curl * curl / curl_left(@roofs)
+  margin = 3.0 * @scatter * variance_ratio.sqrt()
+  margin.round().to_int() else panic("a whole round settles every share")
+}
+
+// A gap is judged as it's shown, in whole centimeters.
+pub fn may_be_chance(gap: F64, margin: Int) -> Bool { gap.round().abs() <= F64(margin) }
+
+// However far to one side a player moves all of their marks, every kick keeps its margin.
+pub proof fn a_habit_changes_no_margin(pairs: [Pair], shifted: [Pair], habit: Int, kick: Kick) {
+  require pairs.size == shifted.size > 0
+  require every i, pair in pairs { is_shifted(pair, shifted[i], habit) }
+  claim if Margins(pairs).for_kick(kick) returns margin
+      and Margins(shifted).for_kick(kick) returns other {
+    margin == other
+  }
+
+  prove every i in 0..pairs.size { identical(reading(pairs[i]), reading(shifted[i])) } by {
+    a_habit_changes_no_pull(pairs[i], shifted[i], habit)
+  }
 }

@@ -1,6 +1,9 @@
+import random
+
 import ./deal { deal }
+import ./examples { example }
 import ./pair { pairs_of }
-import ./players { play_round }
+import ./players { cutting_corners, play_dealt, play_round }
 import ./setup { Setup }
 
 type Habit = Int where -80 <= it <= 80
@@ -63,4 +66,78 @@ test "no nearby shares fit wild marks any better" (seed: Int, marks: [Spot; 18])
 
 fn misfit(eye: Eye, pairs: [Pair]) -> F64 {
   pairs.sum(pair => (eye.pull(pair.kick) - pair.pull()).powi(2))
+}
+
+type WildRounds = List<(Int, [Spot; 18])> where 1 <= it.size <= 3
+
+// The fit's pull is a weighted sum of the pairs' pulls, and a pair's weight is the pull that it
+// would give if it had a pull of 1 and the rest had none.
+fn plain_margin(pairs: [Pair], kick: Kick) -> F64 {
+  weights = List.filled_by(pairs.size, only => {
+    least_squares(List.filled_by(pairs.size, i => Reading {
+      kick: pairs[i].kick,
+      pull: F64(Int(i == only)),
+    })).pull(kick)
+  })
+
+  count = F64(pairs.size)
+  mean_habit = pairs.sum(pair => pair.habit()) / count
+  squares = misfit(Eye.fit(pairs), pairs) + pairs.sum(pair => (pair.habit() - mean_habit).powi(2))
+  3.0 * (squares / (2.0 * count - 5.0)).sqrt() * weights.sum(weight => weight * weight).sqrt()
+}
+
+test "any kick's margin is three standard errors, however wild the marks" (
+  rounds: WildRounds,
+  setup: Setup,
+) {
+  pairs = rounds.flat_map(((seed, marks)) => {
+    var played = deal(seed)
+    for turn, mark in marks { played.mark(turn, mark) }
+    pairs_of(played)
+  })
+
+  kick = example(setup).kick
+  expect F64(Margins(pairs).for_kick(kick)).is_near(plain_margin(pairs, kick), 0.5001)
+}
+
+test may_be_chance {
+  0.0, 0    => true
+  45.4, 45  => true
+  -45.4, 45 => true
+  45.5, 45  => false
+  -45.5, 45 => false
+}
+
+// How many of 1,000 players are told that the ending's first gap is more than chance. Each has
+// their own deals, and marks that scatter evenly by up to 50 cm to either side.
+fn count_told(share: F64, round_count: Int) -> Int {
+  var rng = random.new(1)
+  var told = 0
+  for _ in 0..1000 {
+    var pairs = List<Pair>()
+    for _ in 0..round_count {
+      dealt = deal(rng.below(1_000_000_000))
+      pairs += pairs_of(
+        play_dealt(dealt, _ => rng.between(-50, 50), kick => cutting_corners(kick, share))
+      )
+    }
+
+    eye = Eye.fit(pairs)
+    kick =
+      example(Setup { slant: :steep, width: :wide, roof: eye.worst_roof(), curl: :straight }).kick
+    gap = eye.expected_spot(kick) - kick.exit_spot()
+    if not may_be_chance(F64(gap), Margins(pairs).for_kick(kick)) { told += 1 }
+  }
+
+  told
+}
+
+test "few players with no illusion are told that their gap is more than chance" {
+  set_time_limit(120s)
+  expect count_told(0.0, 1) < 50
+}
+
+test "nearly all who overlook a tenth of the slant are told so after three rounds" {
+  set_time_limit(120s)
+  expect count_told(0.1, 3) > 950
 }

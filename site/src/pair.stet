@@ -27,6 +27,10 @@ pub fn Pair.habit(self) -> F64 {
   half(@twice_habit())
 }
 
+// How much further right the player aimed on this pair than on another. It's worked out in whole
+// numbers, so moving every mark doesn't change it even by a rounding error.
+pub fn Pair.habit_beyond(self, other: Pair) -> F64 { half(@twice_habit() - other.twice_habit()) }
+
 // How far the picture pulled the marks back along the wall, toward the short way across the barn.
 // That's to the left before mirroring, where a ball crosses a slanted barn to the right.
 pub fn Pair.pull(self) -> F64 {

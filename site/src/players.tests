@@ -1,15 +1,21 @@
 // Made-up players, whose habits and illusions are known.
 import ./deal { deal }
+import ./examples { example }
 import ./kick { Kick, nearest_spot }
 import ./round { Round, shot_count }
+import ./setup { Curl, Roof, Setup, Slant, Width }
 
 // Plays a whole round, aiming `habit` to the right, and pulled the short way across by `pull`.
 pub fn play_round(seed: Int, habit: Int, pull: fn(Kick) -> F64) -> Round {
-  var played = deal(seed)
+  play_dealt(deal(seed), _ => habit, pull)
+}
+
+// Plays these kicks with a habit that may differ from one mark to the next.
+pub fn play_dealt(take played: Round, habit: fn(Kick) -> Int, pull: fn(Kick) -> F64) -> Round {
   for turn in 0..shot_count {
     shot = played.shot(turn)
     seen = F64(shot.kick.exit_spot()) - pull(shot.kick)
-    played.mark(turn, nearest_spot((if shot.is_mirrored { -seen } else { seen }) + F64(habit)))
+    played.mark(turn, nearest_spot((if shot.is_mirrored { -seen } else { seen }) + F64(habit(shot.kick))))
   }
 
   played
@@ -20,4 +26,32 @@ pub fn play_round(seed: Int, habit: Int, pull: fn(Kick) -> F64) -> Round {
 pub fn cutting_corners(kick: Kick, share: F64) -> F64 {
   step = kick.point(kick.entry() + 0.01) - kick.point(kick.entry() - 0.01)
   share * F64(kick.setup.width.centimeters) * step.x / -step.y
+}
+
+// A round that's dealt by hand, with every radius 26 m.
+pub fn set_round() -> Round {
+  cells: List<(Roof, Curl)> = [
+    (:plain, :left), (:lengthwise, :right), (:crosswise, :straight),
+    (:lengthwise, :straight), (:crosswise, :left), (:plain, :right),
+    (:crosswise, :right), (:plain, :straight), (:lengthwise, :left),
+  ]
+  Round(List.filled_by(9, cell => {
+    (roof, curl) = cells[cell]
+    example(Setup { slant: Slant.all[cell / 3], width: Width.all[cell % 3], roof, curl })
+  }))
+}
+
+// No share explains a miss on a straight kick at a square barn.
+pub fn is_square_on(kick: Kick) -> Bool {
+  kick.setup.slant == :square and kick.setup.curl == :straight
+}
+
+// This player overlooks a share of the slant under lengthwise stripes, and slips to the right on
+// both marks of the straight kick at the square barn.
+pub fn play_with_slip(share: F64, slip: Int, habit: Int = 0) -> Round {
+  play_dealt(
+    set_round(),
+    kick => habit + if is_square_on(kick) { slip } else { 0 },
+    kick => cutting_corners(kick, if kick.setup.roof == :lengthwise { share } else { 0.0 }),
+  )
 }
