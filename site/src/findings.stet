@@ -1,12 +1,15 @@
 // The figures that sum up a player's mirror pairs.
 import ./examples { example }
-import ./eye { Eye }
+import ./eye { Eye, Margins, may_be_chance }
 import ./pair { Pair }
 import ./setup { Roof, Setup, Slant, Width }
 import ./words { verdict }
 
-// One bar of a chart, with the pulls that it's the mean of. A bar that's estimated has none.
-pub data Bar { key label: Text, pull: F64, samples: List<F64> = [] }
+// One bar of a chart, with the pulls that it's the mean of. A bar that's estimated has a margin
+// instead.
+pub data Bar { key label: Text, pull: F64, samples: List<F64> = [], margin: Int? = none }
+
+pub fn Bar.is_hollow(self) -> Bool { @margin is some(margin) and may_be_chance(@pull, margin) }
 
 pub data Findings {
   steep_pull: F64,
@@ -20,7 +23,7 @@ pub data Findings {
 }
 
 // The pairs come from one whole round or more, so every slant and width has some.
-pub fn Findings.new(pairs: [Pair], eye: Eye) -> Findings {
+pub fn Findings.new(pairs: [Pair], eye: Eye, margins: Margins) -> Findings {
   misses = pairs.flat_map(pair => [pair.miss(false).abs(), pair.miss(true).abs()])
   by_slant = Slant.all.map(
     slant => measured(slant.label, pairs.filter(pair => pair.kick.setup.slant == slant), eye)
@@ -35,7 +38,7 @@ pub fn Findings.new(pairs: [Pair], eye: Eye) -> Findings {
     by_width: Width.all.map(
       width => measured(width.label, pairs.filter(pair => pair.kick.setup.width == width), eye)
     ),
-    by_roof: Roof.all.map(roof => estimated(roof, eye)),
+    by_roof: Roof.all.map(roof => estimated(roof, eye, margins)),
   }
 }
 
@@ -48,9 +51,9 @@ fn measured(label: Str, pairs: [Pair], eye: Eye) -> Bar {
 
 // A plain mean would flatter whichever roof was dealt the barn that's both steep and wide, so the
 // roofs are compared on one and the same barn.
-fn estimated(roof: Roof, eye: Eye) -> Bar {
+fn estimated(roof: Roof, eye: Eye, margins: Margins) -> Bar {
   shot = example(Setup { slant: :steep, width: :wide, roof, curl: :straight })
-  Bar { label: roof.label, pull: eye.pull(shot.kick) }
+  Bar { label: roof.label, pull: eye.pull(shot.kick), margin: margins.for_kick(shot.kick) }
 }
 
 fn mean(values: [F64]) -> F64 { values.sum() / F64(values.size) }

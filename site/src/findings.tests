@@ -21,7 +21,7 @@ test "the bars for angle and width depend on the player, and not on the deal" (
       + straying(kick) * F64(curl_percent) / 100.0
   }))
 
-  found = Findings(pairs, Eye.fit(pairs))
+  found = Findings(pairs, Eye.fit(pairs), Margins(pairs))
 
   // A straight kick runs along the barn by its width times the tangent of its angle. The tangents
   // are 0.553 on average, and the widths 450 cm. Marks are rounded to whole centimeters.

@@ -74,6 +74,24 @@ test "the results fit a narrow phone" {
   expect tab.is_visible("Roofs off") and not tab.overflows_horizontally(css("html"))
 }
 
+test "even the widest margins stay inside their chart on a narrow phone" {
+  var wild = deal(1)
+  for turn in 0..18 {
+    wild.mark(turn, if turn % 3 == 0 { 900 } else { -900 })
+  }
+
+  tab = open_with([wild])
+  tab.resize(320, 568)
+  expect not tab.overflows_horizontally(css(".report"))
+
+  for place in 1..=3 {
+    row = "[aria-label='Pull by stripes'] .bar-row:nth-of-type({place})"
+    expect tab.texts(css("{row} small"))[0].char_count() >= "± 1000 cm".char_count()
+    expect not tab.overflows_horizontally(css(row))
+    expect tab.bounding_box(css("{row} svg")).width >= 80.0
+  }
+}
+
 test "the results open at their top, and so does the next round" {
   var almost_over = deal(1)
   for turn in 0..17 { almost_over.mark(turn, 0) }

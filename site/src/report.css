@@ -17,8 +17,13 @@ dd { margin: 0 }
 .bar-row { display: grid; grid-template-columns: 5.2rem minmax(0, 1fr) 4.2rem; align-items: center; gap: 0.5rem; font-size: 0.95rem }
 .bar-row strong { font-variant-numeric: tabular-nums; text-align: right; white-space: nowrap }
 
+/* A margin goes under its figure, so that every chart's bars have the same room. */
+.bar-row strong:has(small) { line-height: 1.1; white-space: normal }
+.bar-row small { display: inline-block; min-width: 100%; color: var(--muted-foreground); font-size: 0.8rem; font-weight: 400; white-space: nowrap }
+
 svg { width: 100%; height: 36px; overflow: visible }
 .bar { fill: light-dark(#e5907c, #a8412e) }
+.bar.hollow { fill: none; stroke: var(--primary-text); stroke-width: 1.5 }
 .zero { stroke: var(--muted-foreground) }
 .sample { fill: var(--foreground); fill-opacity: 0.75; stroke: var(--card) }
 

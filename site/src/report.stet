@@ -45,7 +45,8 @@ pub view Report(findings: Findings, kick_count: Int) {
         "These are the same dots, sorted by how far it is from wall to wall."
       </Chart>
       <Chart title="Pull by stripes" bars={findings.by_roof} scale={@scale}>
-        "These are estimated from all of your marks, for a straight kick at a 6 m barn turned 50°."
+        "These are estimated from all of your marks, for a straight kick at a 6 m barn turned 50°. "
+        "A hollow bar may be chance, since it's no bigger than the margin after its ±."
       </Chart>
     </div>
   </section>
@@ -62,7 +63,12 @@ view Chart(title: Str, bars: [Bar], scale: Scale, children: view()) {
       <div class="bar-row">
         <span>{bar.label}</span>
         <Track bar={bar} scale={scale}/>
-        <strong>"{signed(bar.pull)} cm"</strong>
+        if bar.margin is some(margin) {
+          <strong>"{signed(bar.pull)} " <small>"± {margin} cm"</small></strong>
+        } else {
+          <strong>"{signed(bar.pull)} cm"</strong>
+        }
+        if bar.is_hollow() { <span class="sr-only">"Hollow, so it may be chance."</span> }
       </div>
     }
     <p>children()</p>
@@ -76,6 +82,7 @@ view Track(bar: Bar, scale: Scale) {
   <svg aria-hidden="true">
     <rect
       class="bar"
+      class.hollow={bar.is_hollow()}
       x={percent(min(@zero, @end))}
       y="7"
       width={percent((@end - @zero).abs())}

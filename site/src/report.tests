@@ -1,7 +1,9 @@
 import test_tabs { BrowserTab, css }
 
 import ./kick { Kick }
-import ./players { cutting_corners, play_round }
+import ./players {
+  cutting_corners, is_square_on, play_dealt, play_round, play_with_slip, set_round,
+}
 import ./visits { open_with }
 
 with test_tabs
@@ -17,6 +19,8 @@ fn rows(tab: BrowserTab, title: Str) -> List<Text> {
   tab.texts(css(chart(title, ".bar-row > :not(svg)")))
 }
 
+fn stripes(tab: BrowserTab) -> List<Text> { tab.texts(css(chart("stripes", "strong"))) }
+
 fn figure(tab: BrowserTab, place: Int) -> List<Text> {
   tab.texts(css(".figures > :nth-child({place}) dd"))
 }
@@ -30,9 +34,9 @@ test "the habit and the misses are those of the marks" {
   expect figure(tab, 4) == ["54 cm", "with 4 of 18 spot on"]
 }
 
-// No share explains a pull on a straight kick at a square barn. In round 1, that barn is 3 m wide.
+// In round 1, this kick's barn is 3 m wide.
 fn square_on(kick: Kick, pull: F64) -> F64 {
-  if kick.setup.slant == :square and kick.setup.curl == :straight { pull } else { 0.0 }
+  if is_square_on(kick) { pull } else { 0.0 }
 }
 
 test "the bars for angle and width have what the shares explain, and what they don't" {
@@ -86,7 +90,9 @@ test "each roof is judged on the same barn, whichever barns it was dealt" {
   tab = open_with([play_round(1, 20, kick => cutting_corners(kick, shares[Int(kick.setup.roof)]))])
 
   // A fifth of 600 × tan 50° is 143.
-  expect rows(tab, "stripes") == ["Plain", "0 cm", "Lengthwise", "143 cm", "Crosswise", "−143 cm"]
+  expect tab.texts(css(chart("stripes", ".bar-row > :first-child")))
+    == ["Plain", "Lengthwise", "Crosswise"]
+  expect stripes(tab) == ["0 ± 0 cm", "143 ± 0 cm", "−143 ± 0 cm"]
   expect figure(tab, 2)[0] == "100%"
 }
 
@@ -121,4 +127,30 @@ test "the pull of the steepest barns is the mean of every round's" {
 
   // That's 0.15 of 450 × tan 50°.
   expect figure(tab, 1) == ["80 cm", "toward the long way across"]
+}
+
+test "each bar for stripes gives its margin, and is hollow if it may be chance" {
+  (slip, habit, figures, is_hollow): (Int, Int, List<Text>, Bool) = each(
+    (30, 0, ["0 ± 30 cm", "71 ± 45 cm", "0 ± 42 cm"], false),
+    (90, 0, ["0 ± 91 cm", "71 ± 136 cm", "0 ± 126 cm"], true),
+    (90, -40, ["0 ± 91 cm", "71 ± 136 cm", "0 ± 126 cm"], true),
+  )
+  tab = open_with([play_with_slip(0.1, slip, habit: habit)])
+  expect stripes(tab) == figures
+
+  middle = chart("stripes", ".bar-row:nth-of-type(2)")
+  expect tab.count(css("{middle} .bar.hollow")) == Int(is_hollow)
+  expect tab.texts(css("{middle} .sr-only"))
+    == List.filled(Int(is_hollow), "Hollow, so it may be chance.")
+  expect tab.has_text(css(chart("stripes", "p")), "A hollow bar may be chance")
+
+  // A bar of 0 may always be chance, and the other charts have no margins.
+  expect tab.count(css(".hollow")) == 2 + Int(is_hollow)
+}
+
+test "a pull that no share explains widens the margins" {
+  tab = open_with([play_dealt(set_round(), _ => 0, kick => square_on(kick, 90.0))])
+
+  // Before rounding, these are 96.3, 144.3 and 133.52.
+  expect stripes(tab) == ["0 ± 96 cm", "0 ± 144 cm", "0 ± 134 cm"]
 }

@@ -1,5 +1,5 @@
 // The screen that follows a round.
-import ./eye { Eye }
+import ./eye { Eye, Margins }
 import ./finale { Finale }
 import ./findings { Findings }
 import ./gallery { Gallery }
@@ -10,11 +10,12 @@ import ./round { pair_count, shot_count }
 
 pub view Results(pairs: [Pair]) {
   live eye = Eye.fit(pairs)
+  live margins = Margins(pairs)
   live kick_count = 2 * pairs.size
 
   <div class="results">
     <Finale eye={@eye}/>
-    <Report findings={Findings(pairs, @eye)} kick_count={@kick_count}/>
+    <Report findings={Findings(pairs, @eye, @margins)} kick_count={@kick_count}/>
     <Gallery pairs={pairs[pairs.size - pair_count..]}/>
     <footer>
       <p>
