@@ -18,9 +18,13 @@ figcaption {
   padding-top: 0.6rem;
   text-align: center;
 }
+
+/* This has room for its longest words, so that the controls stay put as they change them. */
+figcaption:has(.perceived) { min-height: 5.4rem }
+figcaption:has(strong) { align-content: start }
 figcaption button { min-width: 10rem; min-height: 2.75rem; font-size: 1.05rem; font-weight: 600 }
 figcaption strong { color: var(--foreground); font: 700 1.3rem var(--font-heading) }
-figcaption span { color: var(--muted-foreground); font-size: 0.95rem }
+figcaption span { color: var(--muted-foreground); font-size: 0.95rem; text-wrap: balance }
 
 .controls {
   display: flex;
@@ -38,9 +42,13 @@ figcaption span { color: var(--muted-foreground); font-size: 0.95rem }
 .choice { display: grid; gap: 0.25rem }
 .choice small { color: var(--muted-foreground) }
 
+@media (max-width: 54rem) {
+  figcaption:has(.perceived) { min-height: 8.2rem }
+}
+
 @media (max-width: 38rem) {
   .versions { grid-template-columns: 1fr; gap: 0.75rem }
   .choice { flex-basis: 100% }
   .segmented { width: 100% }
-  .segmented button { flex: 1 }
+  .segmented button { flex: 1; padding-inline: 0.4rem }
 }

@@ -1,6 +1,6 @@
 // The kick that looks right to this player, beside the one that really is.
 import ./examples { example }
-import ./eye { Eye }
+import ./eye { Eye, Margins, may_be_chance }
 import ./kick { Spot }
 import ./picture { Ball, Barn, Farmhand, Field, Gap, Stretch }
 import ./setup { Curl, Roof, Setup, Slant, Width }
@@ -12,7 +12,7 @@ const least_visible_gap = 15
 
 type Version = perceived | real
 
-pub view Finale(eye: Eye) {
+pub view Finale(eye: Eye, margins: Margins, is_too_soon: Bool) {
   var setup = first_setup(eye)
   var order = if Random.below(2) == 0 {
     [Version.perceived, :real]
@@ -43,7 +43,7 @@ pub view Finale(eye: Eye) {
   }
 
   <section class="finale">
-    <Headline picked={@picked} is_asking={@is_asking}/>
+    <Headline picked={@picked} is_asking={@is_asking} is_too_soon={is_too_soon}/>
     <div class="versions">
       for place, version in @order key place {
         letter = if place == 0 { "A" } else { "B" }
@@ -61,7 +61,7 @@ pub view Finale(eye: Eye) {
             if @is_asking {
               <button on.click={pick(version)}>"{letter} is real"</button>
             } else {
-              <Caption version={version} gap={@gap}/>
+              <Caption version={version} gap={@gap} margin={margins.for_kick(@shot.kick)}/>
             }
           </figcaption>
         </figure>
@@ -83,11 +83,15 @@ fn is_worth_asking(eye: Eye) -> Bool {
   (eye.expected_spot(kick) - kick.exit_spot()).abs() >= least_visible_gap
 }
 
-view Headline(picked: Version?, is_asking: Bool) {
+view Headline(picked: Version?, is_asking: Bool, is_too_soon: Bool) {
   live words = match picked {
     none if is_asking => (
       "Only one of these kicks is real. Which?",
       "The other has been slid along the far wall, to where your marks say that it should come out.",
+    )
+    none if is_too_soon => (
+      "Too soon to tell.",
+      "Your marks scatter enough to hide an illusion. Another round may bring one out.",
     )
     none => (
       "These barns can hardly fool you.",
@@ -129,17 +133,23 @@ view Picture(shot: Shot, exit: Spot, is_open: Bool, label: Str) {
   </Field>
 }
 
-view Caption(version: Version, gap: Int) {
+view Caption(version: Version, gap: Int, margin: Int) {
   match version {
     :perceived => {
-      <strong>"Looks right to you"</strong>
-      <span>
-        if gap == 0 {
-          "It's the very same kick."
+      <strong class="perceived">"Looks right to you"</strong>
+      if gap == 0 {
+        <span>"It's the very same kick."</span>
+      } else {
+        side = if gap < 0 { "left" } else { "right" }
+        <span>
+          "It comes out {centimeters(F64(gap))} too far {side}, give or take {margin} cm."
+        </span>
+        if may_be_chance(F64(gap), margin) {
+          <span>"That may be chance. More rounds should narrow it."</span>
         } else {
-          "It comes out {centimeters(F64(gap))} too far {if gap < 0 { "left" } else { "right" }}."
+          <span>"That's more than chance."</span>
         }
-      </span>
+      }
     }
     :real => {
       <strong>"Really is right"</strong>

@@ -1,12 +1,19 @@
+import random
 import test_tabs { BrowserTab, css, wait }
 
+import ./deal { deal }
 import ./kick { Kick }
-import ./players { cutting_corners, play_round }
+import ./players {
+  cutting_corners, is_square_on, play_dealt, play_round, play_with_slip, set_round,
+}
 import ./reading { distance_from_circle, is_near, number, points, position }
-import ./setup { Curl, Setup }
+import ./setup { Curl, Roof, Setup }
 import ./visits { open_with }
 
 with test_tabs
+
+const beyond_chance = "That's more than chance."
+const within_chance = "That may be chance. More rounds should narrow it."
 
 // This player aims 30 cm to the right. Under crosswise stripes they also miss a fifth of the ball's
 // slant, and under other roofs a tenth.
@@ -58,7 +65,8 @@ test "picking the kick that looks right lifts the roofs and shows the gap" {
   answer(tab, perceived)
   expect tab.is_visible("You picked the one that can't happen.")
     and tab.count(css(".finale .roof.open")) == 2
-  expect caption(tab, perceived) == ["Looks right to you", "It comes out 143 cm too far left."]
+  expect caption(tab, perceived)
+    == ["Looks right to you", "It comes out 143 cm too far left, give or take 1 cm.", beyond_chance]
   expect caption(tab, real) == ["Really is right", "It's one unbroken path."]
   expect (number(tab, ".finale .gap", "x1"), number(tab, ".finale .gap", "x2")) == (175.0, 318.0)
 
@@ -122,7 +130,7 @@ test "a player who allows too much for the slant sees it slid the other way" {
     ),
   ])
   answer(tab, "A")
-  expect caption(tab, letters(tab).1)[1] == "It comes out 143 cm too far right."
+  expect caption(tab, letters(tab).1)[1] == "It comes out 143 cm too far right, give or take 0 cm."
 }
 
 test "a player who only has a habit isn't asked to tell two equal kicks apart" {
@@ -170,4 +178,90 @@ test "the question is asked once the two kicks are 15 cm apart" {
   (share, is_asked) = each((0.017, false), (0.025, true))
   tab = open_with([play_round(1, 0, kick => cutting_corners(kick, share))])
   expect tab.is_visible("A is real") == is_asked
+}
+
+fn choose(tab: BrowserTab, choices: [Str]) {
+  for choice in choices { tab.click(css(".controls button", text: choice)) }
+}
+
+// What's written under "Looks right to you".
+fn verdict(tab: BrowserTab) -> List<Text> { tab.texts(css(".perceived ~ span")) }
+
+test "after the pick, the gap comes with its margin and with whether it may be chance" {
+  (slip, habit, round_count, margin, chance) = each(
+    (30, 0, 1, 45, beyond_chance),
+    (47, 0, 1, 71, within_chance),
+    (90, 0, 1, 136, within_chance),
+    (90, -40, 1, 136, within_chance),
+    (90, 0, 4, 60, beyond_chance),
+  )
+  tab = open_with(List.filled(round_count, play_with_slip(0.1, slip, habit: habit)))
+  expect tab.texts(css("figcaption"))[..2] == ["A is real", "B is real"]
+  expect not tab.has_text(css(".finale"), "chance") and tab.count(css(".perceived")) == 0
+
+  answer(tab, "A")
+  expect verdict(tab) == ["It comes out 71 cm too far left, give or take {margin} cm.", chance]
+}
+
+test "the margin and the verdict follow the barn and the curl that are chosen" {
+  tab = open_with([play_with_slip(0.1, 30)])
+  answer(tab, "A")
+  choose(tab, ["25°", "3 m"])
+  expect verdict(tab) == ["It comes out 14 cm too far left, give or take 9 cm.", beyond_chance]
+
+  choose(tab, ["Square", "6 m", "Right"])
+  expect verdict(tab) == ["It comes out 7 cm too far right, give or take 9 cm.", within_chance]
+
+  choose(tab, ["Straight"])
+  expect verdict(tab) == ["It's the very same kick."]
+}
+
+test "a player who isn't asked is told that barns hardly fool them only if every margin is narrow" {
+  // The widest margin is one and a half times the slip, which makes 45, 48, 50 and 136 cm.
+  (slip, headline) = each(
+    (30, "These barns can hardly fool you."),
+    (32, "These barns can hardly fool you."),
+    (33, "Too soon to tell."),
+    (90, "Too soon to tell."),
+  )
+  tab = open_with([play_with_slip(0.0, slip)])
+  expect tab.texts(css("#finale-title")) == [headline] and not tab.is_visible("A is real")
+  expect tab.has_text(css(".finale"), "scatter enough to hide an illusion") == (slip > 32)
+  expect tab.count(css(".finale .field")) == 2 and tab.is_visible("Roofs off")
+}
+
+test "it's too soon to tell after a pull that no share explains" {
+  tab = open_with([
+    play_dealt(set_round(), _ => 0, kick => if is_square_on(kick) { 90.0 } else { 0.0 }),
+  ])
+  expect tab.texts(css("#finale-title")) == ["Too soon to tell."]
+}
+
+// The ending's words for each roof at the chart's barn, which have to match that roof's bar.
+fn words_on_chance(tab: BrowserTab) -> List<Text> {
+  answer(tab, "A")
+  var words = List<Text>()
+  for place, roof in Roof.all {
+    choose(tab, [roof.label])
+    row = "[aria-label='Pull by stripes'] .bar-row:nth-of-type({place + 1})"
+    margin = tab.texts(css("{row} small"))[0].replace("± ", "")
+    is_hollow = tab.count(css("{row} .hollow")) == 1
+    expect verdict(tab)[0].ends_with("give or take {margin}.")
+    expect verdict(tab)[1] == if is_hollow { within_chance } else { beyond_chance }
+    words += verdict(tab)
+  }
+
+  words
+}
+
+test "the ending and the chart agree about chance, and a habit changes neither" {
+  seed = each(1, 2, 3)
+  words = [0, -73].map(habit => {
+    var rng = random.new(seed)
+    words_on_chance(open_with([
+      play_dealt(deal(seed), _ => habit + rng.between(-50, 50), kick => cutting_corners(kick, 0.1)),
+    ]))
+  })
+
+  expect words[0] == words[1]
 }

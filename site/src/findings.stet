@@ -56,6 +56,11 @@ fn estimated(roof: Roof, eye: Eye, margins: Margins) -> Bar {
   Bar { label: roof.label, pull: eye.pull(shot.kick), margin: margins.for_kick(shot.kick) }
 }
 
+// With a margin of half a meter under any roof, an illusion could be there and not show.
+pub fn Findings.could_hide_illusion(self) -> Bool {
+  @by_roof.any(bar => bar.margin is some(margin) and margin >= 50)
+}
+
 fn mean(values: [F64]) -> F64 { values.sum() / F64(values.size) }
 
 // The range of pulls that the charts share. It takes in zero and at least half a meter, so that

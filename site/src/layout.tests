@@ -1,7 +1,7 @@
 import test_tabs { BrowserTab, css, wait }
 
 import ./deal { deal }
-import ./players { cutting_corners, play_round }
+import ./players { cutting_corners, play_round, play_with_slip }
 import ./visits { open_with, storage_key }
 
 with test_tabs
@@ -72,6 +72,21 @@ test "the results fit a narrow phone" {
   wait(1s)
   tab.click("A is real")
   expect tab.is_visible("Roofs off") and not tab.overflows_horizontally(css("html"))
+}
+
+test "the words on chance fit, and don't move the controls as they change" {
+  tab = open_with([play_with_slip(0.1, 90)])
+  wait(1s)
+  tab.click("A is real")
+  for width in [320, 609, 865] {
+    tab.resize(width, 700)
+    heights = ["Square", "50°"].map(angle => {
+      tab.click(css(".controls button", text: angle))
+      tab.bounding_box(css(".versions")).height
+    })
+
+    expect heights[0] == heights[1] and not tab.overflows_horizontally(css("html"))
+  }
 }
 
 test "even the widest margins stay inside their chart on a narrow phone" {

@@ -18,7 +18,7 @@ dd { margin: 0 }
 .bar-row strong { font-variant-numeric: tabular-nums; text-align: right; white-space: nowrap }
 
 /* A margin goes under its figure, so that every chart's bars have the same room. */
-.bar-row strong:has(small) { line-height: 1.1; white-space: normal }
+.bar-row strong:has(small) { line-height: 0.9; white-space: normal }
 .bar-row small { display: inline-block; min-width: 100%; color: var(--muted-foreground); font-size: 0.8rem; font-weight: 400; white-space: nowrap }
 
 svg { width: 100%; height: 36px; overflow: visible }

@@ -11,11 +11,12 @@ import ./round { pair_count, shot_count }
 pub view Results(pairs: [Pair]) {
   live eye = Eye.fit(pairs)
   live margins = Margins(pairs)
+  live findings = Findings(pairs, @eye, @margins)
   live kick_count = 2 * pairs.size
 
   <div class="results">
-    <Finale eye={@eye}/>
-    <Report findings={Findings(pairs, @eye, @margins)} kick_count={@kick_count}/>
+    <Finale eye={@eye} margins={@margins} is_too_soon={@findings.could_hide_illusion()}/>
+    <Report findings={@findings} kick_count={@kick_count}/>
     <Gallery pairs={pairs[pairs.size - pair_count..]}/>
     <footer>
       <p>
