@@ -423,6 +423,25 @@ test "the notice goes for good once a round has begun" {
   expect heading(tab) == "Kick 2 of 18" and tab.is_visible("Round 1") and not tab.is_visible(notice)
 }
 
+test "a player is told if an earlier version's save is damaged while it's the only one" {
+  is_heard = each(false, true)
+  tab = open_inherited([marked(1, 4)])
+  tab.store(:local, storage_key, cut_short(save_of([marked(1, 9)])), is_heard: is_heard)
+  if not is_heard { mark_right_of_middle(tab) }
+  expect is_told(tab)
+
+  mark_right_of_middle(tab)
+  tab.click("Play 18 kicks")
+  expect saved_rounds(tab).map(round => round.marks.size) == [0]
+}
+
+test "damage to an earlier version's save doesn't matter once there's a newer one" {
+  tab = open_with([marked(1, 4)])
+  tab.store(:local, storage_key, "")
+  tab.reload()
+  expect heading(tab) == "Kick 5 of 18" and not tab.is_visible(notice)
+}
+
 test "a player is told of a damaged save that's only found as they ask for another round" {
   tab = open_with([play_round(1, 0, _ => 0.0)])
   tab.store(:unsent, storage_key, "", is_heard: false)
