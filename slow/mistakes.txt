@@ -158,6 +158,12 @@ A double click answers the question
 A small illusion is never asked about
   - least_visible_gap = 15
   + least_visible_gap = 100
+The ending's margin ignores the chosen barn
+  - margins.for_kick(@shot.kick)
+  + margins.for_kick(example(first_setup(eye)).kick)
+It's never too soon to tell
+  - none if is_too_soon =>
+  + none if is_too_soon and is_asking =>
 
 = gallery.stet: gallery.tests
 A pair's mirrored mark isn't mirrored
@@ -186,11 +192,30 @@ Every dot is at the mean
 The chart of widths shows the angles
   - bars={findings.by_width}
   + bars={findings.by_slant}
+The wrong bars are hollow
+  - class.hollow={bar.is_hollow()}
+  + class.hollow={not bar.is_hollow()}
 
 = findings.stet: findings.tests
 Curl and stripes are blamed on the walls
   - eye.evened_pull(pair)
   + pair.pull() + 0.0 * eye.curl_missed
+
+= findings.stet: finale.tests
+A margin of 50 cm counts as narrow
+  - margin >= 50
+  + margin > 50
+
+= eye.stet: eye.tests
+The scatter forgets the mean habit
+  - readings.size - 5
+  + readings.size - 4
+A margin leaves out the doubt about the curl
+  - + curl * curl / curl_left(@roofs)
+  + + 0.0 * curl
+A gap that equals its margin is more than chance
+  - abs() <= F64(margin)
+  + abs() < F64(margin)
 
 = arc.stet: arc.stet
 Rule: the ball never moves
@@ -236,6 +261,9 @@ Rule: the pull has the habit in it
 Rule: the fit is given the habit too
   - pull: pair.pull() }
   + pull: pair.pull() + pair.habit() }
+Rule: a margin changes with the habit
+  - pair.habit_beyond(pairs[0])
+  + pair.habit().abs()
 Rule: the kick that looks right is slid the wrong way
   - F64(kick.exit_spot()) - @pull(kick)
   + F64(kick.exit_spot()) + @pull(kick)
@@ -260,3 +288,20 @@ Rule: moving on writes to storage
 Rule: a mark is saved over another tab's newer ones
   - @saved.change(it => it.mark(cue, spot))
   + var stale = copy @notebook\n  stale.mark(cue, spot)\n  @saved.set(stale)
+
+= game.stet: app.tests
+A damaged save brings back older marks
+  - if @is_save_lost { Notebook() }
+  + if @is_save_lost and @saved.value.rounds.is_empty() { Notebook() }
+A mark covers up a damaged save
+  - if @is_save_lost { return }
+  +
+A new round covers up a damaged save
+  - if not was_told { return }
+  + _ = was_told
+An earlier version's damaged save goes unmentioned
+  - and @inherited.is_unreadable
+  + and false
+Erasing leaves no blank save to hide an older one
+  - storage_key, json.encode(Notebook()))
+  + storage_key + ".blank", json.encode(Notebook()))
