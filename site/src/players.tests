@@ -15,7 +15,10 @@ pub fn play_dealt(take played: Round, habit: fn(Kick) -> Int, pull: fn(Kick) -> 
   for turn in 0..shot_count {
     shot = played.shot(turn)
     seen = F64(shot.kick.exit_spot()) - pull(shot.kick)
-    played.mark(turn, nearest_spot((if shot.is_mirrored { -seen } else { seen }) + F64(habit(shot.kick))))
+    played.mark(
+      turn,
+      nearest_spot((if shot.is_mirrored { -seen } else { seen }) + F64(habit(shot.kick))),
+    )
   }
 
   played
