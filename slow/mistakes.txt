@@ -286,8 +286,8 @@ Rule: moving on writes to storage
   - pub fn move_on() { @answered = none }
   + pub fn move_on() { @answered = none; _ = Storage.set(:local, storage_key, none) }
 Rule: a mark is saved over another tab's newer ones
-  - @saved.change(it => it.mark(cue, spot))
-  + var stale = copy @notebook\n  stale.mark(cue, spot)\n  @saved.set(stale)
+  - @answered = cue
+  + @answered = cue\n  var stale = copy @notebook\n  stale.mark(cue, spot)\n  @saved.set(stale)
 
 = game.stet: app.tests
 A damaged save brings back older marks
