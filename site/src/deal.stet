@@ -3,20 +3,20 @@ import random { Rng }
 
 import ./fairness { FairKick }
 import ./kick { Kick }
-import ./round { Round, pair_count }
+import ./round { Kind, Round, pair_count }
 import ./setup { Curl, Roof, Setup, Slant, Width }
 import ./shot { Shot }
 
-pub fn deal(seed: Int) -> Round {
-  claim result.marks.is_empty()
+pub fn deal(seed: Int, kind: Kind = :ordinary) -> Round {
+  claim result.marks.is_empty() and result.kind == kind
 
   var rng = random.new(seed)
   var setups = balanced_setups(rng.below(3), rng.below(3))
   rng.shuffle(edit setups)
-  Round(setups.map(setup => Shot {
-    kick: fair_kick(setup, edit rng),
-    is_mirrored: rng.chance(0.5),
-  }))
+  openers =
+    setups.map(setup => Shot { kick: fair_kick(setup, edit rng), is_mirrored: rng.chance(0.5) })
+
+  Round(openers, kind: kind)
 }
 
 // Slant and width make a 3 × 3 grid, and roof and curl are two Latin squares laid over it. The

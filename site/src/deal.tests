@@ -50,3 +50,8 @@ test "a round may open with any setup, either way round" {
   expect Set.of(openers.map(shot => shot.kick.setup)).size == 81
   expect 400 < openers.count(shot => shot.is_mirrored) < 600
 }
+
+test "a blind round is dealt just as an ordinary one is" (seed: Int) {
+  blind = deal(seed, kind: :blind)
+  expect List.filled_by(shot_count, turn => blind.shot(turn)) == shots(seed)
+}

@@ -17,10 +17,11 @@ pub type Notebook { pub readonly rounds: List<Round> }
 
 pub Notebook is Json
 
-// Every round is still there, with the same shots and with all the marks that it had.
+// Every round is still there, with the same kind and shots, and with all the marks that it had.
 spec fn keeps_the_record(was: Notebook, now: Notebook) -> Bool {
   was.rounds.size <= now.rounds.size and every i, round in was.rounds {
-    (every turn: Turn { now.rounds[i].shot(turn) == round.shot(turn) })
+    now.rounds[i].kind == round.kind
+      and (every turn: Turn { now.rounds[i].shot(turn) == round.shot(turn) })
       and round.marks.size <= now.rounds[i].marks.size
       and every turn, mark in round.marks { now.rounds[i].marks[turn] == mark }
   }

@@ -14,10 +14,19 @@ const return_order: [Int; 9] = [2, 0, 4, 1, 6, 3, 8, 5, 7]
 // A shot's place in its round, from zero.
 pub type Turn = Int where 0 <= it < shot_count
 
-pub type Round { openers: List<Shot>, pub readonly marks: List<Spot> }
+// A blind round gives no answers until it's over.
+pub type Kind = ordinary | blind
+
+// Earlier versions saved no kind, and their rounds were all ordinary.
+pub type Round {
+  openers: List<Shot>,
+  pub readonly marks: List<Spot>,
+  pub readonly kind: Kind = :ordinary,
+}
   claim is_balanced(@openers)
   claim @marks.size <= shot_count
 
+pub Kind is Json
 pub Round is Json
 
 // If no two of nine kicks share two settings, then each slant meets each width, roof and curl just
@@ -44,11 +53,11 @@ pub fn settings_shared(a: Setup, b: Setup) -> Int {
   Int(a.slant == b.slant) + Int(a.width == b.width) + Int(a.roof == b.roof) + Int(a.curl == b.curl)
 }
 
-pub fn Round.new(take openers: List<Shot>) -> Round {
+pub fn Round.new(take openers: List<Shot>, kind: Kind = :ordinary) -> Round {
   require is_balanced(openers)
-  claim result.marks.is_empty() and result.openers == openers
+  claim result.marks.is_empty() and result.openers == openers and result.kind == kind
 
-  Round { openers, marks: [] }
+  Round { openers, marks: [], kind }
 }
 
 pub fn Round.shot(self, turn: Turn) -> Shot {
@@ -85,7 +94,7 @@ pub fn Round.next_turn(self) -> Turn? { Turn.of(@marks.size) }
 // A mark is ignored unless it's for the next turn, so none can be made twice, or changed once the
 // ball has been seen.
 pub fn Round.mark(edit self, turn: Turn, spot: Spot) {
-  claim @openers == old @openers
+  claim @openers == old @openers and @kind == old @kind
   claim @marks == if turn == old @marks.size { old @marks + [spot] } else { old @marks }
 
   if turn == @marks.size { @marks.push(spot) }

@@ -21,3 +21,10 @@ test "a saved round reads back, unless it no longer keeps the rules" {
   too_short = saved.replace("\"run_up\":{deal(1).shot(0).kick.run_up}", `"run_up":600`)
   expect json.try_decode<Round>(too_short) is none
 }
+
+test "a round's kind is saved, and one that was saved without a kind is ordinary" {
+  saved = json.encode(deal(1, kind: :blind))
+  expect json.try_decode<Round>(saved)?.kind == :blind
+  expect json.try_decode<Round>(saved.replace(`,"kind":"blind"`, "")) == deal(1, kind: :ordinary)
+  expect json.try_decode<Round>(saved.replace("blind", "blend")) is none
+}
