@@ -4,7 +4,7 @@ import ./deal { deal }
 import ./players { cutting_corners, play_round }
 import ./reading { is_near, number, points, position }
 import ./round { Round }
-import ./visits { open_with, save_of, saved_rounds, storage_key }
+import ./visits { click_twice, open_with, save_of, saved_rounds, storage_key }
 import ./words { sideways }
 
 with test_tabs
@@ -447,15 +447,6 @@ test "a player is told of a damaged save that's only found as they ask for anoth
   tab.store(:unsent, storage_key, "", is_heard: false)
   tab.click("Play 18 more kicks")
   expect is_told(tab)
-}
-
-// A person's double click is slow enough for the page to change between the two.
-fn click_twice(tab: BrowserTab) {
-  for _ in 0..2 {
-    tab.pointer_down()
-    tab.pointer_up()
-    wait(400ms)
-  }
 }
 
 test "a double click on the wall doesn't skip the verdict, even on the shortest crossing" {

@@ -1,18 +1,20 @@
-// One shot, played from the kick to the reveal.
+// One shot, played from the kick to the reveal, or in a blind round to the mark.
 import ./aim { Aim }
 import ./arc { Progress }
 import ./kick { Spot, ball_radius, half_length }
 import ./picture { point_under }
+import ./round { Kind }
 import ./shot { Shot }
 import ./stage { Prompt, Scene, Stage }
 
 const ball_speed = 0.85  // This is in centimeters a millisecond.
 const wind_up = 500ms
 const roof_lift = 350ms    // This pause also outlasts a double click, which would skip the verdict.
+const blind_pause = 600ms  // So does this one, where no ball comes out.
 const out_of_sight = 80.0  // The ball waits this far past the near wall, which hides all of it.
 
 // The children go at the top of the panel that's beside the field.
-pub view Attempt(shot: Shot, next_label: Str, children: view(), on.mark: Spot, on.next) {
+pub view Attempt(shot: Shot, kind: Kind, next_label: Str, children: view(), on.mark: Spot, on.next) {
   var stage = Stage.approaching
   var ball: Progress = shot.kick.start()
   var aim = Aim()
@@ -20,15 +22,20 @@ pub view Attempt(shot: Shot, next_label: Str, children: view(), on.mark: Spot, o
 
   live ring = @aim.ring()
   live mark: Spot? = match @stage {
-    :emerging(spot) | :revealed(spot) => spot
+    :emerging(spot) | :revealed(spot) | :pausing(spot) | :marked(spot) => spot
     else => none
   }
+
+  live is_over = @stage is :revealed(_) | :marked(_)
+
+  // No ball is let out in a blind round.
+  claim before emerge(_) { kind == :ordinary }
 
   // Nobody is asked for a mark, or can make one, until the whole approach has been shown.
   tested claim @stage == :approaching or @ball >= shot.kick.entry()
 
-  // While they aim, all of the ball is under the roof.
-  tested claim if @stage == :aiming {
+  // While they aim, all of the ball is under the roof, and in a blind round it stays there.
+  tested claim if @stage == :aiming or (kind == :blind and @stage != :approaching) {
     shot.kick.point(@ball).y.abs() <= shot.kick.half_width() - ball_radius
   }
 
@@ -55,24 +62,38 @@ pub view Attempt(shot: Shot, next_label: Str, children: view(), on.mark: Spot, o
     @stage = :aiming
   }
 
+  fn hand_in(spot: Spot) {
+    on.mark(spot)
+    Window.focus("wall")  // The button may have had the focus, and it's now disabled.
+  }
+
   action emerge(spot: Spot) {
     skip if running
 
     @stage = :emerging(spot)
-    on.mark(spot)
-    Window.focus("wall")  // The button may have had the focus, and it's now disabled.
+    hand_in(spot)
     await sleep(roof_lift)
     await roll_to(shot.kick.exit())
     @stage = :revealed(spot)
     await roll_to(shot.kick.rest())
   }
 
+  action mark_blind(spot: Spot) {
+    skip if running
+
+    @stage = :pausing(spot)
+    hand_in(spot)
+    await sleep(blind_pause)
+    @stage = :marked(spot)
+  }
+
   // No mark is taken until the whole approach has been seen.
   fn go_on() {
     match @stage {
-      :aiming => if @ring is some(spot) { emerge(spot) }
-      :revealed(_) => on.next()
-      else => {}
+      :aiming => if @ring is some(spot) {
+        if kind == :blind { mark_blind(spot) } else { emerge(spot) }
+      }
+      else => if @is_over { on.next() }
     }
   }
 
@@ -142,10 +163,10 @@ pub view Attempt(shot: Shot, next_label: Str, children: view(), on.mark: Spot, o
       <Prompt shot={shot} stage={@stage}/>
       <button
         class="primary"
-        disabled={not (@stage is :revealed(_) or (@stage == :aiming and @ring is not none))}
+        disabled={not (@is_over or (@stage == :aiming and @ring is not none))}
         on.click={go_on()}
       >
-        if @stage is :revealed(_) { {next_label} } else { "Let it out" }
+        if @is_over { {next_label} } else if kind == :blind { "Mark it" } else { "Let it out" }
       </button>
     </div>
   </div>

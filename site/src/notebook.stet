@@ -3,11 +3,11 @@ import json { Json }
 
 import ./kick { Spot }
 import ./pair { Pair, pairs_of }
-import ./round { Round, Turn, pair_count, shot_count }
+import ./round { Kind, Round, Turn, pair_count, shot_count }
 import ./shot { Shot }
 
-// A shot, with its place in the round.
-pub data Cue { turn: Turn, shot: Shot }
+// A shot, with its place in the round and that round's kind.
+pub data Cue { turn: Turn, shot: Shot, kind: Kind }
 
 pub type Notebook { pub readonly rounds: List<Round> }
   // A round is never abandoned, so only the latest can be unfinished. A save is held to this too.
@@ -38,12 +38,12 @@ pub fn Notebook.cue(self) -> Cue? {
   claim (result is none) == (every round in @rounds { round.marks.size == shot_count })
   claim if result is some(cue) {
     latest = @rounds[@rounds.size - 1]
-    cue.turn == latest.marks.size and cue.shot == latest.shot(cue.turn)
+    cue.turn == latest.marks.size and cue.shot == latest.shot(cue.turn) and cue.kind == latest.kind
   }
 
   round = try @rounds.last()
   turn = try round.next_turn()
-  Cue { turn, shot: round.shot(turn) }
+  Cue { turn, shot: round.shot(turn), kind: round.kind }
 }
 
 // A round that's under way is never abandoned for another.
@@ -74,17 +74,24 @@ pub fn Notebook.mark(edit self, cue: Cue, spot: Spot) {
   if @cue() == cue { @rounds[@rounds.size - 1].mark(cue.turn, spot) }
 }
 
-// How far each of the latest round's earlier marks was to the right of its ball.
-pub fn Notebook.misses_before(self, now: Turn) -> List<Int> {
+// How far each of the latest round's earlier marks was to the right of its ball. In a blind round,
+// each is none.
+pub fn Notebook.misses_before(self, now: Turn) -> List<Int?> {
   // It never tells how the kick that's being played will go.
   claim result.size == if @rounds.last() is some(round) { min(now, round.marks.size) } else { 0 }
   claim every turn, miss in result {
     round = @rounds[@rounds.size - 1]
-    miss == round.marks[turn] - round.shot(turn).exit_spot()
+    match round.kind {
+      :ordinary => miss == round.marks[turn] - round.shot(turn).exit_spot()
+      :blind => miss is none
+    }
   }
 
   round = @rounds.last() else return []
-  List.filled_by(min(now, round.marks.size), turn => round.shot(turn).miss(round.marks[turn]))
+  List.filled_by(min(now, round.marks.size), turn => match round.kind {
+    :ordinary => some(round.shot(turn).miss(round.marks[turn]))
+    :blind => none
+  })
 }
 
 // Every finished round's pairs are there, once each and in order.

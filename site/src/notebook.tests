@@ -11,10 +11,10 @@ test "a second round can't begin until the first is over" {
 
 test "a mark for another round's shot is ignored, even on the same turn" {
   var notebook = Notebook()
-  notebook.mark(Cue { turn: 0, shot: deal(1).shot(0) }, 10)
+  notebook.mark(Cue { turn: 0, shot: deal(1).shot(0), kind: :ordinary }, 10)
   notebook.begin(deal(2))
-  notebook.mark(Cue { turn: 0, shot: deal(1).shot(0) }, 20)
-  notebook.mark(Cue { turn: 0, shot: deal(2).shot(0) }, 30)
+  notebook.mark(Cue { turn: 0, shot: deal(1).shot(0), kind: :ordinary }, 20)
+  notebook.mark(Cue { turn: 0, shot: deal(2).shot(0), kind: :ordinary }, 30)
   expect notebook.rounds[0].marks == [30]
 }
 

@@ -11,6 +11,7 @@
 
 .tally li { aspect-ratio: 1; margin: 0; border: 2px solid var(--border); border-radius: 50% }
 .tally .current { border-color: var(--foreground) }
+.tally .done { border: 0; background: var(--muted-foreground) }
 
 /* A wider miss gets a smaller dot, so that the colors needn't be told apart. */
 .tally [class*=went-] { border: 0; background: radial-gradient(closest-side, var(--color) var(--fill), var(--border) calc(var(--fill) + 6%)) }

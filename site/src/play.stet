@@ -9,6 +9,7 @@ import ./words { sideways, verdict }
 pub view WarmUp() {
   <Attempt
     shot={warm_up()}
+    kind={:ordinary}
     next_label="Play {shot_count} kicks"
     on.mark={}
     on.next={game.begin_round()}
@@ -28,11 +29,15 @@ pub view WarmUp() {
 pub view Play(cue: Cue) {
   <Attempt
     shot={cue.shot}
+    kind={cue.kind}
     next_label={if cue.turn + 1 == shot_count { "See my results" } else { "Next kick" }}
     on.mark={game.mark(cue, value)}
     on.next={game.move_on()}
   >
-    <p class="eyebrow">"Round {game.notebook.rounds.size}"</p>
+    <p class="eyebrow">
+      "Round {game.notebook.rounds.size}"
+      if cue.kind == :blind { ", blind" }
+    </p>
     <h2>"Kick {cue.turn + 1} of {shot_count}"</h2>
     // This kick is left out, since its dot would give away the answer before the ball does.
     <Tally misses={game.notebook.misses_before(cue.turn)}/>
@@ -40,16 +45,19 @@ pub view Play(cue: Cue) {
   </Attempt>
 }
 
-// There's a dot for each kick of the round, which is filled in with how it went.
-view Tally(misses: [Int]) {
+// There's a dot for each kick of the round, which is filled in with how it went, or in a blind
+// round just filled in.
+view Tally(misses: [Int?]) {
   <ol class="tally" aria-label="This round's kicks">
     for turn in 0..shot_count {
-      if misses.get(turn) is some(miss) {
+      if turn >= misses.size {
+        <li class.current={turn == misses.size} aria-hidden="true"></li>
+      } else if misses[turn] is some(miss) {
         <li class="went-{verdict(miss.abs()).name}" title={sideways(F64(miss))}>
           <span class="sr-only">{sideways(F64(miss))}</span>
         </li>
       } else {
-        <li class.current={turn == misses.size} aria-hidden="true"></li>
+        <li class="done"><span class="sr-only">"Done"</span></li>
       }
     }
   </ol>

@@ -5,7 +5,9 @@ import ./picture { Ball, Barn, FarWall, Farmhand, Field, Gap, Mark, Trail }
 import ./shot { Shot }
 import ./words { sideways, verdict }
 
-pub type Stage = approaching | aiming | emerging(mark: Spot) | revealed(mark: Spot)
+// After its mark, an ordinary kick is emerging and then revealed. A blind one is pausing and then
+// marked.
+pub type Stage = approaching | aiming | emerging(mark: Spot) | revealed(mark: Spot) | pausing(mark: Spot) | marked(mark: Spot)
 
 // The ball is drawn under the roof until it comes out, and then over the mark.
 pub view Scene(shot: Shot, stage: Stage, ball: Progress, ring: Spot?) {
@@ -49,6 +51,7 @@ pub view Prompt(shot: Shot, stage: Stage) {
           }
         </p>
       }
+      :pausing(_) | :marked(_) => <h3>"Marked."</h3>
     }
   </div>
 }

@@ -1,0 +1,137 @@
+import test_tabs { BrowserTab, css, open_blank_tab, wait }
+
+import ./deal { deal }
+import ./fairness { FairKick }
+import ./kick { Kick }
+import ./reading { position }
+import ./round { Round }
+import ./shot { Shot }
+import ./visits { click_twice, open_with, save_of, saved_rounds, storage_key }
+
+with test_tabs
+
+// The keys go in steps of 5 cm, so each kick is moved along its barn until they can hit its exit.
+fn blind_round_for_keys() -> Round {
+  openers = List.filled_by(9, turn => {
+    shot = deal(1).shot(turn)
+    kick = Kick { ..shot.kick, offset: shot.kick.offset - shot.kick.exit_spot() % 5 }
+    Shot { ..shot, kick: FairKick.of(kick) else panic("these kicks have room to spare") }
+  })
+
+  Round(openers, kind: :blind)
+}
+
+fn aim_by_keys(tab: BrowserTab, spot: Int) {
+  arrow = if spot < 0 { "left" } else { "right" }
+  for key in ["left", "right"] { tab.press(key) }
+  for _ in 0..spot.abs() / 50 { tab.press("shift+{arrow}") }
+  for _ in 0..spot.abs() % 50 / 5 { tab.press(arrow) }
+}
+
+// All that's drawn on the field, apart from where the ring is.
+fn drawing(tab: BrowserTab) -> List<Text?> {
+  [
+    (".mirror", "transform"), (".tilt", "transform"), (".roof", "class"), (".trail", "points"),
+    (".ball", "transform"), (".mark", "class"),
+  ].map(((part, name)) => tab.attribute(css(part), name))
+    + [some("{tab.count(css(".field *"))} parts")]
+}
+
+fn dots(tab: BrowserTab, attribute: Str) -> List<Text> {
+  List.filled_by(18, i => tab.attribute(css(".tally li:nth-child({i + 1})"), attribute) else "")
+}
+
+test "a blind round looks and sounds the same however well it's played" {
+  set_time_limit(120s)
+  dealt = blind_round_for_keys()
+  games = [0, -200].map(error => {
+    tab = open_with([dealt])
+    var pages = List<(Text, List<Text?>)>()
+    for turn in 0..18 {
+      wait(3s)
+      aim_by_keys(tab, dealt.shot(turn).exit_spot() + error)
+      before = (drawing(tab), position(tab, ".mark"))
+      tab.click("Mark it")
+      for _ in 0..2 {
+        expect tab.texts(css("[role=status]")) == ["Marked."]
+        expect (drawing(tab), position(tab, ".mark")) == before
+        expect tab.count(css(".ball ~ .roof:not(.open)")) == 1
+        expect dots(tab, "class")
+          == List<Text>.filled(turn, "done") + ["current"] + List<Text>.filled(17 - turn, "")
+        expect dots(tab, "title").all(title => title == "")
+        pages.push((tab.screen(), drawing(tab)))
+        wait(2s)
+      }
+
+      tab.click(if turn == 17 { "See my results" } else { "Next kick" })
+    }
+
+    expect tab.texts(css(".figures .value"))[3] == "{error.abs()} cm"
+    tab.close()
+    pages
+  })
+
+  expect games[0] == games[1]
+}
+
+test "a blind round is still blind after a reload" {
+  tab = open_with([deal(1, kind: :blind)])
+  for spot in [0, -100, 200, -300, 400] {
+    wait(3s)
+    aim_by_keys(tab, spot)
+    tab.press("enter")
+    wait(1s)
+    tab.press("enter")
+  }
+
+  tab.reload()
+  expect ["Round 1, blind", "Kick 6 of 18", "Mark it"].all(words => tab.is_visible(words))
+  expect dots(tab, "class")[..6] == ["done", "done", "done", "done", "done", "current"]
+  expect tab.texts(css(".tally span")) == List.filled(5, "Done")
+  expect saved_rounds(tab)[0].marks == [0, -100, 200, -300, 400]
+}
+
+test "a blind mark stays put, and neither a quick Enter nor a held one moves on" {
+  tab = open_with([deal(1, kind: :blind)])
+  wait(3s)
+  tab.press("right")
+  ring = position(tab, ".mark")
+  tab.press("enter")
+  wait(each(0ms, 500ms))
+  tab.key_down("enter")
+  for _ in 0..2 {
+    tab.press("shift+left")
+    tab.key_repeat("enter")
+    expect tab.is_visible("Marked.") and position(tab, ".mark") == ring
+    expect tab.attribute(css("#wall"), "aria-valuenow") == "5"
+    wait(1s)
+  }
+}
+
+test "a double click doesn't skip a blind mark, with or without motion" {
+  tab = open_with([deal(1, kind: :blind)])
+  tab.set_reduced_motion(each(false, true))
+  wait(3s)
+  tab.press("right")
+  (target, x, y) = each((css(".field"), 0.0, -150.0), (css(".prompt button"), 20.0, 20.0))
+  tab.point_at(target, x, y)
+  click_twice(tab)
+  expect tab.is_visible("Marked.") and saved_rounds(tab)[0].marks.size == 1
+
+  click_twice(tab)
+  expect tab.is_visible("Kick 2 of 18") and saved_rounds(tab)[0].marks.size == 1
+}
+
+test "a finger places a blind mark, and the button makes it" {
+  tab = open_blank_tab()
+  tab.add_touch_screen()
+  tab.store(:local, storage_key, save_of([deal(1, kind: :blind)]))
+  tab.visit("/")
+  wait(3s)
+  tab.tap(css(".field"))
+  expect tab.is_visible("Where will it come out?")
+  tab.tap("Mark it")
+  wait(1s)
+  tab.tap("Next kick")
+  expect tab.is_visible("Kick 2 of 18")
+}
