@@ -23,7 +23,8 @@
 .prompt {
   grid-area: prompt;
   align-self: start;
-  display: grid;
+  display: flex;
+  flex-wrap: wrap;
   gap: 0.75rem;
   padding: 1.25rem;
   border: 1px solid var(--border);
@@ -31,7 +32,9 @@
   background: var(--card);
 }
 
-button { min-height: 2.9rem; font-size: 1.05rem }
+/* Two buttons share a line if they can, and all else has its own. */
+.prompt > :global(*) { flex: 1 1 100% }
+.prompt > :global(button) { flex-basis: auto; height: auto; min-height: 2.9rem; padding-inline: 0.5rem; font-size: 1.05rem; white-space: normal }
 
 @media (max-width: 52rem) and (min-height: 25rem) and (orientation: portrait) {
   .attempt {

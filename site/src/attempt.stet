@@ -13,8 +13,17 @@ const roof_lift = 350ms    // This pause also outlasts a double click, which wou
 const blind_pause = 600ms  // So does this one, where no ball comes out.
 const out_of_sight = 80.0  // The ball waits this far past the near wall, which hides all of it.
 
-// The children go at the top of the panel that's beside the field.
-pub view Attempt(shot: Shot, kind: Kind, next_label: Str, children: view(), on.mark: Spot, on.next) {
+// The children go at the top of the panel that's beside the field. `other_way` is offered along
+// with the button that moves on.
+pub view Attempt(
+  shot: Shot,
+  kind: Kind,
+  next_label: Str,
+  children: view(),
+  other_way: view() = view() {},
+  on.mark: Spot,
+  on.next,
+) {
   var stage = Stage.approaching
   var ball: Progress = shot.kick.start()
   var aim = Aim()
@@ -168,6 +177,7 @@ pub view Attempt(shot: Shot, kind: Kind, next_label: Str, children: view(), on.m
       >
         if @is_over { {next_label} } else if kind == :blind { "Mark it" } else { "Let it out" }
       </button>
+      if @is_over { other_way() }
     </div>
   </div>
 }

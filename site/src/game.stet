@@ -6,6 +6,7 @@ import storage
 import ./deal { deal }
 import ./kick { Spot }
 import ./notebook { Cue, Notebook }
+import ./round { Kind }
 
 const storage_key = "barn-notebook"
 
@@ -37,7 +38,7 @@ fn read_again() {
   @saved.read_again()
 }
 
-pub fn begin_round() {
+pub fn begin_round(kind: Kind) {
   was_told = @is_save_lost
   @answered = none
   read_again()
@@ -47,7 +48,7 @@ pub fn begin_round() {
     @saved.set(@notebook)
   }
 
-  round = deal(Random.below(1_000_000_000))
+  round = deal(Random.below(1_000_000_000), kind: kind)
   @saved.change(it => it.begin(round))
 }
 

@@ -37,6 +37,26 @@ test "the whole field and the button are in sight together" {
   }
 }
 
+test "after the warm-up, the offer of a blind round is in sight, and the field hasn't moved" {
+  (width, height) = each((375, 667), (844, 390), (1280, 650))
+  tab = open_screen(:warm_up)
+  tab.resize(width, height)
+  wait(3s)
+  field = tab.bounding_box(css(".field"))
+  for key in ["right", "enter"] { tab.press(key) }
+  wait(2s)
+  for target in ["Play 18 kicks", "Play 18 blind kicks", css("#blind-note")] {
+    box = tab.bounding_box(target)
+    expect box.x + box.width <= F64(width) and box.y + box.height <= F64(height)
+  }
+
+  expect tab.bounding_box(css(".field")) == field
+  for narrow_height in [280, 568] {
+    tab.resize(320, narrow_height)
+    expect ["html", ".prompt"].all(part => not tab.overflows_horizontally(css(part)))
+  }
+}
+
 test "the approach is in sight on a small phone that's held sideways" {
   tab = open_with([deal(1)])
   tab.resize(592, 360)

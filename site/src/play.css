@@ -1,5 +1,7 @@
 .lede { margin-top: 0.75rem; color: var(--muted-foreground) }
 
+#blind-note { color: var(--muted-foreground); font-size: 0.85rem; line-height: 1.3; text-align: center }
+
 .tally {
   display: grid;
   grid-template-columns: repeat(9, 1fr);

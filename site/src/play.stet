@@ -12,7 +12,7 @@ pub view WarmUp() {
     kind={:ordinary}
     next_label="Play {shot_count} kicks"
     on.mark={}
-    on.next={game.begin_round()}
+    on.next={game.begin_round(:ordinary)}
   >
     <p class="eyebrow">"Warm-up"</p>
     <h2>"Can a barn bend your eye?"</h2>
@@ -23,7 +23,16 @@ pub view WarmUp() {
     <p class="lede aside">
       "In about two minutes, you'll see a kick that looks right to you beside one that really is."
     </p>
+    view other_way() { <BlindOffer/> }
   </Attempt>
+}
+
+// This goes beside each button that begins an ordinary round.
+pub view BlindOffer() {
+  <button aria-describedby="blind-note" on.click={game.begin_round(:blind)}>
+    "Play {shot_count} blind kicks"
+  </button>
+  <p id="blind-note">"Blind kicks get no answers until the round ends."</p>
 }
 
 pub view Play(cue: Cue) {

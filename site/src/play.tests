@@ -1,10 +1,11 @@
-import test_tabs { BrowserTab, css, open_blank_tab, wait }
+import test_tabs { BrowserTab, css, open_blank_tab, open_tab, wait }
 
 import ./deal { deal }
 import ./fairness { FairKick }
 import ./kick { Kick }
+import ./players { play_dealt }
 import ./reading { position }
-import ./round { Round }
+import ./round { Kind, Round }
 import ./shot { Shot }
 import ./visits { click_twice, open_with, save_of, saved_rounds, storage_key }
 
@@ -134,4 +135,49 @@ test "a finger places a blind mark, and the button makes it" {
   wait(1s)
   tab.tap("Next kick")
   expect tab.is_visible("Kick 2 of 18")
+}
+
+test "the warm-up offers a blind round along with an ordinary one, and explains it" {
+  tab = open_with([])
+  wait(3s)
+  expect not tab.is_visible("Play 18 blind kicks")
+  for key in ["right", "enter"] { tab.press(key) }
+  wait(2s)
+  expect tab.is_visible("Blind kicks get no answers until the round ends.")
+
+  // Tab goes from the field to one button, and then to the other.
+  (tab_count, heading) = each((0, "Round 1"), (1, "Round 1"), (2, "Round 1, blind"))
+  for _ in 0..tab_count { tab.press("tab") }
+  tab.press("enter")
+  expect tab.texts(css(".eyebrow")) == [heading] and tab.is_focused(css("#wall"))
+}
+
+test "the results offer a round of either kind, whichever came before" {
+  tab = open_with([play_dealt(deal(1, kind: each(Kind.ordinary, :blind)), _ => 0, _ => 0.0)])
+  expect tab.is_visible("Blind kicks get no answers until the round ends.")
+  (label, kind) = each(("Play 18 more kicks", Kind.ordinary), ("Play 18 blind kicks", Kind.blind))
+  tab.click(label)
+  expect saved_rounds(tab)[1].kind == kind
+}
+
+test "a tab that hasn't heard of a new round joins it, and doesn't change its kind" {
+  finished = play_dealt(deal(1), _ => 0, _ => 0.0)
+  (label, kind, heading) = each(
+    ("Play 18 more kicks", Kind.blind, "Round 2, blind"),
+    ("Play 18 blind kicks", Kind.ordinary, "Round 2"),
+  )
+  tab = open_with([finished])
+  tab.store(:unsent, storage_key, save_of([finished, deal(2, kind: kind)]), is_heard: false)
+  tab.click(label)
+  expect saved_rounds(tab) == [finished, deal(2, kind: kind)] and tab.is_visible(heading)
+}
+
+test "another tab gives away no more of a blind round" {
+  first = open_with([play_dealt(deal(1), _ => 0, _ => 0.0), deal(2, kind: :blind)])
+  second = open_tab("/")
+  wait(3s)
+  for key in ["right", "enter"] { first.press(key) }
+  wait(3s)
+  expect second.is_visible("Kick 2 of 18") and second.texts(css(".tally span")) == ["Done"]
+  expect second.count(css(".roof.open, .gap, .hidden, .beyond")) == 0
 }

@@ -2,4 +2,5 @@
 
 footer { display: grid; justify-items: center; gap: 1rem; text-align: center }
 footer p { color: var(--muted-foreground); text-wrap: balance }
-footer button { min-height: 2.9rem; padding-inline: 1.75rem; font-size: 1.05rem }
+footer :global(button) { min-height: 2.9rem; padding-inline: 1.75rem; font-size: 1.05rem }
+.blind-offer { display: grid; justify-items: center; gap: 0.4rem }

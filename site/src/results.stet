@@ -5,6 +5,7 @@ import ./findings { Findings }
 import ./gallery { Gallery }
 import ./game
 import ./pair { Pair }
+import ./play { BlindOffer }
 import ./report { Report }
 import ./round { pair_count, shot_count }
 
@@ -23,7 +24,8 @@ pub view Results(pairs: [Pair]) {
         "All this rests on {@kick_count} kicks, so small differences may be chance. "
         "Another round adds to them."
       </p>
-      <button class="primary" on.click={game.begin_round()}>"Play {shot_count} more kicks"</button>
+      <button class="primary" on.click={game.begin_round(:ordinary)}>"Play {shot_count} more kicks"</button>
+      <div class="blind-offer"><BlindOffer/></div>
     </footer>
   </div>
 }
