@@ -54,7 +54,7 @@ view Page() {
         // Erasing removes the button that had the focus, and a new warm-up takes it.
         <WarmUp key={game.is_save_lost}/>
       } else {
-        <Results key={game.notebook} pairs={game.notebook.pairs()}/>
+        <Results key={game.notebook} rounds={game.notebook.finished()}/>
       }
     </main>
     <dialog.ConfirmDialog/>

@@ -1,7 +1,9 @@
 .finale { display: grid; gap: 1.1rem }
 .finale > header { text-align: center }
 .finale > header p { margin-top: 0.35rem; color: var(--muted-foreground); text-wrap: balance }
-h2 { outline: none }
+
+/* When this takes the focus, the choice of rounds above it comes into sight too. */
+h2 { outline: none; scroll-margin-top: 9rem }
 
 .versions { display: grid; grid-template-columns: 1fr 1fr; gap: 1.25rem }
 figure { margin: 0; min-width: 0 }

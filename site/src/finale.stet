@@ -12,7 +12,7 @@ const least_visible_gap = 15
 
 type Version = perceived | real
 
-pub view Finale(eye: Eye, margins: Margins, is_too_soon: Bool) {
+pub view Finale(eye: Eye, margins: Margins, is_too_soon: Bool, takes_focus: Bool) {
   var setup = first_setup(eye)
   var order = if Random.below(2) == 0 {
     [Version.perceived, :real]
@@ -43,7 +43,7 @@ pub view Finale(eye: Eye, margins: Margins, is_too_soon: Bool) {
   }
 
   <section class="finale">
-    <Headline picked={@picked} is_asking={@is_asking} is_too_soon={is_too_soon}/>
+    <Headline picked={@picked} is_asking={@is_asking} is_too_soon={is_too_soon} takes_focus={takes_focus}/>
     <div class="versions">
       for place, version in @order key place {
         letter = if place == 0 { "A" } else { "B" }
@@ -83,7 +83,7 @@ fn is_worth_asking(eye: Eye) -> Bool {
   (eye.expected_spot(kick) - kick.exit_spot()).abs() >= least_visible_gap
 }
 
-view Headline(picked: Version?, is_asking: Bool, is_too_soon: Bool) {
+view Headline(picked: Version?, is_asking: Bool, is_too_soon: Bool, takes_focus: Bool) {
   live words = match picked {
     none if is_asking => (
       "Only one of these kicks is real. Which?",
@@ -108,7 +108,7 @@ view Headline(picked: Version?, is_asking: Bool, is_too_soon: Bool) {
   }
 
   <header>
-    <h2 id="finale-title" tabindex="-1" autofocus>{@words.0}</h2>
+    <h2 id="finale-title" tabindex="-1" autofocus={takes_focus}>{@words.0}</h2>
     <p>{@words.1}</p>
   </header>
 }

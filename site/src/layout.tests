@@ -142,3 +142,17 @@ test "the results open at their top, and so does the next round" {
   tab.click("Play 18 more kicks")
   expect tab.bounding_box(css(".about")).y >= 0.0
 }
+
+test "the results open with the choice of rounds in sight" {
+  var almost_over = deal(1, kind: :blind)
+  for turn in 0..17 { almost_over.mark(turn, 0) }
+  tab = open_with([play_with_slip(0.1, 30), almost_over])
+  tab.resize(320, each(280, 480))
+  wait(3s)
+  tab.press("left")
+  tab.click("Mark it")
+  wait(1s)
+  tab.click("See my results")
+  box = tab.bounding_box(css(".which-rounds"))
+  expect box.y >= 0.0 and box.x >= 0.0 and box.x + box.width <= 320.0
+}

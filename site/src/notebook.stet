@@ -1,8 +1,9 @@
 // All that one player has played, which is what the page saves.
 import json { Json }
 
+import ./finished { Finished }
 import ./kick { Spot }
-import ./pair { Pair, pairs_of }
+import ./pair { pairs_of }
 import ./round { Kind, Round, Turn, pair_count, shot_count }
 import ./shot { Shot }
 
@@ -94,13 +95,17 @@ pub fn Notebook.misses_before(self, now: Turn) -> List<Int?> {
   })
 }
 
-// Every finished round's pairs are there, once each and in order.
-pub fn Notebook.pairs(self) -> List<Pair> {
-  spec finished = if @cue() is none { @rounds.size } else { @rounds.size - 1 }
-  claim result.size == pair_count * finished
-  claim every i in 0..finished {
-    every turn in 0..pair_count { result[pair_count * i + turn] == pairs_of(@rounds[i])[turn] }
+// Every finished round is there, once each and in order, with its own number, kind and pairs.
+pub fn Notebook.finished(self) -> List<Finished> {
+  claim result.size == if @cue() is none { @rounds.size } else { @rounds.size - 1 }
+  claim every i, round in result {
+    round.number == i + 1 and round.kind == @rounds[i].kind and round.pairs == pairs_of(@rounds[i])
   }
 
-  @rounds.flat_map(pairs_of)
+  count = if @cue() is none { @rounds.size } else { @rounds.size - 1 }
+  List.filled_by(count, i => Finished {
+    number: i + 1,
+    kind: @rounds[i].kind,
+    pairs: pairs_of(@rounds[i]),
+  })
 }

@@ -1,4 +1,5 @@
 import ./deal { deal }
+import ./finished { pooled }
 import ./players { play_round }
 import ./visits { save_of }
 
@@ -24,7 +25,7 @@ test "pairs add up over the rounds that are finished" {
   notebook.begin(play_round(2, 5, _ => 0.0))
   expect notebook.misses_before(2) == [5, 5]
   notebook.begin(deal(3))
-  expect notebook.pairs().size == 18 and notebook.misses_before(2).is_empty()
+  expect pooled(notebook.finished()).size == 18 and notebook.misses_before(2).is_empty()
 }
 
 test "a save is refused if an unfinished round comes before a later one" {

@@ -2,7 +2,7 @@
 import ./deal { deal }
 import ./examples { example }
 import ./kick { Kick, nearest_spot }
-import ./round { Round, shot_count }
+import ./round { Kind, Round, shot_count }
 import ./setup { Curl, Roof, Setup, Slant, Width }
 
 // Plays a whole round, aiming `habit` to the right, and pulled the short way across by `pull`.
@@ -32,16 +32,18 @@ pub fn cutting_corners(kick: Kick, share: F64) -> F64 {
 }
 
 // A round that's dealt by hand, with every radius 26 m.
-pub fn set_round() -> Round {
+pub fn set_round(kind: Kind = :ordinary) -> Round {
   cells: List<(Roof, Curl)> = [
     (:plain, :left), (:lengthwise, :right), (:crosswise, :straight),
     (:lengthwise, :straight), (:crosswise, :left), (:plain, :right),
     (:crosswise, :right), (:plain, :straight), (:lengthwise, :left),
   ]
-  Round(List.filled_by(9, cell => {
+  openers = List.filled_by(9, cell => {
     (roof, curl) = cells[cell]
     example(Setup { slant: Slant.all[cell / 3], width: Width.all[cell % 3], roof, curl })
-  }))
+  })
+
+  Round(openers, kind: kind)
 }
 
 // No share explains a miss on a straight kick at a square barn.
@@ -51,10 +53,25 @@ pub fn is_square_on(kick: Kick) -> Bool {
 
 // This player overlooks a share of the slant under lengthwise stripes, and slips to the right on
 // both marks of the straight kick at the square barn.
-pub fn play_with_slip(share: F64, slip: Int, habit: Int = 0) -> Round {
+pub fn play_with_slip(share: F64, slip: Int, habit: Int = 0, kind: Kind = :ordinary) -> Round {
   play_dealt(
-    set_round(),
+    set_round(kind: kind),
     kick => habit + if is_square_on(kick) { slip } else { 0 },
     kick => cutting_corners(kick, if kick.setup.roof == :lengthwise { share } else { 0.0 }),
   )
+}
+
+// This one has the same slip, and overlooks the share under every roof.
+pub fn practice_round(kind: Kind, share: F64, slip: Int = 30, habit: Int = 0) -> Round {
+  play_dealt(
+    set_round(kind: kind),
+    kick => habit + if is_square_on(kick) { slip } else { 0 },
+    kick => cutting_corners(kick, share),
+  )
+}
+
+// They test themselves, practice, and test again.
+pub fn practice_save(slip: Int = 30) -> List<Round> {
+  [(Kind.blind, 0.2), (Kind.ordinary, 0.08), (Kind.blind, 0.04)]
+    .map(((kind, share)) => practice_round(kind, share, slip: slip))
 }

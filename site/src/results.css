@@ -1,3 +1,6 @@
+.which-rounds { display: flex; width: fit-content; margin: 0 auto 1rem }
+.which-rounds button { min-height: 2.25rem }
+
 .results { display: grid; grid-template-columns: minmax(0, 1fr); gap: clamp(2.5rem, 6vw, 4rem); margin-bottom: 2.5rem }
 
 footer { display: grid; justify-items: center; gap: 1rem; text-align: center }
