@@ -174,14 +174,22 @@ fn margins_of(readings: [Reading], habits: [F64]) -> Margins {
 }
 
 // Three standard errors of the pull that the fit gives this kick, to the nearest centimeter.
-pub fn Margins.for_kick(self, kick: Kick) -> Int {
-  roof = @roofs[Int(kick.setup.roof)]
-  slant = slant_run(kick)
+pub fn Margins.for_kick(self, kick: Kick) -> Int { @for_mean([kick]) }
 
-  // With the part of the curl that goes along with the slant taken out, the two errors are
+// The same for the mean of several kicks' pulls, which have the curl's error in common.
+pub fn Margins.for_mean(self, kicks: [Kick]) -> Int {
+  count = F64(kicks.size)
+  var curl = kicks.sum(curl_run) / count, variance_ratio = 0.0
+
+  // With the part of the curl that goes along with each roof's slant taken out, the four errors are
   // independent, and their variances add up.
-  curl = curl_run(kick) - slant * roof.slant_curl / roof.slant_slant
-  variance_ratio = slant * slant / roof.slant_slant + curl * curl / curl_left(@roofs)
+  for i, roof in @roofs {
+    slant = kicks.filter(kick => Int(kick.setup.roof) == i).sum(slant_run) / count
+    curl -= slant * roof.slant_curl / roof.slant_slant
+    variance_ratio += slant * slant / roof.slant_slant
+  }
+
+  variance_ratio += curl * curl / curl_left(@roofs)
   margin = 3.0 * @scatter * variance_ratio.sqrt()
   margin.round().to_int() else panic("a whole round settles every share")
 }

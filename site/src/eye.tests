@@ -72,12 +72,14 @@ type WildRounds = List<(Int, [Spot; 18])> where 1 <= it.size <= 3
 
 // The fit's pull is a weighted sum of the pairs' pulls, and a pair's weight is the pull that it
 // would give if it had a pull of 1 and the rest had none.
-fn plain_margin(pairs: [Pair], kick: Kick) -> F64 {
+fn plain_margin(pairs: [Pair], kicks: [Kick]) -> F64 {
   weights = List.filled_by(pairs.size, only => {
-    least_squares(List.filled_by(pairs.size, i => Reading {
+    eye = least_squares(List.filled_by(pairs.size, i => Reading {
       kick: pairs[i].kick,
       pull: F64(Int(i == only)),
-    })).pull(kick)
+    }))
+
+    kicks.sum(kick => eye.pull(kick)) / F64(kicks.size)
   })
 
   count = F64(pairs.size)
@@ -86,9 +88,10 @@ fn plain_margin(pairs: [Pair], kick: Kick) -> F64 {
   3.0 * (squares / (2.0 * count - 5.0)).sqrt() * weights.sum(weight => weight * weight).sqrt()
 }
 
-test "any kick's margin is three standard errors, however wild the marks" (
+test "the margin of any kick, or of a mean, is three standard errors, however wild the marks" (
   rounds: WildRounds,
   setup: Setup,
+  others: [Setup; 3],
 ) {
   pairs = rounds.flat_map(((seed, marks)) => {
     var played = deal(seed)
@@ -97,7 +100,10 @@ test "any kick's margin is three standard errors, however wild the marks" (
   })
 
   kick = example(setup).kick
-  expect F64(Margins(pairs).for_kick(kick)).is_near(plain_margin(pairs, kick), 0.5001)
+  expect F64(Margins(pairs).for_kick(kick)).is_near(plain_margin(pairs, [kick]), 0.5001)
+
+  kicks: List<Kick> = others.map(other => example(other).kick)
+  expect F64(Margins(pairs).for_mean(kicks)).is_near(plain_margin(pairs, kicks), 0.5001)
 }
 
 test may_be_chance {

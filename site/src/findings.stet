@@ -1,6 +1,7 @@
 // The figures that sum up a player's mirror pairs.
 import ./examples { example }
 import ./eye { Eye, Margins, may_be_chance }
+import ./kick { Kick }
 import ./pair { Pair }
 import ./setup { Roof, Setup, Slant, Width }
 import ./words { verdict }
@@ -24,7 +25,6 @@ pub data Findings {
 
 // The pairs come from one whole round or more, so every slant and width has some.
 pub fn Findings.new(pairs: [Pair], eye: Eye, margins: Margins) -> Findings {
-  misses = pairs.flat_map(pair => [pair.miss(false).abs(), pair.miss(true).abs()])
   by_slant = Slant.all.map(
     slant => measured(slant.label, pairs.filter(pair => pair.kick.setup.slant == slant), eye)
   )
@@ -32,8 +32,8 @@ pub fn Findings.new(pairs: [Pair], eye: Eye, margins: Margins) -> Findings {
     steep_pull: by_slant[Int(Slant.steep)].pull,
     habit: mean(pairs.map(pair => pair.habit())),
     curl_percent: 100.0 * (1.0 - eye.curl_missed),
-    mean_miss: mean(misses.map(miss => F64(miss))),
-    spot_on_count: misses.count(miss => verdict(miss) == :spot_on),
+    mean_miss: average_miss(pairs),
+    spot_on_count: misses(pairs).count(miss => verdict(miss) == :spot_on),
     by_slant,
     by_width: Width.all.map(
       width => measured(width.label, pairs.filter(pair => pair.kick.setup.width == width), eye)
@@ -41,6 +41,12 @@ pub fn Findings.new(pairs: [Pair], eye: Eye, margins: Margins) -> Findings {
     by_roof: Roof.all.map(roof => estimated(roof, eye, margins)),
   }
 }
+
+fn misses(pairs: [Pair]) -> List<Int> {
+  pairs.flat_map(pair => [pair.miss(false).abs(), pair.miss(true).abs()])
+}
+
+pub fn average_miss(pairs: [Pair]) -> F64 { mean(misses(pairs).map(miss => F64(miss))) }
 
 // Curl and stripes do more at a wide or steep barn, so they don't cancel out of a plain mean, even
 // though each angle and width meets each of them once.
@@ -51,9 +57,13 @@ fn measured(label: Str, pairs: [Pair], eye: Eye) -> Bar {
 
 // A plain mean would flatter whichever roof was dealt the barn that's both steep and wide, so the
 // roofs are compared on one and the same barn.
+pub fn standard_kick(roof: Roof) -> Kick {
+  example(Setup { slant: :steep, width: :wide, roof, curl: :straight }).kick
+}
+
 fn estimated(roof: Roof, eye: Eye, margins: Margins) -> Bar {
-  shot = example(Setup { slant: :steep, width: :wide, roof, curl: :straight })
-  Bar { label: roof.label, pull: eye.pull(shot.kick), margin: margins.for_kick(shot.kick) }
+  kick = standard_kick(roof)
+  Bar { label: roof.label, pull: eye.pull(kick), margin: margins.for_kick(kick) }
 }
 
 // With a margin of half a meter under any roof, an illusion could be there and not show.
