@@ -43,7 +43,12 @@ pub view Finale(eye: Eye, margins: Margins, is_too_soon: Bool, takes_focus: Bool
   }
 
   <section class="finale">
-    <Headline picked={@picked} is_asking={@is_asking} is_too_soon={is_too_soon} takes_focus={takes_focus}/>
+    <Headline
+      picked={@picked}
+      is_asking={@is_asking}
+      is_too_soon={is_too_soon}
+      takes_focus={takes_focus}
+    />
     <div class="versions">
       for place, version in @order key place {
         letter = if place == 0 { "A" } else { "B" }

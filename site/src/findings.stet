@@ -73,13 +73,15 @@ pub fn Findings.could_hide_illusion(self) -> Bool {
 
 fn mean(values: [F64]) -> F64 { values.sum() / F64(values.size) }
 
-// The range of pulls that the charts share. It takes in zero and at least half a meter, so that
+// The range of pulls that some bars share. It takes in zero and at least half a meter, so that
 // small pulls look small.
 pub data Scale { low: F64, high: F64 }
 
-pub fn Findings.scale(self) -> Scale {
+pub fn Findings.scale(self) -> Scale { Scale.fitting(@by_slant + @by_width + @by_roof) }
+
+pub fn Scale.fitting(bars: [Bar]) -> Scale {
   var scale = Scale { low: 0.0, high: 50.0 }
-  for bar in @by_slant + @by_width + @by_roof {
+  for bar in bars {
     for pull in bar.samples + [bar.pull] {
       scale = Scale { low: min(scale.low, pull), high: max(scale.high, pull) }
     }

@@ -19,7 +19,12 @@ pub fn chosen(rounds: [Finished], only: Kind?) -> List<Finished> {
 }
 
 // Wherever a round of the other kind was played, and however it went, it's as if it never had been.
-pub proof fn an_unchosen_round_changes_nothing(earlier: [Finished], other: Finished, later: [Finished], kind: Kind) {
+pub proof fn an_unchosen_round_changes_nothing(
+  earlier: [Finished],
+  other: Finished,
+  later: [Finished],
+  kind: Kind,
+) {
   require other.kind != kind
   claim chosen(earlier + [other] + later, kind) == chosen(earlier + later, kind)
 }

@@ -72,6 +72,7 @@ pub fn practice_round(kind: Kind, share: F64, slip: Int = 30, habit: Int = 0) ->
 
 // They test themselves, practice, and test again.
 pub fn practice_save(slip: Int = 30) -> List<Round> {
-  [(Kind.blind, 0.2), (Kind.ordinary, 0.08), (Kind.blind, 0.04)]
-    .map(((kind, share)) => practice_round(kind, share, slip: slip))
+  [(Kind.blind, 0.2), (Kind.ordinary, 0.08), (Kind.blind, 0.04)].map(
+    ((kind, share)) => practice_round(kind, share, slip: slip)
+  )
 }

@@ -75,7 +75,7 @@ view Chart(title: Str, bars: [Bar], scale: Scale, children: view()) {
   </div>
 }
 
-view Track(bar: Bar, scale: Scale) {
+pub view Track(bar: Bar, scale: Scale) {
   live zero = scale.percent(0.0)
   live end = scale.percent(bar.pull)
 

@@ -145,7 +145,7 @@ test "each bar for stripes gives its margin, and is hollow if it may be chance" 
   expect tab.has_text(css(chart("stripes", "p")), "A hollow bar may be chance")
 
   // A bar of 0 may always be chance, and the other charts have no margins.
-  expect tab.count(css(".hollow")) == 2 + Int(is_hollow)
+  expect tab.count(css(".report .hollow")) == 2 + Int(is_hollow)
 }
 
 test "a pull that no share explains widens the margins" {

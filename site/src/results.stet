@@ -5,6 +5,7 @@ import ./findings { Findings }
 import ./finished { Finished, chosen, has_each_kind, pooled }
 import ./gallery { Gallery }
 import ./game
+import ./history { History }
 import ./play { BlindOffer }
 import ./report { Report }
 import ./round { Kind, shot_count }
@@ -48,6 +49,7 @@ view Sections(rounds: [Finished], takes_focus: Bool) {
       takes_focus={takes_focus}
     />
     <Report findings={@findings} kick_count={@kick_count}/>
+    <History rounds={rounds}/>
     <Gallery pairs={rounds[rounds.size - 1].pairs}/>
     <footer>
       <p>

@@ -1,12 +1,15 @@
 // Each round's own figures, and whether the pull has changed from one round to another.
+import fields
+
 import ./eye { Eye, Margins }
-import ./findings { average_miss, standard_kick }
+import ./findings { Bar, average_miss, standard_kick }
 import ./finished { Finished }
 import ./round { Kind }
 import ./setup { Roof }
 
 // The pull and its margin are in whole centimeters, since they're compared as they're shown.
 pub data Score { key number: Int, kind: Kind, mean_miss: F64, pull: Int, margin: Int }
+pub Score is fields.Fields
 
 // The pull is the mean of the three bars for stripes that this round would get alone.
 pub fn Score.new(round: Finished) -> Score {
@@ -20,6 +23,10 @@ pub fn Score.new(round: Finished) -> Score {
     pull: pull.round().to_int() else panic("a whole round settles every share"),
     margin: Margins(round.pairs).for_mean(kicks),
   }
+}
+
+pub fn Score.bar(self) -> Bar {
+  Bar { label: "Round {@number}", pull: F64(@pull), margin: @margin }
 }
 
 // The place of the round that the latest is compared with, which is the first of its kind. It's

@@ -7,7 +7,13 @@ import ./words { sideways, verdict }
 
 // After its mark, an ordinary kick is emerging and then revealed. A blind one is pausing and then
 // marked.
-pub type Stage = approaching | aiming | emerging(mark: Spot) | revealed(mark: Spot) | pausing(mark: Spot) | marked(mark: Spot)
+pub type Stage =
+  | approaching
+  | aiming
+  | emerging(mark: Spot)
+  | revealed(mark: Spot)
+  | pausing(mark: Spot)
+  | marked(mark: Spot)
 
 // The ball is drawn under the roof until it comes out, and then over the mark.
 pub view Scene(shot: Shot, stage: Stage, ball: Progress, ring: Spot?) {

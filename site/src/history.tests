@@ -1,0 +1,121 @@
+import test_tabs { BrowserTab, css, wait }
+
+import ./deal { deal }
+import ./players { play_with_slip, practice_round, practice_save }
+import ./visits { open_with, save_of, storage_key }
+
+with test_tabs
+
+fn column(tab: BrowserTab, place: Int) -> List<Text> {
+  tab.texts(css(".history td:nth-child({place})"))
+}
+
+fn numbers(tab: BrowserTab) -> Text { column(tab, 1).join(" ") }
+fn pulls(tab: BrowserTab) -> List<Text> { tab.texts(css(".history .pull strong")) }
+fn comparison(tab: BrowserTab) -> Text { tab.texts(css(".comparison"))[0] }
+
+fn improved_by(round: Int) -> Text {
+  "Your pull went from 143 cm in round 1 to 29 cm in round {round}. "
+    + "That's a change of 114 cm, give or take 30 cm. That's more than chance."
+}
+
+test "each round is listed with its own figures, and a habit changes only its average miss" {
+  (habit, miss) = each((0, "15 cm"), (-40, "37 cm"))
+  tab = open_with(practice_save()[..2] + [practice_round(:blind, 0.04, habit: habit)])
+  expect numbers(tab) == "1 2 3" and column(tab, 2) == ["blind", "ordinary", "blind"]
+  expect column(tab, 3) == ["61 cm", "26 cm", miss]
+  expect pulls(tab) == ["143 ± 21 cm", "57 ± 21 cm", "29 ± 21 cm"]
+  expect tab.count(css(".history .hollow")) == 0 and comparison(tab) == improved_by(3)
+}
+
+test "chosen rounds keep their numbers and their figures" {
+  tab = open_with(practice_save())
+  tab.click("Blind")
+  expect numbers(tab) == "1 3" and pulls(tab) == ["143 ± 21 cm", "29 ± 21 cm"]
+  expect comparison(tab) == improved_by(3)
+
+  tab.click("Ordinary")
+  expect numbers(tab) == "2" and pulls(tab) == ["57 ± 21 cm"]
+  expect comparison(tab) == "Play another ordinary round to compare."
+}
+
+test "with wide margins, the smaller bars are hollow and the change may be chance" {
+  tab = open_with(practice_save(slip: 120))
+  expect pulls(tab) == ["143 ± 84 cm", "57 ± 84 cm", "29 ± 84 cm"]
+  for part in [".hollow", ".pull .sr-only"] {
+    expect [1, 2, 3].map(row => tab.count(css(".history tr:nth-child({row}) {part}"))) == [0, 1, 1]
+  }
+
+  expect comparison(tab).ends_with("a change of 114 cm, give or take 119 cm. That may be chance.")
+}
+
+test "the bars share a scale, on either side of zero" {
+  tab = open_with([0.2, -0.08].map(share => practice_round(:ordinary, share)))
+
+  // The scale runs from -57 to 143.
+  for (row, drawn) in [(1, ["28.5%", "71.5%"]), (2, ["0.0%", "28.5%"])] {
+    bar = css(".history tr:nth-child({row}) .bar")
+    expect tab.attribute(bar, "x") == drawn[0] and tab.attribute(bar, "width") == drawn[1]
+  }
+
+  expect comparison(tab).contains("to −57 cm in round 2. That's a change of 200 cm,")
+}
+
+test "a round is compared only with one of its own kind" {
+  rounds = [play_with_slip(0.0, 30), play_with_slip(0.1, 30, kind: :blind)]
+  tab = open_with(rounds)
+  expect pulls(tab) == ["0 ± 21 cm", "24 ± 21 cm"]
+  expect comparison(tab) == "Play another blind round to compare."
+
+  expect comparison(open_with(rounds + practice_save()))
+    .starts_with("Your pull went from 24 cm in round 2 to 29 cm in round 5.")
+}
+
+fn open_long_game(round_count: Int) -> BrowserTab {
+  open_with(practice_save() + List.filled(round_count - 3, practice_round(:blind, 0.04)))
+}
+
+test "ten rounds are all listed" {
+  tab = open_long_game(10)
+  expect numbers(tab) == "1 2 3 4 5 6 7 8 9 10" and not tab.is_visible("Show all")
+}
+
+test "of more rounds the latest ten are listed, and the first is compared all the same" {
+  tab = open_long_game(12)
+  latest_ten = "3 4 5 6 7 8 9 10 11 12"
+  for (choice, earlier) in [("All rounds", "1 2"), ("Blind", "1")] {
+    tab.click(choice)
+    expect numbers(tab) == latest_ten and comparison(tab) == improved_by(12)
+    tab.click("Show all")
+    expect numbers(tab) == "{earlier} {latest_ten}" and comparison(tab) == improved_by(12)
+  }
+}
+
+test "Show all isn't held to one page of the table" {
+  set_time_limit(120s)
+  tab = open_long_game(120)
+  tab.click("Show all")
+  expect pulls(tab).size == 120
+}
+
+test "a save from before there were kinds goes on, and its rounds are ordinary" {
+  set_time_limit(120s)
+  var begun = deal(2)
+  for turn in 0..4 { begun.mark(turn, 7) }
+  saved = save_of([play_with_slip(0.1, 30), begun]).replace(`,"kind":"ordinary"`, "")
+  expect not saved.contains("kind")
+
+  tab = open_with([])
+  tab.store(:unsent, storage_key, saved, is_heard: false)
+  tab.reload()
+  expect tab.texts(css(".lost-save, .eyebrow, h2")) == ["Round 2", "Kick 5 of 18"]
+  for _ in 4..18 {
+    wait(3s)
+    for key in ["right", "enter"] { tab.press(key) }
+    wait(2s)
+    expect tab.count(css(".roof.open")) == 1
+    tab.press("enter")
+  }
+
+  expect column(tab, 2) == ["ordinary", "ordinary"] and not tab.is_visible("All rounds")
+}
