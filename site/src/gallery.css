@@ -1,11 +1,11 @@
 .gallery { display: grid; grid-template-columns: minmax(0, 1fr); gap: 1.1rem }
 
-.gallery :global([role=tablist]) { display: grid; grid-template-columns: repeat(9, 1fr); gap: 0.4rem; overflow: visible; border: 0; box-shadow: none }
-.gallery :global([role=tab]) { height: auto; margin: 0; padding: 0.25rem; border: 2px solid transparent; border-radius: var(--radius); box-shadow: none }
+.gallery :global([role=tablist]) { display: grid; grid-template-columns: repeat(9, minmax(0, 1fr)); gap: 0.4rem; overflow: visible; border: 0; box-shadow: none }
+.gallery :global([role=tab]) { align-items: start; height: auto; margin: 0; padding: 0.25rem; border: 2px solid transparent; border-radius: var(--radius); box-shadow: none }
 .gallery :global([role=tab][aria-selected=true]) { border-color: var(--primary-text); background: var(--card) }
 .gallery :global([role=tabpanel]) { margin: 0; padding: 0 }
 
-.thumbnail { --chalk: 44; position: relative; display: grid; gap: 0.2rem; width: 100%; font-size: 0.85rem }
+.thumbnail { --chalk: 44; position: relative; display: grid; gap: 0.2rem; width: 100%; font-size: 0.85rem; white-space: normal }
 .thumbnail :global(svg) { height: auto; border-radius: 0.5rem }
 
 .pair { --chalk: 18; display: grid; grid-template-columns: 1fr 1fr 17rem; gap: 1.25rem }
@@ -22,7 +22,7 @@ dd { margin: 0; font-size: 0.9rem }
 dd strong { display: block; color: var(--foreground); font: 700 1.7rem / 1.3 var(--font-heading) }
 
 @media (max-width: 52rem) {
-  .gallery :global([role=tablist]) { grid-template-columns: repeat(5, 1fr); gap: 0.1rem }
+  .gallery :global([role=tablist]) { grid-template-columns: repeat(5, minmax(0, 1fr)); gap: 0.1rem }
   .pair { --chalk: 28; grid-template-columns: 1fr 1fr; gap: 0.75rem }
   .split-up { grid-column: 1 / -1 }
   figcaption strong { display: block }

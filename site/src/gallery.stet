@@ -1,40 +1,46 @@
 // A round's nine pairs, to look through one at a time.
 import widgets/tabs
 
+import ./finished { Finished }
 import ./pair { Pair }
 import ./picture { Ball, Barn, Farmhand, Field, Gap, Mark, Trail }
 import ./words { centimeters, sideways, signed }
 
-pub view Gallery(pairs: [Pair]) {
-  var chosen = pairs.max_by(pair => pair.pull().abs()) else panic("a finished round has pairs")
-
-  live in_order = pairs.sorted_by(pair => (Int(pair.kick.setup.slant), Int(pair.kick.setup.width)))
-
+pub view Gallery(round: Finished) {
   <section class="gallery">
     <header class="section-title">
       <h2>"You saw every kick twice"</h2>
       <p>
         "Each one came back in mirror image. A habit of aiming to one side moves both of your marks "
-        "the same way, and an illusion moves them opposite ways. Here's your latest round."
+        "the same way, and an illusion moves them opposite ways."
       </p>
     </header>
-    <tabs.Tabs
-      id="pairs"
-      aria-label="Pairs"
-      items={@in_order}
-      selected={@chosen}
-      on.select={@chosen = value}
-    >
-      view label(pair) { <Thumbnail pair={pair}/> }
-    </tabs.Tabs>
-    <tabs.Panel id="pairs">
-      <div class="pair">
-        <Half pair={@chosen} is_mirrored={false}/>
-        <Half pair={@chosen} is_mirrored={true}/>
-        <Split pair={@chosen}/>
-      </div>
-    </tabs.Panel>
+    <div role="status"><h3>"Round {round.number}, {round.kind.name}"</h3></div>
+    <Pairs key={round.number} pairs={round.pairs}/>
   </section>
+}
+
+view Pairs(pairs: [Pair]) {
+  var chosen = pairs.max_by(pair => pair.pull().abs()) else panic("a finished round has pairs")
+
+  live in_order = pairs.sorted_by(pair => (Int(pair.kick.setup.slant), Int(pair.kick.setup.width)))
+
+  <tabs.Tabs
+    id="pairs"
+    aria-label="Pairs"
+    items={@in_order}
+    selected={@chosen}
+    on.select={@chosen = value}
+  >
+    view label(pair) { <Thumbnail pair={pair}/> }
+  </tabs.Tabs>
+  <tabs.Panel id="pairs">
+    <div class="pair">
+      <Half pair={@chosen} is_mirrored={false}/>
+      <Half pair={@chosen} is_mirrored={true}/>
+      <Split pair={@chosen}/>
+    </div>
+  </tabs.Panel>
 }
 
 view Thumbnail(pair: Pair) {

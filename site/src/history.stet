@@ -9,7 +9,8 @@ import ./words { centimeters, signed }
 
 const usual_count = 10
 
-pub view History(rounds: [Finished]) {
+// `picked` is the number of the round that the gallery shows.
+pub view History(rounds: [Finished], edit picked: Int) {
   var count = min(rounds.size, usual_count)
 
   live scores = rounds[rounds.size - @count..].map(round => Score(round))
@@ -24,27 +25,46 @@ pub view History(rounds: [Finished]) {
   live table =
     data_table.table(@scores, score => "{score.number}", @columns, Query { page_size: @count })
 
+  // The button goes, so the focus moves to the first of the rounds that it adds.
+  fn show_all() {
+    @count = rounds.size
+    Window.focus("round-{rounds[0].number}")
+  }
+
   <section class="history">
     <header class="section-title">
       <h2>"Round by round"</h2>
       <p>
-        "A round's pull is the mean of its own three bars for stripes. A hollow bar may be chance."
+        "A round's pull is the mean of its own three bars for stripes. A hollow bar may be chance. "
+        "Pick a round to see its pairs below."
       </p>
     </header>
     // Cards would put the bars too far apart to compare.
     <data_table.Table table={@table} label="Rounds" cards={false}>
-      view cell(score, field) { <Cell score={score} field={field} scale={@scale}/> }
+      view cell(score, field) {
+        <Cell score={score} field={field} scale={@scale} picked={edit @picked}/>
+      }
     </data_table.Table>
     if @count < rounds.size {
-      <button on.click={@count = rounds.size}>"Show all"</button>
+      <button on.click={show_all()}>"Show all"</button>
     }
     <Comparison rounds={rounds}/>
   </section>
 }
 
-view Cell(score: Score, field: Str, scale: Scale) {
+view Cell(score: Score, field: Str, scale: Scale, edit picked: Int) {
   match field {
-    "number" => "{score.number}"
+    "number" => {
+      <button
+        id="round-{score.number}"
+        class="row-link"
+        aria-label="Round {score.number}"
+        aria-current={score.number == @picked}
+        on.click={@picked = score.number}
+      >
+        "{score.number}"
+      </button>
+    }
     "kind" => "{score.kind.name}"
     "mean_miss" => "{centimeters(score.mean_miss)}"
     else => {

@@ -1,4 +1,4 @@
-import test_tabs { BrowserTab, css, wait }
+import test_tabs { BrowserTab, css, open_blank_tab, wait }
 
 import ./deal { deal }
 import ./players { play_with_slip, practice_round, practice_save }
@@ -118,4 +118,62 @@ test "a save from before there were kinds goes on, and its rounds are ordinary" 
   }
 
   expect column(tab, 2) == ["ordinary", "ordinary"] and not tab.is_visible("All rounds")
+}
+
+fn gallery(tab: BrowserTab) -> List<Text> { tab.texts(css(".thumbnail, .pair")) }
+
+fn is_picked(tab: BrowserTab, number: Int, kind: Str) -> Bool {
+  tab.texts(css(".history [aria-current=true], .gallery [role=status]"))
+    == ["{number}", "Round {number}, {kind}"]
+}
+
+test "picking a round shows its pairs in the gallery, and changes nothing else" {
+  alone = gallery(open_with(practice_save()[..1]))
+  tab = open_with(practice_save())
+  expect is_picked(tab, 3, "blind") and gallery(tab) != alone
+  wait(1s)
+  tab.click("A is real")
+
+  rest = css(".finale, .report, .history, footer")
+  before = tab.texts(rest)
+  tab.press_in("Round 1", each("enter", "space"))
+  expect is_picked(tab, 1, "blind") and gallery(tab) == alone
+  expect tab.texts(rest) == before and tab.is_focused("Round 1")
+}
+
+test "the gallery starts on the latest chosen round" {
+  tab = open_with(practice_save())
+  tab.click("Round 1")
+  tab.click("Blind")
+  expect is_picked(tab, 3, "blind")
+  tab.click("Ordinary")
+  expect is_picked(tab, 2, "ordinary")
+}
+
+test "Show all hands the focus to the first round, and doesn't pick it" {
+  tab = open_long_game(11)
+  tab.press_in("Show all", "enter")
+  expect tab.is_focused("Round 1") and is_picked(tab, 11, "blind")
+}
+
+test "a finger or a mouse picks a round anywhere along its row" {
+  tab = open_blank_tab()
+  tab.add_touch_screen()
+  tab.resize(320, 568)
+  tab.store(:local, storage_key, save_of(practice_save()))
+  tab.visit("/")
+  tab.tap("Blind")
+  tab.tap(css(".history tbody tr:first-child"))
+  expect numbers(tab) == "1 3" and is_picked(tab, 1, "blind")
+
+  // This is where the bar is.
+  tab.finger_down(css(".history tbody tr:last-child"), 250.0, 20.0)
+  tab.finger_up()
+  expect is_picked(tab, 3, "blind")
+
+  tab.point_at(css(".history tbody tr:first-child"), 250.0, 20.0)
+  tab.pointer_down()
+  wait(200ms)
+  tab.pointer_up()
+  expect is_picked(tab, 1, "blind")
 }

@@ -127,6 +127,29 @@ test "even the widest margins stay inside their chart on a narrow phone" {
   }
 }
 
+test "the list of rounds and the gallery fit, even with the wildest marks" {
+  set_time_limit(120s)
+  var wild = deal(1, kind: :blind)
+  for turn in 0..18 {
+    wild.mark(turn, if turn % 3 == 0 { 900 } else { -900 })
+  }
+
+  pull = each(-2000.0, 2000.0)
+  tab = open_with(List.filled(10, wild) + [play_round(1, 0, _ => pull)])
+  for width in [320, 609, 833] {
+    tab.resize(width, 568)
+    expect not tab.overflows_horizontally(css("html"))
+    for place in 1..=9 {
+      expect not tab.overflows_horizontally(css("[role=tab]:nth-child({place})"))
+    }
+
+    expect tab.bounding_boxes(css(".history td")).all(box => box.x + box.width <= F64(width))
+    tracks = tab.bounding_boxes(css(".history .pull svg"))
+    expect tracks.size == 10 and tracks[0].width >= 80.0
+    expect tracks.all(box => box.x == tracks[0].x and box.width == tracks[0].width)
+  }
+}
+
 test "the results open at their top, and so does the next round" {
   var almost_over = deal(1)
   for turn in 0..17 { almost_over.mark(turn, 0) }

@@ -35,6 +35,9 @@ pub view Results(rounds: [Finished]) {
 
 // This is given only the rounds that are chosen.
 view Sections(rounds: [Finished], takes_focus: Bool) {
+  var picked = rounds[rounds.size - 1].number
+
+  live in_gallery = rounds.first_where(round => round.number == @picked) else panic("only a chosen round is listed")
   live pairs = pooled(rounds)
   live eye = Eye.fit(@pairs)
   live margins = Margins(@pairs)
@@ -49,8 +52,8 @@ view Sections(rounds: [Finished], takes_focus: Bool) {
       takes_focus={takes_focus}
     />
     <Report findings={@findings} kick_count={@kick_count}/>
-    <History rounds={rounds}/>
-    <Gallery pairs={rounds[rounds.size - 1].pairs}/>
+    <History rounds={rounds} picked={edit @picked}/>
+    <Gallery round={@in_gallery}/>
     <footer>
       <p>
         "All this rests on {@kick_count} kicks, so small differences may be chance. "
