@@ -8,9 +8,13 @@ h2 { outline: none; scroll-margin-top: 9rem }
 .versions { display: grid; grid-template-columns: 1fr 1fr; gap: 1.25rem }
 figure { margin: 0; min-width: 0 }
 
-.frame { overflow: hidden; border-radius: var(--radius); box-shadow: var(--lift) }
+.frame { position: relative; overflow: hidden; border-radius: var(--radius); box-shadow: var(--lift) }
 .asking .frame { cursor: pointer }
 .asking:hover .frame, .picked .frame { outline: 3px solid var(--primary); outline-offset: 2px }
+
+/* This covers the pond, where no kick goes, so the page doesn't move as the roofs come off. */
+.inset { position: absolute; right: 2%; bottom: 2%; width: 50%; overflow: hidden; border: 2px solid var(--card); border-radius: 0.5rem; background: var(--card); box-shadow: var(--lift) }
+.inset p { font-size: clamp(0.75rem, 1.6vw, 1rem); line-height: 1.4; text-align: center }
 
 figcaption {
   display: grid;

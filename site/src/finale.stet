@@ -1,8 +1,8 @@
 // The kick that looks right to this player, beside the one that really is.
 import ./examples { example }
 import ./eye { Eye, Margins, may_be_chance }
-import ./kick { Spot }
-import ./picture { Ball, Barn, Farmhand, Field, Gap, Stretch }
+import ./kick { Kick, Spot }
+import ./picture { Ball, Barn, CloseUp, Farmhand, Field, Gap, Stretch }
 import ./setup { Curl, Roof, Setup, Slant, Width }
 import ./shot { Shot }
 import ./words { centimeters }
@@ -58,6 +58,7 @@ pub view Finale(eye: Eye, margins: Margins, is_too_soon: Bool, takes_focus: Bool
             <Picture
               shot={@shot}
               exit={if version == :real { @shot.exit_spot() } else { @expected }}
+              expected={@expected}
               is_open={@are_roofs_off}
               label="Kick {letter}"
             />
@@ -118,24 +119,38 @@ view Headline(picked: Version?, is_asking: Bool, is_too_soon: Bool, takes_focus:
   </header>
 }
 
-// The far half of the trail is slid along the wall to start at `exit`, and keeps its own curve.
-// Under the roof there's only ever the real path.
-view Picture(shot: Shot, exit: Spot, is_open: Bool, label: Str) {
+// Both close-ups are framed on the gap to `expected`, which gives them one scale.
+view Picture(shot: Shot, exit: Spot, expected: Spot, is_open: Bool, label: Str) {
   live kick = shot.kick
-  live slide = exit - @kick.exit_spot()
 
   <Field shot={shot} role="img" aria-label={label}>
     <Farmhand kick={@kick}/>
-    <Barn kick={@kick} is_open={is_open}>
-      <Stretch class="approach" kick={@kick} from={@kick.start()} to={@kick.entry()}/>
-      <Stretch class="hidden" kick={@kick} from={@kick.entry()} to={@kick.exit()}/>
-      <g class="far-half" transform="translate({@slide},0)">
-        <Stretch class="beyond" kick={@kick} from={@kick.exit()} to={@kick.rest()}/>
-        <Ball kick={@kick} at={@kick.rest()}/>
-      </g>
-    </Barn>
-    if is_open and @slide != 0 { <Gap kick={@kick} spot={exit}/> }
+    <Crossing kick={@kick} exit={exit} is_open={is_open}/>
   </Field>
+  if is_open {
+    <div class="inset">
+      <CloseUp kick={@kick} spot={expected}>
+        <Crossing kick={@kick} exit={exit} is_open={true}/>
+      </CloseUp>
+      <p>"Close-up: " <b>{centimeters(F64(exit - @kick.exit_spot()))}</b> " gap"</p>
+    </div>
+  }
+}
+
+// The far half of the trail is slid along the wall to start at `exit`, and keeps its own curve.
+// Under the roof there's only ever the real path.
+view Crossing(kick: Kick, exit: Spot, is_open: Bool) {
+  live slide = exit - kick.exit_spot()
+
+  <Barn kick={kick} is_open={is_open}>
+    <Stretch class="approach" kick={kick} from={kick.start()} to={kick.entry()}/>
+    <Stretch class="hidden" kick={kick} from={kick.entry()} to={kick.exit()}/>
+    <g class="far-half" transform="translate({@slide},0)">
+      <Stretch class="beyond" kick={kick} from={kick.exit()} to={kick.rest()}/>
+      <Ball kick={kick} at={kick.rest()}/>
+    </g>
+  </Barn>
+  if is_open and @slide != 0 { <Gap kick={kick} spot={exit}/> }
 }
 
 view Caption(version: Version, gap: Int, margin: Int) {

@@ -33,7 +33,8 @@ fn answer(tab: BrowserTab, letter: Str) {
 }
 
 fn figure(letter: Str) -> Text { "figure:has([aria-label='Kick {letter}'])" }
-fn slide(tab: BrowserTab, letter: Str) -> F64 { position(tab, "{figure(letter)} .far-half").x }
+fn field(letter: Str) -> Text { "{figure(letter)} .field" }
+fn slide(tab: BrowserTab, letter: Str) -> F64 { position(tab, "{field(letter)} .far-half").x }
 
 fn caption(tab: BrowserTab, letter: Str) -> List<Text> {
   tab.texts(css("{figure(letter)} figcaption > *"))
@@ -64,11 +65,11 @@ test "picking the kick that looks right lifts the roofs and shows the gap" {
   (real, perceived) = letters(tab)
   answer(tab, perceived)
   expect tab.is_visible("You picked the one that can't happen.")
-    and tab.count(css(".finale .roof.open")) == 2
+    and tab.count(css(".finale .field .roof.open")) == 2
   expect caption(tab, perceived)
     == ["Looks right to you", "It comes out 143 cm too far left, give or take 1 cm.", beyond_chance]
   expect caption(tab, real) == ["Really is right", "It's one unbroken path."]
-  expect (number(tab, ".finale .gap", "x1"), number(tab, ".finale .gap", "x2")) == (175.0, 318.0)
+  expect ["x1", "x2"].map(end => number(tab, ".finale .field .gap", end)) == [175.0, 318.0]
 
   tab.click("Roofs off")
   expect tab.count(css(".finale .roof.open, .finale .gap")) == 0
@@ -114,7 +115,7 @@ test "the prediction follows the barn that's chosen" {
 
   // The run is 300 × tan 25° = 140 cm, and a tenth of that is 14.
   for choice in ["25°", "3 m", "Plain"] { tab.click(css(".controls button", text: choice)) }
-  expect slide(tab, perceived) == -14.0 and number(tab, "{figure("A")} .tiles", "height") == 300.0
+  expect slide(tab, perceived) == -14.0 and number(tab, "{field("A")} .tiles", "height") == 300.0
   expect tab.texts(css(".controls [aria-pressed=true]")) == ["25°", "3 m", "Plain", "Straight"]
 
   tab.click(css(".controls button", text: "Square"))
@@ -148,15 +149,15 @@ test "both pictures have the whole of the real path, with the curl that's chosen
   setup = Setup { slant: :steep, width: :wide, roof: :crosswise, curl }
   kick = Kick { setup, heading: 38, radius: 2600, offset: -40, run_up: 1080 }
   for letter in ["A", "B"] {
-    approach = points(tab, "{figure(letter)} .approach")
-    hidden = points(tab, "{figure(letter)} .hidden")
-    beyond = points(tab, "{figure(letter)} .beyond")
+    approach = points(tab, "{field(letter)} .approach")
+    hidden = points(tab, "{field(letter)} .hidden")
+    beyond = points(tab, "{field(letter)} .beyond")
     expect (approach + hidden + beyond).all(point => distance_from_circle(kick, point) <= 0.1)
     expect approach[0] == position(tab, "{figure(letter)} g:has(> .farmhand)")
     expect (approach[24] - approach[0]).length() >= 900.0
     expect approach[24] == hidden[0] and hidden[0].y == 300.0
     expect hidden[24] == beyond[0] and beyond[0].y == -300.0
-    expect beyond[24] == position(tab, "{figure(letter)} .far-half .ball")
+    expect beyond[24] == position(tab, "{field(letter)} .far-half .ball")
   }
 }
 
@@ -264,4 +265,48 @@ test "the ending and the chart agree about chance, and a habit changes neither" 
   })
 
   expect words[0] == words[1]
+}
+
+fn close_up_label(tab: BrowserTab, letter: Str) -> Text {
+  tab.texts(css("{figure(letter)} .inset p"))[0]
+}
+
+test "with the roofs off, each picture has a close-up that's labeled with its gap" {
+  tab = open_with([play_with_slip(0.1, 30)])
+  (real, perceived) = letters(tab)
+  expect tab.count(css(".inset")) == 0
+  answer(tab, "A")
+  expect close_up_label(tab, perceived) == "Close-up: 71 cm gap"
+  expect close_up_label(tab, real) == "Close-up: 0 cm gap"
+  for letter in ["A", "B"] {
+    expect position(tab, "{figure(letter)} .close-up .far-half").x == slide(tab, letter)
+  }
+
+  choose(tab, ["25°", "3 m"])
+  expect close_up_label(tab, perceived) == "Close-up: 14 cm gap"
+  tab.click("Roofs off")
+  expect tab.count(css(".inset")) == 0
+}
+
+test "the close-ups share a scale, and show all of the gap, however wide" {
+  set_time_limit(120s)
+
+  // The second player's gap reaches the corner of the barn, and the third's is 5.6 m the other way.
+  (share, least_zoom) = each((0.1, 4.5), (3.0, 1.0), (-0.5, 2.0))
+  tab = open_with([play_round(1, 0, kick => cutting_corners(kick, share))])
+  tab.resize(320, 568)
+  answer(tab, "A")
+  for angle in ["50°", "Square"] {
+    choose(tab, [angle, "Left"])
+    frames = tab.bounding_boxes(css(".close-up"))
+    views = ["A", "B"].map(letter => tab.attribute(css("{figure(letter)} .close-up"), "viewBox"))
+    expect frames[0].width == frames[1].width and views[0] == views[1]
+
+    frame = tab.bounding_box(css(".close-up:has(.gap)"))
+    gap = tab.bounding_box(css(".close-up .gap"))
+    expect frame.x < gap.x and gap.x + gap.width < frame.x + frame.width
+    expect frame.y < gap.y and gap.y + gap.height < frame.y + frame.height
+    expect gap.width >= least_zoom * tab.bounding_box(css(".finale .field .gap")).width
+    expect not tab.overflows_horizontally(css(".inset:has(.gap) p"))
+  }
 }

@@ -1,4 +1,4 @@
-.field { display: block; width: 100%; background: #5f9f4c; user-select: none }
+.field, .close-up { display: block; width: 100%; background: #5f9f4c; user-select: none }
 
 .shadow { fill: #12300f; opacity: 0.25 }
 .floor { fill: #e3c888 }
@@ -28,6 +28,11 @@
 .mark .dot { fill: var(--mark); stroke: #26221f; stroke-width: 4 }
 .gap { stroke: var(--mark); stroke-width: 20; stroke-linecap: round }
 .far-wall { stroke: var(--mark); stroke-width: 16; stroke-linecap: round; stroke-dasharray: 0 40 }
+
+/* Dashes or round ends would make the gap look longer than it is. */
+.close-up { --chalk: 7 }
+.close-up .hidden { stroke-dasharray: none }
+.close-up .gap { stroke-width: 10; stroke-linecap: butt }
 
 /* The run-up takes as long as attempt.stet waits before it moves the ball. */
 @media (prefers-reduced-motion: no-preference) {

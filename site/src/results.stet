@@ -37,7 +37,8 @@ pub view Results(rounds: [Finished]) {
 view Sections(rounds: [Finished], takes_focus: Bool) {
   var picked = rounds[rounds.size - 1].number
 
-  live in_gallery = rounds.first_where(round => round.number == @picked) else panic("only a chosen round is listed")
+  live in_gallery =
+    rounds.first_where(round => round.number == @picked) else panic("only a chosen round is listed")
   live pairs = pooled(rounds)
   live eye = Eye.fit(@pairs)
   live margins = Margins(@pairs)

@@ -55,7 +55,7 @@ test "the results are those of a player who has only the chosen rounds" {
 
 fn gap_after_answering(tab: BrowserTab) -> Text {
   wait(1s)
-  expect tab.count(css(".finale .roof.open")) == 0
+  expect tab.count(css(".finale .roof.open, .inset")) == 0
   tab.click("A is real")
   tab.texts(css(".perceived + span"))[0]
 }
@@ -71,4 +71,5 @@ test "changing the choice starts the ending afresh, and pressing the same one ag
 
   tab.click("Blind")
   expect gap_after_answering(tab) == "It comes out 71 cm too far left, give or take 45 cm."
+  expect tab.texts(css("figure:has(.perceived) .inset b")) == ["71 cm"]
 }
