@@ -10,7 +10,8 @@ figure { margin: 0; min-width: 0 }
 
 .frame { position: relative; overflow: hidden; border-radius: var(--radius); box-shadow: var(--lift) }
 .asking .frame { cursor: pointer }
-.asking:hover .frame, .picked .frame { outline: 3px solid var(--primary); outline-offset: 2px }
+.asking:hover .frame { filter: brightness(1.08) }
+.picked .frame { outline: 3px solid var(--primary); outline-offset: 2px }
 
 /* This covers the pond, where no kick goes, so the page doesn't move as the roofs come off. */
 .inset { position: absolute; right: 2%; bottom: 2%; width: 50%; overflow: hidden; border: 2px solid var(--card); border-radius: 0.5rem; background: var(--card); box-shadow: var(--lift) }

@@ -21,12 +21,17 @@ pub view Field(shot: Shot, children: view(), ...svg) {
 
 // The stretch of the far wall around a gap. It shows 3 m of the field, or more if the gap needs it.
 pub view CloseUp(kick: Kick, spot: Spot, children: view()) {
-  live ends = [spot, kick.exit_spot()].map(x => kick.on_field(Point { x: F64(x), y: -kick.half_width() }))
+  live ends =
+    [spot, kick.exit_spot()].map(x => kick.on_field(Point { x: F64(x), y: -kick.half_width() }))
   live span = @ends[1] - @ends[0]
   live height = max(150.0, max(@span.x.abs() / 2.0, @span.y.abs()) + 70.0)
   live corner = (@ends[0] + @ends[1]).scale(0.5) - Point { x: @height, y: @height / 2.0 }
 
-  <svg class="close-up" viewBox="{@corner.x} {@corner.y} {2.0 * @height} {@height}" aria-hidden="true">
+  <svg
+    class="close-up"
+    viewBox="{@corner.x} {@corner.y} {2.0 * @height} {@height}"
+    aria-hidden="true"
+  >
     <g transform="rotate({kick.tilt()})">children()</g>
   </svg>
 }
