@@ -37,8 +37,8 @@ pub view Attempt(
 
   live is_over = @stage is :revealed(_) | :marked(_)
 
-  // No ball is let out in a blind round.
-  claim before emerge(_) { kind == :ordinary }
+  // No roof is lifted in a blind round.
+  tested claim if kind == :blind { @stage is not :emerging(_) | :revealed(_) }
 
   // Nobody is asked for a mark, or can make one, until the whole approach has been shown.
   tested claim @stage == :approaching or @ball >= shot.kick.entry()

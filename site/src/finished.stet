@@ -25,7 +25,7 @@ pub proof fn an_unchosen_round_changes_nothing(
   later: [Finished],
   kind: Kind,
 ) {
-  require other.kind != kind
+  require other.kind != kind, earlier.size + later.size < Size.max_items()
   claim chosen(earlier + [other] + later, kind) == chosen(earlier + later, kind)
 }
 

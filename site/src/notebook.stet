@@ -109,3 +109,9 @@ pub fn Notebook.finished(self) -> List<Finished> {
     pairs: pairs_of(@rounds[i]),
   })
 }
+
+// A round's own figures are worked out from this alone, and nothing that's played later changes it.
+pub proof fn a_finished_round_never_changes(was: Notebook, now: Notebook) {
+  require keeps_the_record(was, now)
+  claim every i, round in was.finished() { now.finished().get(i) == round }
+}
