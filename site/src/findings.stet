@@ -25,6 +25,7 @@ pub data Findings {
 
 // The pairs come from one whole round or more, so every slant and width has some.
 pub fn Findings.new(pairs: [Pair], eye: Eye, margins: Margins) -> Findings {
+  misses = misses_of(pairs)
   by_slant = Slant.all.map(
     slant => measured(slant.label, pairs.filter(pair => pair.kick.setup.slant == slant), eye)
   )
@@ -32,8 +33,8 @@ pub fn Findings.new(pairs: [Pair], eye: Eye, margins: Margins) -> Findings {
     steep_pull: by_slant[Int(Slant.steep)].pull,
     habit: mean(pairs.map(pair => pair.habit())),
     curl_percent: 100.0 * (1.0 - eye.curl_missed),
-    mean_miss: average_miss(pairs),
-    spot_on_count: misses(pairs).count(miss => verdict(miss) == :spot_on),
+    mean_miss: average_miss(misses),
+    spot_on_count: misses.count(miss => verdict(miss) == :spot_on),
     by_slant,
     by_width: Width.all.map(
       width => measured(width.label, pairs.filter(pair => pair.kick.setup.width == width), eye)
@@ -42,11 +43,11 @@ pub fn Findings.new(pairs: [Pair], eye: Eye, margins: Margins) -> Findings {
   }
 }
 
-fn misses(pairs: [Pair]) -> List<Int> {
+pub fn misses_of(pairs: [Pair]) -> List<Int> {
   pairs.flat_map(pair => [pair.miss(false).abs(), pair.miss(true).abs()])
 }
 
-pub fn average_miss(pairs: [Pair]) -> F64 { mean(misses(pairs).map(miss => F64(miss))) }
+pub fn average_miss(misses: [Int]) -> F64 { mean(misses.map(miss => F64(miss))) }
 
 // Curl and stripes do more at a wide or steep barn, so they don't cancel out of a plain mean, even
 // though each angle and width meets each of them once.

@@ -2,7 +2,7 @@
 import fields
 
 import ./eye { Eye, Margins }
-import ./findings { Bar, average_miss, standard_kick }
+import ./findings { Bar, average_miss, misses_of, standard_kick }
 import ./finished { Finished }
 import ./round { Kind }
 import ./setup { Roof }
@@ -19,7 +19,7 @@ pub fn Score.new(round: Finished) -> Score {
   Score {
     number: round.number,
     kind: round.kind,
-    mean_miss: average_miss(round.pairs),
+    mean_miss: average_miss(misses_of(round.pairs)),
     pull: pull.round().to_int() else panic("a whole round settles every share"),
     margin: Margins(round.pairs).for_mean(kicks),
   }
