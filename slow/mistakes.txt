@@ -138,14 +138,14 @@ The roofs are off during the question
   - var are_roofs_off = false
   + var are_roofs_off = true
 The final ball isn't at the end of its trail
-  - at={@kick.rest()}
-  + at={@kick.exit()}
+  - at={kick.rest()}
+  + at={kick.exit()}
 The final approach is cut short
-  - from={@kick.start()}
-  + from={@kick.entry() - 300.0}
+  - from={kick.start()}
+  + from={kick.entry() - 300.0}
 The final path under the roof stops halfway
-  - from={@kick.entry()} to={@kick.exit()}
-  + from={@kick.entry()} to={0.0}
+  - from={kick.entry()} to={kick.exit()}
+  + from={kick.entry()} to={0.0}
 The prediction ignores the chosen curl
   - live shot = example(@setup)
   + live shot = example(Setup { ..@setup, curl: :straight })
@@ -211,11 +211,73 @@ The scatter forgets the mean habit
   - readings.size - 5
   + readings.size - 4
 A margin leaves out the doubt about the curl
-  - + curl * curl / curl_left(@roofs)
-  + + 0.0 * curl
+  - curl * curl / curl_left(@roofs)
+  + 0.0 * curl
 A gap that equals its margin is more than chance
   - abs() <= F64(margin)
   + abs() < F64(margin)
+
+= attempt.stet: play.tests
+A blind kick is let out
+  - if kind == :blind { mark_blind
+  + if kind == :blind and spot > 900 { mark_blind
+A double click skips a blind mark
+  - blind_pause = 600ms
+  + blind_pause = 300ms
+A blind mark's ring can still be moved
+  - | :pausing(spot) | :marked(spot) => spot
+  + | :pausing(spot) => spot
+
+= stage.stet: play.tests
+The roof lifts after a blind mark
+  - stage is :emerging(_) | :revealed(_)
+  + stage is :emerging(_) | :revealed(_) | :marked(_)
+
+= results.stet: results.tests
+The ending outlasts the choice of rounds
+  - key={@only}
+  + key={@only == :ordinary}
+The ending takes the focus from the choice
+  - @has_chosen = true
+  + @has_chosen = kind is not none
+
+= score.stet: score.tests
+A round's margin is that of one roof
+  - for_mean(kicks)
+  + for_kick(kicks[0])
+A change that equals its margin is more than chance
+  - @size > @margin
+  + @size >= @margin
+
+= history.stet: history.tests
+Only a listed round is compared
+  - <Comparison rounds={rounds}/>
+  + <Comparison rounds={rounds[rounds.size - @count..]}/>
+
+= gallery.stet: history.tests
+The gallery keeps a pair from another round
+  - key={round.number}
+  + key={round.kind}
+
+= finale.stet: finale.tests
+The close-ups are framed differently
+  - spot={expected}
+  + spot={(exit + expected) / 2}
+
+= picture.stet: finale.tests
+A wide gap runs out of its close-up
+  - + 70.0)
+  + - 70.0)
+
+= finished.stet: finished.stet
+Rule: blind rounds always count
+  - round => only is none or
+  + round => only is none or round.kind == :blind or
+
+= notebook.stet: notebook.stet
+Rule: the tally is given a blind round's misses
+  - :blind => none
+  + :blind => some(round.shot(turn).miss(round.marks[turn]))
 
 = arc.stet: arc.stet
 Rule: the ball never moves
