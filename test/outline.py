@@ -1,31 +1,18 @@
 #!/usr/bin/env python3
 """Rests the mouse on a picture of the ending and then picks it, to see that the two look different."""
-import json
 import tempfile
 import time
 
 from chromium import open_tab, serve_site
+from saves import load, played
 
 FRAME = "document.querySelectorAll('.finale .frame')[1]"
 
 
-def opener(row, column):
-    setup = {
-        "slant": ["square", "gentle", "steep"][row],
-        "width": ["narrow", "middling", "wide"][column],
-        "roof": ["plain", "lengthwise", "crosswise"][(row + column) % 3],
-        "curl": ["left", "straight", "right"][(row + 2 * column) % 3],
-    }
-    return {"kick": {"setup": setup, "heading": 38, "radius": 2600, "offset": -40, "run_up": 1080}}
-
-
 def main():
-    played = {"openers": [opener(*divmod(cell, 3)) for cell in range(9)], "marks": [0] * 18}
     with tempfile.TemporaryDirectory(ignore_cleanup_errors=True) as profile:
         with open_tab(serve_site(), profile) as tab:
-            tab.wait_for("Can a barn bend your eye?")
-            tab.evaluate(f"localStorage['barn-notebook'] = {json.dumps({'rounds': [played]})!r}")
-            tab.call("Page.reload")
+            load(tab, [played([0] * 18)])
             tab.wait_for("B is real")
 
             box = tab.evaluate(f"{FRAME}.getBoundingClientRect().toJSON()")

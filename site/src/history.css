@@ -2,11 +2,32 @@
 .history > button { justify-self: start; min-height: 2.75rem }
 .comparison { padding-left: 1rem; border-left: 3px solid var(--primary-text); font-weight: 600 }
 
-.history :global(td) { vertical-align: middle }
-.history :global(th:last-child) { width: 60% }
+/* A row's tint reaches a little past the table on each side. */
+.rounds { --overhang: 10px; margin-inline: calc(-1 * var(--overhang)); padding-inline: var(--overhang); overflow: auto }
+
+table { font-variant-numeric: normal }
+th, td { vertical-align: middle; white-space: nowrap }
+th { position: relative; z-index: 1; height: 2rem; padding-block: 0; border: 0; box-shadow: 0 1px var(--input) }
+th:last-child { width: 60% }
+td { padding-block: 4px; background: var(--tint) }
+td:first-child { box-shadow: calc(-1 * var(--overhang)) 0 var(--tint) }
+td:last-child { box-shadow: var(--overhang) 0 var(--tint) }
+
+tbody tr { --tint: transparent; position: relative }
+tbody tr:hover { --tint: var(--muted) }
+tbody tr:has([aria-current=true]) { --tint: var(--selected) }
+
+@media (pointer: coarse) {
+  th { height: 2.75rem }
+}
 
 .row-link { min-width: 2.25rem; padding: 0.3rem; border-radius: var(--radius); background: var(--secondary); font-weight: 600; text-align: center }
 .row-link[aria-current=true] { background: var(--primary); color: var(--primary-foreground) }
+
+/* The button covers its whole row, and the focus is shown around that. */
+.row-link::after { content: ""; position: absolute; inset: 0 }
+.row-link:focus-visible { outline: none }
+.row-link:focus-visible::after { outline: 2px solid var(--ring); outline-offset: -2px }
 
 /* The look shrinks a button that's pressed, and this one would then stop covering its row. */
 .row-link:active { scale: none }
@@ -15,7 +36,12 @@
 .pull strong { font-variant-numeric: tabular-nums; text-align: right; white-space: normal }
 
 @media (max-width: 38rem) {
-  .history :global(:is(th, td)) { padding-inline: 0.3rem; font-size: 0.85rem }
-  .history :global(th), .history :global(th *) { white-space: normal }
+  th, td { padding-inline: 0.3rem; font-size: 0.85rem }
+  th { white-space: normal }
   .pull { grid-template-columns: minmax(0, 1fr) }
+}
+
+@media print {
+  th, td { padding-inline: 6px }
+  th { border-bottom: 1px solid var(--input); box-shadow: none }
 }

@@ -1,6 +1,4 @@
 // The chosen rounds one by one, and whether practice has changed the pull.
-import extra/data_table { Query }
-
 import ./findings { Scale }
 import ./finished { Finished }
 import ./report { Track }
@@ -15,15 +13,6 @@ pub view History(rounds: [Finished], edit picked: Int) {
 
   live scores = rounds[rounds.size - @count..].map(round => Score(round))
   live scale = Scale.fitting(@scores.map(score => score.bar()))
-  live columns = [
-    data_table.column("number", "Round", has_data: false),
-    data_table.column("kind", "Kind", has_data: false),
-    data_table.column("mean_miss", "Average miss", has_data: false),
-    data_table.column("pull", "Pull", has_data: false),
-  ]
-
-  live table =
-    data_table.table(@scores, score => "{score.number}", @columns, Query { page_size: @count })
 
   // The button goes, so the focus moves to the first of the rounds that it adds.
   fn show_all() {
@@ -39,12 +28,23 @@ pub view History(rounds: [Finished], edit picked: Int) {
         "Pick a round to see its pairs below."
       </p>
     </header>
-    // Cards would put the bars too far apart to compare.
-    <data_table.Table table={@table} label="Rounds" cards={false}>
-      view cell(score, field) {
-        <Cell score={score} field={field} scale={@scale} picked={edit @picked}/>
-      }
-    </data_table.Table>
+    // If it's too wide, it scrolls sideways, and the keys have to be able to do that.
+    <div class="rounds" role="region" aria-label="Rounds" tabindex="0">
+      <table aria-label="Rounds">
+        <thead>
+          <tr>
+            for title in ["Round", "Kind", "Average miss", "Pull"] {
+              <th scope="col">{title}</th>
+            }
+          </tr>
+        </thead>
+        <tbody>
+          for score in @scores {
+            <Row score={score} scale={@scale} picked={edit @picked}/>
+          }
+        </tbody>
+      </table>
+    </div>
     if @count < rounds.size {
       <button on.click={show_all()}>"Show all"</button>
     }
@@ -52,9 +52,11 @@ pub view History(rounds: [Finished], edit picked: Int) {
   </section>
 }
 
-view Cell(score: Score, field: Str, scale: Scale, edit picked: Int) {
-  match field {
-    "number" => {
+view Row(score: Score, scale: Scale, edit picked: Int) {
+  live bar = score.bar()
+
+  <tr>
+    <td>
       <button
         id="round-{score.number}"
         class="row-link"
@@ -64,18 +66,17 @@ view Cell(score: Score, field: Str, scale: Scale, edit picked: Int) {
       >
         "{score.number}"
       </button>
-    }
-    "kind" => "{score.kind.name}"
-    "mean_miss" => "{centimeters(score.mean_miss)}"
-    else => {
-      bar = score.bar()
+    </td>
+    <td>"{score.kind.name}"</td>
+    <td>"{centimeters(score.mean_miss)}"</td>
+    <td>
       <div class="pull">
-        <Track bar={bar} scale={scale}/>
-        <strong>"{signed(bar.pull)} ± {score.margin} cm"</strong>
-        if bar.is_hollow() { <span class="sr-only">"Hollow, so it may be chance."</span> }
+        <Track bar={@bar} scale={scale}/>
+        <strong>"{signed(@bar.pull)} ± {score.margin} cm"</strong>
+        if @bar.is_hollow() { <span class="sr-only">"Hollow, so it may be chance."</span> }
       </div>
-    }
-  }
+    </td>
+  </tr>
 }
 
 view Comparison(rounds: [Finished]) {

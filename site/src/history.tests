@@ -177,3 +177,14 @@ test "a finger or a mouse picks a round anywhere along its row" {
   tab.pointer_up()
   expect is_picked(tab, 1, "blind")
 }
+
+test "the list is a named table with four headings, and Tab goes from it to each round" {
+  tab = open_with(practice_save())
+  expect tab.texts(css(".history th[scope=col]")) == ["Round", "Kind", "Average miss", "Pull"]
+  expect tab.name_of(css(".history table")) == "Rounds"
+  tab.focus(css(".history [role=region]"))
+  for number in 1..=3 {
+    tab.press("tab")
+    expect tab.is_focused("Round {number}")
+  }
+}

@@ -1,6 +1,4 @@
 // Each round's own figures, and whether the pull has changed from one round to another.
-import fields
-
 import ./eye { Eye, Margins }
 import ./findings { Bar, average_miss, misses_of, standard_kick }
 import ./finished { Finished }
@@ -9,7 +7,6 @@ import ./setup { Roof }
 
 // The pull and its margin are in whole centimeters, since they're compared as they're shown.
 pub data Score { key number: Int, kind: Kind, mean_miss: F64, pull: Int, margin: Int }
-pub Score is fields.Fields
 
 // The pull is the mean of the three bars for stripes that this round would get alone.
 pub fn Score.new(round: Finished) -> Score {

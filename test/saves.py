@@ -1,0 +1,23 @@
+"""Brings a tab to some point in a game. The scripts beside this one import it."""
+import json
+
+
+def opener(row, column):
+    setup = {
+        "slant": ["square", "gentle", "steep"][row],
+        "width": ["narrow", "middling", "wide"][column],
+        "roof": ["plain", "lengthwise", "crosswise"][(row + column) % 3],
+        "curl": ["left", "straight", "right"][(row + 2 * column) % 3],
+    }
+    return {"kick": {"setup": setup, "heading": 38, "radius": 2600, "offset": -40, "run_up": 1080}}
+
+
+def played(marks):
+    """A round with these marks, whose kicks are those of `set_round` in site/src/players.tests."""
+    return {"openers": [opener(*divmod(cell, 3)) for cell in range(9)], "marks": marks}
+
+
+def load(tab, rounds):
+    tab.wait_for("Can a barn bend your eye?")
+    tab.evaluate(f"localStorage['barn-notebook'] = {json.dumps({'rounds': rounds})!r}")
+    tab.call("Page.reload")
