@@ -47,6 +47,13 @@ pub fn Notebook.cue(self) -> Cue? {
   Cue { turn, shot: round.shot(turn), kind: round.kind }
 }
 
+pub fn Notebook.mark_count(self) -> Int {
+  claim (result > 0) == (any round in @rounds { not round.marks.is_empty() })
+
+  latest = @rounds.last() else return 0
+  shot_count * (@rounds.size - 1) + latest.marks.size
+}
+
 // A round that's under way is never abandoned for another.
 pub fn Notebook.begin(edit self, take round: Round) {
   claim @rounds == if old @cue() is none { old @rounds + [round] } else { old @rounds }

@@ -2,7 +2,7 @@
 // both marks the same way, while anything in the picture moves them in opposite ways.
 import ./fairness { FairKick }
 import ./kick { Spot }
-import ./round { Round, pair_count, shot_count, twin }
+import ./round { Round, Turn, pair_count, shot_count, twin }
 import ./shot { Shot }
 
 // Both marks are measured to the player's right.
@@ -79,10 +79,21 @@ pub fn pairs_of(round: Round) -> List<Pair> {
   }
 
   if round.next_turn() is not none { return [] }
-  List.filled_by(pair_count, turn => {
-    opener = round.shot(turn)
-    (first, second) = (round.marks[turn], round.marks[twin(turn)])
-    (plain_mark, mirrored_mark) = if opener.is_mirrored { (second, first) } else { (first, second) }
-    Pair { kick: opener.kick, plain_mark, mirrored_mark }
-  })
+  List.filled_by(pair_count, turn => pair_at(round, turn) else panic("every kick has its mark"))
+}
+
+// The pair that a turn's kick belongs to, which is none until both of its marks are made.
+pub fn pair_at(round: Round, turn: Turn) -> Pair? {
+  claim (result is none) == (max(turn, twin(turn)) >= round.marks.size)
+  claim if result is some(pair) {
+    shot = round.shot(turn)
+    pair.kick == shot.kick
+      and pair.mark(shot.is_mirrored) == round.marks[turn]
+      and pair.mark(not shot.is_mirrored) == round.marks[twin(turn)]
+  }
+
+  shot = round.shot(turn)
+  (own, other) = (try round.marks.get(turn), try round.marks.get(twin(turn)))
+  (plain_mark, mirrored_mark) = if shot.is_mirrored { (other, own) } else { (own, other) }
+  Pair { kick: shot.kick, plain_mark, mirrored_mark }
 }

@@ -76,3 +76,19 @@ pub fn practice_save(slip: Int = 30) -> List<Round> {
     ((kind, share)) => practice_round(kind, share, slip: slip)
   )
 }
+
+// The first `count` marks of these kicks, which are exact but for kicks 3, 8, 10 and 18.
+pub fn four_misses(take played: Round, count: Int = shot_count) -> Round {
+  for turn in 0..count {
+    miss = match turn + 1 {
+      3 | 10 => 30
+      8 => -60
+      18 => 25
+      else => 0
+    }
+
+    played.mark(turn, played.shot(turn).exit_spot() + miss)
+  }
+
+  played
+}
