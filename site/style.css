@@ -41,6 +41,12 @@ h2 { font-size: clamp(1.45rem, 3vw, 2rem); line-height: 1.15; text-wrap: balance
   min-height: var(--masthead-height);
 }
 .masthead h1 { color: var(--primary-text); font-size: clamp(1.15rem, 4vw, 1.9rem) }
+.tools { display: flex; flex: none; gap: 0.25rem }
+
+/* On a phone, two buttons take two lines each, so that the masthead doesn't grow and move the field. */
+@media (max-width: 28rem) {
+  .tools button:not(:only-child) { width: min-content; height: auto; min-height: 2.75rem; padding: 0 0.5rem; border: 1px solid var(--border); line-height: 1.15; white-space: normal }
+}
 
 /* Beside its panel, the field gives up the room that this takes. */
 main:has(> .lost-save) { --notice-height: 2.75rem }

@@ -1,6 +1,7 @@
 import page
 import widgets/dialog
 
+import ./download { DownloadButton }
 import ./game
 import ./notebook { Notebook }
 import ./play { Play, WarmUp }
@@ -38,9 +39,12 @@ view Page() {
   <div on.keydown={refocus(event)}>
     <header class="masthead">
       <h1>"Out From Behind the Barn"</h1>
-      if game.is_save_lost or not @is_new_player {
-        <button class="ghost small" on.click={start_over()}>"Start over"</button>
-      }
+      <div class="tools">
+        if game.notebook.mark_count() > 0 { <DownloadButton notebook={game.notebook}/> }
+        if game.is_save_lost or not @is_new_player {
+          <button class="ghost small" on.click={start_over()}>"Start over"</button>
+        }
+      </div>
     </header>
     <main>
       if game.cue is some(cue) {

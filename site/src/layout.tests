@@ -1,15 +1,21 @@
-import test_tabs { BrowserTab, css, wait }
+import test_tabs { BrowserTab, css, open_blank_tab, wait }
 
 import ./deal { deal }
-import ./players { cutting_corners, play_round, play_with_slip }
-import ./visits { open_with, storage_key }
+import ./players { cutting_corners, four_misses, play_round, play_with_slip }
+import ./round { Kind }
+import ./visits { open_with, save_of, storage_key }
 
 with test_tabs
 
-type Screen = warm_up | notice | kick
+type Screen = warm_up | notice | kick | later_kick
 
 fn open_screen(screen: Screen) -> BrowserTab {
-  tab = open_with(if screen == :kick { [deal(1)] } else { [] })
+  tab = open_with(match screen {
+    :kick => [deal(1)]
+    :later_kick => [four_misses(deal(1), count: 10)]
+    else => []
+  })
+
   if screen == :notice { tab.store(:unsent, storage_key, "damaged") }
   tab
 }
@@ -25,7 +31,7 @@ test "the notice of a damaged save is above the warm-up" {
 }
 
 test "the whole field and the button are in sight together" {
-  tab = open_screen(each(Screen.warm_up, :notice, :kick))
+  tab = open_screen(each(Screen.warm_up, :notice, :kick, :later_kick))
   wait(3s)
   for (width, height) in [(375, 667), (844, 390), (820, 1180), (1280, 650)] {
     tab.resize(width, height)
@@ -35,6 +41,42 @@ test "the whole field and the button are in sight together" {
       expect box.y >= 0.0 and box.y + box.height <= F64(height)
     }
   }
+}
+
+test "on a small phone, Download marks is in sight with the field and the button that marks" {
+  (kind, label) = each((Kind.ordinary, "Let it out"), (Kind.blind, "Mark it"))
+  tab = open_blank_tab()
+  if each(false, true) { tab.add_touch_screen() }
+  tab.resize(320, 568)
+  tab.store(:local, storage_key, save_of([four_misses(deal(1, kind: kind), count: 10)]))
+  tab.visit("/")
+  wait(3s)
+  boxes = [css("h1"), "Download marks", "Start over", css(".field"), label].map(
+    target => tab.bounding_box(target)
+  )
+
+  for i, box in boxes {
+    expect box.x >= 0.0 and box.x + box.width <= 320.0
+    expect box.y >= 0.0 and box.y + box.height <= 568.0
+    expect boxes[..i].all(other => not other.overlaps(box))
+  }
+
+  expect not tab.overflows_horizontally(css("html"))
+}
+
+test "the field doesn't move when Download marks appears" {
+  set_time_limit(120s)
+  fields = [Screen.kick, :later_kick].map(screen => {
+    tab = open_screen(screen)
+    [(320, 280), (320, 568), (375, 667), (448, 568), (449, 568), (560, 320), (609, 700)].map(
+      ((width, height)) => {
+        tab.resize(width, height)
+        tab.bounding_box(css(".field"))
+      }
+    )
+  })
+
+  expect fields[0] == fields[1]
 }
 
 test "after the warm-up, the offer of a blind round is in sight, and the field hasn't moved" {
@@ -69,7 +111,7 @@ test "the approach is in sight on a small phone that's held sideways" {
 // The sizes are on both sides of each one at which the layout changes.
 test "in a window of any shape, the whole field is in sight without scrolling" {
   set_time_limit(120s)
-  tab = open_screen(each(Screen.warm_up, :notice, :kick))
+  tab = open_screen(each(Screen.warm_up, :notice, :kick, :later_kick))
   for width in [320, 400, 500, 608, 609, 700, 832, 833, 1280] {
     for height in [280, 320, 400, 512, 513, 610, 700, 834, 1200] {
       tab.resize(width, height)

@@ -1,0 +1,14 @@
+// The button that saves a player's marks as a table.
+import page { Files }
+
+import ./notebook { Notebook }
+import ./sheet { marks_csv }
+
+pub view DownloadButton(notebook: Notebook) {
+  <button class="ghost small" on.click={download(notebook)}>"Download marks"</button>
+}
+
+// It doesn't read the save again, since that could replace the kick that's being played.
+fn download(notebook: Notebook) uses Files {
+  Files.download(Files.from_bytes("barn-marks.csv", "text/csv", marks_csv(notebook)))
+}
