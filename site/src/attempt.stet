@@ -1,4 +1,6 @@
 // One shot, played from the kick to the reveal, or in a blind round to the mark.
+import page
+
 import ./aim { Aim }
 import ./arc { Progress }
 import ./kick { Spot, ball_radius, half_length }
@@ -12,6 +14,16 @@ const wind_up = 500ms
 const roof_lift = 350ms    // This pause also outlasts a double click, which would skip the verdict.
 const blind_pause = 600ms  // So does this one, where no ball comes out.
 const out_of_sight = 80.0  // The ball waits this far past the near wall, which hides all of it.
+
+// An arrow key's step, on its way to the ring from a control that's outside the attempt.
+var passed_step: Spot? = none
+
+pub fn pass_to_ring(event: KeyEvent) {
+  if step_for(event) is some(step) and page.exists("#wall") {
+    @passed_step = step
+    event.prevent_default()
+  }
+}
 
 // The children go at the top of the panel that's beside the field. `other_way` is offered along
 // with the button that moves on.
@@ -133,16 +145,21 @@ pub view Attempt(
   }
 
   fn press_key(event: KeyEvent) {
-    if event.ctrl or event.alt or event.meta { return }
-    step = if event.shift { 50 } else { 5 }
-    match event.key {
-      "ArrowLeft" => @aim.nudge(-step)
-      "ArrowRight" => @aim.nudge(step)
-      "Enter" | " " => if not event.repeat { go_on() }
-      else => return
+    if step_for(event) is some(step) {
+      @aim.nudge(step)
+    } else if event.key is "Enter" | " " and not is_shortcut(event) {
+      if not event.repeat { go_on() }
+    } else {
+      return
     }
 
     event.prevent_default()
+  }
+
+  task take_passed_step {
+    restart on @passed_step
+
+    if @passed_step.take() is some(step) { @aim.nudge(step) }
   }
 
   <div class="attempt">
@@ -183,3 +200,16 @@ pub view Attempt(
 }
 
 fn is_mouse(event: PointerEvent) -> Bool { not event.touch and not event.pen }
+
+fn is_shortcut(event: KeyEvent) -> Bool { event.ctrl or event.alt or event.meta }
+
+// How far a key moves the ring to the right, if it's one that does.
+fn step_for(event: KeyEvent) -> Spot? {
+  if is_shortcut(event) { return none }
+  step = if event.shift { 50 } else { 5 }
+  match event.key {
+    "ArrowLeft" => -step
+    "ArrowRight" => step
+    else => none
+  }
+}

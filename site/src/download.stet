@@ -1,11 +1,15 @@
 // The button that saves a player's marks as a table.
 import page { Files }
 
+import ./attempt { pass_to_ring }
 import ./notebook { Notebook }
 import ./sheet { marks_csv }
 
+// It keeps the focus, since on the field a second Enter would make a mark.
 pub view DownloadButton(notebook: Notebook) {
-  <button class="ghost small" on.click={download(notebook)}>"Download marks"</button>
+  <button class="ghost small" on.click={download(notebook)} on.keydown={pass_to_ring(event)}>
+    "Download marks"
+  </button>
 }
 
 // It doesn't read the save again, since that could replace the kick that's being played.

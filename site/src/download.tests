@@ -115,6 +115,41 @@ test "the misses are the tally's, and the pulls are the gallery's" {
   expect shown(table, 11, sideways)[..17] == tab.texts(css(".tally span"))
 }
 
+fn ring(tab: BrowserTab) -> Text? { tab.attribute(css("#wall"), "aria-valuenow") }
+
+test "downloading by keys leaves the kick in play, and the very next arrow moves its ring" {
+  rounds = [four_misses(set_round(), count: 10)]
+  tab = open_with(rounds)
+  table = downloaded(tab)
+  wait(3s)
+  tab.press_in(css("#wall"), "shift+right")
+  before = tab.screen()
+
+  for _ in 0..2 { tab.press("shift+tab") }
+  key = each("enter", "space")
+  for _ in 0..2 { tab.press(key) }
+  expect tab.downloads().map(file => file.text()) == List.filled(3, table)
+  expect tab.screen() == before and tab.is_visible("Kick 11 of 18") and ring(tab) == "50"
+  expect saved_rounds(tab) == rounds
+
+  (arrow, step) = each(("left", -5), ("shift+right", 50))
+  tab.press(arrow)
+  expect ring(tab) == "{50 + step}"
+  tab.press(arrow)
+  tab.press_in(label, arrow)
+  tab.press("enter")
+  expect saved_rounds(tab)[0].marks[10..] == [50 + 3 * step]
+}
+
+test "an arrow on the button isn't kept for a later kick, and a shortcut moves no ring" {
+  tab = open_with([four_misses(set_round())])
+  tab.press_in(label, "right")
+  tab.click("Play 18 more kicks")
+  wait(3s)
+  tab.press_in(label, "ctrl+right")
+  expect tab.is_disabled("Let it out")
+}
+
 test "a finger downloads, and its ring stays where it was" {
   tab = open_blank_tab()
   tab.add_touch_screen()
@@ -123,8 +158,8 @@ test "a finger downloads, and its ring stays where it was" {
   tab.visit("/")
   wait(3s)
   tab.tap(css(".field"))
-  ring = tab.bounding_box(css(".mark"))
+  placed = tab.bounding_box(css(".mark"))
   tab.tap(label)
-  expect latest_table(tab).lines().size == 11 and tab.bounding_box(css(".mark")) == ring
+  expect latest_table(tab).lines().size == 11 and tab.bounding_box(css(".mark")) == placed
   expect tab.is_visible("Kick 11 of 18") and tab.is_enabled("Let it out")
 }
