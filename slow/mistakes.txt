@@ -367,3 +367,49 @@ An earlier version's damaged save goes unmentioned
 Erasing leaves no blank save to hide an older one
   - storage_key, json.encode(Notebook()))
   + storage_key + ".blank", json.encode(Notebook()))
+
+= sheet.stet: sheet.stet
+Table: a blind round's answers can be downloaded early
+  - has_answers = round.kind == :ordinary or
+  + has_answers = round.kind == :ordinary or turn == 0 or
+Table: a finished blind round has no answers
+  - or round.next_turn() is none
+  +
+Table: a pair is named for the wrong kick
+  - min(turn, twin(turn)) + 1
+  + turn % 9 + 1
+Table: the ball isn't mirrored
+  - { shot.exit_spot() }
+  + { shot.kick.exit_spot() }
+Table: the pull is the habit
+  - pair_at(round, turn)?.pull()
+  + pair_at(round, turn)?.habit()
+
+= sheet.stet: sheet.tests
+Table: lines end in a carriage return too
+  - line_ending: :lf
+  + line_ending: :crlf
+Table: a pull loses its half
+  - to_fixed(1)
+  + to_fixed(0)
+Table: mirrored is the wrong way round
+  - { "yes" } else { "no" }
+  + { "no" } else { "yes" }
+
+= app.stet: download.tests
+Table: it's offered before there's a mark
+  - game.notebook.mark_count() > 0
+  + not @is_new_player
+
+= attempt.stet: download.tests
+Table: the first arrow after a download is lost
+  - @passed_step = step
+  + _ = step
+Table: an arrow on the results is kept for the next kick
+  - and page.exists("#wall")
+  + and page.exists("main")
+
+= history.stet: history.tests
+The list of rounds has no stop for Tab
+  - aria-label="Rounds" tabindex="0"
+  + aria-label="Rounds"
