@@ -63,3 +63,44 @@ It shows in three other ways:
   unknown kind. Each was refused, with the notice.
 - Two tabs taking turns, and marking one kick at the same moment, which saved one mark.
 - 238 window sizes from 320 by 280 up, in which the whole field was in sight. 1,500 rounds opened in 1 s.
+
+## 2027-01-09, a second look, of 906b099
+
+I found no new bug. The code hasn't changed since the review above, so its bug stands. All of this was
+tried on the released site, in Chromium, with touch, the pen and high contrast emulated.
+
+### For the owner to decide
+
+1. **Should the results print?** With background graphics off, the grass is white, and so is the chalk.
+   The ending's two kicks and their close-ups then show no path outside the barn.
+2. **Should it suit a high-contrast theme?** With forced colors, the tally's dots for finished kicks
+   vanish, and so does the pull under the gallery's chosen thumbnail. The field and the charts are fine,
+   and that pull is still given beside the pair.
+3. **Does the promise for 320 by 568 hold for larger text?** With the browser's font at 20 px in place
+   of 16, the button that marks ends 39 px below the window. At 24 px it's wholly out of sight, the
+   field is only 147 px wide, and the page scrolls sideways.
+4. **May erased marks be seen again after a crash?** I killed the browser 0.3 s and 2 s after **Erase**.
+   Each time it reopened on the erased round for a moment, and then gave the warm-up. An earlier
+   version's save was back in `localStorage`, unused but with its marks. Killing it at once undid the
+   erasing altogether.
+
+### Tried, with nothing found
+
+- The list of rounds against the build before the ticket (a109de5), with 40 rounds, before and after
+  **Show all**. It's the same to the pixel in four windows from 320 to 1280 wide, and in dark mode, and
+  has the same stops for Tab. On a tablet, each row is 1 px shorter.
+- The ending's 81 barns and curls, for five made-up players with known shares, at 1280 and 320 wide.
+  Every gap was within 2 cm of the known one, and the caption, the close-up and the drawing agreed. The
+  ball stayed in the picture, and the close-up covered none of the path.
+- 17,000 random keys, clicks and reloads in pairs of tabs, which made 412 marks in both kinds of round.
+  No mark was changed or lost, and nothing panicked. All 182 downloads had just the saved marks, with no
+  early answer for a blind round.
+- A tab that came back by the Back button, or from being frozen, after another had played. It caught up.
+- Reloading or closing the tab straight after a mark, four crashes in a row with two tabs, a crash while
+  reopening, a clock set back a day, a full IndexedDB, and a round played while two other tabs kept
+  reloading. No mark was lost.
+- Storage blocked altogether. The page says so, and a round, its results and the table still work.
+- Holding Enter on **Start over**, arrow keys in its dialog, and a double click on **Cancel** where that
+  lies over the far wall. Nothing was erased or marked.
+- A pen dragged off the field and lifted there, and then hovered to the button. The ring stayed put.
+- Beginning a round from the foot of the results, in five windows. The whole field came into sight.
