@@ -59,6 +59,21 @@ class Tab:
             assert time.monotonic() < deadline, f"failed: {words!r} isn't in\n{self.text()}"
             time.sleep(0.05)
 
+    def wait_until(self, script):
+        deadline = time.monotonic() + 20
+        while not self.evaluate(script):
+            assert time.monotonic() < deadline, f"failed: {script} isn't so of\n{self.text()}"
+            time.sleep(0.05)
+
+    def resize(self, width, height):
+        self.call("Emulation.setDeviceMetricsOverride", width=width, height=height,
+                  deviceScaleFactor=1, mobile=False)
+
+    def boxes(self, selector):
+        return self.evaluate(
+            f"[...document.querySelectorAll({selector!r})].map(it => it.getBoundingClientRect().toJSON())"
+        )
+
     def press(self, key):
         for kind in ("keyDown", "keyUp"):
             self.call("Input.dispatchKeyEvent", type=kind, key=key)

@@ -1,4 +1,4 @@
-import test_tabs { BrowserTab, css, open_blank_tab, wait }
+import test_tabs { BoundingBox, BrowserTab, css, open_blank_tab, wait }
 
 import ./deal { deal }
 import ./players { cutting_corners, four_misses, play_round, play_with_slip }
@@ -43,14 +43,48 @@ test "the whole field and the button are in sight together" {
   }
 }
 
-test "on a small phone, Download marks is in sight with the field and the button that marks" {
-  (kind, label) = each((Kind.ordinary, "Let it out"), (Kind.blind, "Mark it"))
+// The player is about to mark kick 11.
+fn open_aiming(kind: Kind, has_touch_screen: Bool) -> BrowserTab {
   tab = open_blank_tab()
-  if each(false, true) { tab.add_touch_screen() }
-  tab.resize(320, 568)
+  tab.set_frame_rate(10)
+  if has_touch_screen { tab.add_touch_screen() }
   tab.store(:local, storage_key, save_of([four_misses(deal(1, kind: kind), count: 10)]))
   tab.visit("/")
   wait(3s)
+  tab
+}
+
+fn is_inside(box: BoundingBox, width: Int, height: Int) -> Bool {
+  box.x >= 0.0
+    and box.y >= 0.0
+    and box.x + box.width <= F64(width)
+    and box.y + box.height <= F64(height)
+}
+
+test "on a tablet, the whole field and the button that marks are in sight together" {
+  set_time_limit(120s)
+  (kind, label) = each((Kind.ordinary, "Let it out"), (Kind.blind, "Mark it"))
+  tab = open_aiming(kind, each(false, true))
+  for (width, height) in [(600, 600), (700, 700), (768, 768), (768, 954), (832, 1024)] {
+    tab.resize(width, height)
+    is_in_sight =
+      [css(".field"), label].all(target => is_inside(tab.bounding_box(target), width, height))
+    expect (width, height, is_in_sight) == (width, height, true)
+  }
+}
+
+test "a phone and a laptop don't give up any of their field for that" {
+  tab = open_screen(each(Screen.warm_up, :later_kick))
+  for (width, height, field_width) in [(390, 664, 366.0), (1280, 720, 710.0)] {
+    tab.resize(width, height)
+    expect tab.bounding_box(css(".field")).width >= field_width
+  }
+}
+
+test "on a small phone, Download marks is in sight with the field and the button that marks" {
+  (kind, label) = each((Kind.ordinary, "Let it out"), (Kind.blind, "Mark it"))
+  tab = open_aiming(kind, each(false, true))
+  tab.resize(320, 568)
   boxes = [css("h1"), "Download marks", "Start over", css(".field"), label].map(
     target => tab.bounding_box(target)
   )
