@@ -70,9 +70,9 @@ class Tab:
                   deviceScaleFactor=1, mobile=False)
 
     def boxes(self, selector):
-        return self.evaluate(
-            f"[...document.querySelectorAll({selector!r})].map(it => it.getBoundingClientRect().toJSON())"
-        )
+        """Where each match is, with the page scrolled to its top."""
+        matches = f"[...document.querySelectorAll({selector!r})]"
+        return self.evaluate(f"scrollTo(0, 0), {matches}.map(it => it.getBoundingClientRect().toJSON())")
 
     def press(self, key):
         for kind in ("keyDown", "keyUp"):

@@ -1,30 +1,38 @@
 #!/usr/bin/env python3
-"""Enlarges the browser's own text on a small phone, which a page test can't do."""
-import tempfile
+"""Enlarges the browser's own text on a small phone, which a page test can't do, on every screen."""
+import sys
 
-from chromium import open_tab, serve_site
-from saves import load, played
+from screens import ALL, screens
+
+# What reaches past a side of the window, or past a box that cuts it off or has to be scrolled.
+OFF_THE_SIDE = """[...document.querySelectorAll('html, body *:not(svg *, .sr-only)')].filter(it => {
+  const box = it.getBoundingClientRect()
+  const is_cut = it == document.documentElement || getComputedStyle(it).overflowX != 'visible'
+  return box.left < 0 || box.right > document.documentElement.clientWidth + 0.5
+    || (is_cut && it.scrollWidth > it.clientWidth)
+}).map(it => it.getAttribute('class') || it.localName)"""
 
 
-def overflow(tab):
-    return tab.evaluate("document.documentElement.scrollWidth - document.documentElement.clientWidth")
+def faults(tab, size):
+    tab.call("Page.setFontSizes", fontSizes={"standard": size})
+    tab.wait_until(f"getComputedStyle(document.documentElement).fontSize == '{size}px'")
+    if parts := tab.evaluate(OFF_THE_SIDE):
+        yield f"{', '.join(dict.fromkeys(parts))} ran off the side"
+    if any(field["width"] < 240 for field in tab.boxes(".stage .field")):
+        yield "the field is under 240 px wide"
+    if any(dot["width"] < 8 for dot in tab.boxes(".tally li")):
+        yield "the tally's dots are specks"
 
 
 def main():
-    with tempfile.TemporaryDirectory(ignore_cleanup_errors=True) as profile:
-        with open_tab(serve_site(), profile) as tab:
-            tab.resize(320, 568)
-            load(tab, [played([0] * 7)])
-            tab.wait_for("Kick 8 of 18")
-            for size in (20, 24):
-                tab.call("Page.setFontSizes", fontSizes={"standard": size})
-                tab.wait_until(f"getComputedStyle(document.documentElement).fontSize == '{size}px'")
-                width, dots = tab.boxes(".field")[0]["width"], tab.boxes(".tally li")
-                assert width >= 240, f"failed: with text of {size} px, the field is {width} px wide"
-                assert len(dots) == 18 and all(0 <= dot["left"] < dot["right"] <= 320 for dot in dots), (
-                    f"failed: with text of {size} px, the tally runs off the side")
-                assert overflow(tab) == 0, f"failed: with text of {size} px, the page scrolls sideways"
-    print("ok: large text leaves the field and the tally in sight")
+    failures = []
+    for tab, screen in screens(ALL):
+        tab.resize(320, 568)
+        for size in range(17, 25):
+            failures += [f"failed: with text of {size} px, on {screen}, {it}" for it in faults(tab, size)]
+
+    print("\n".join(failures) or "ok: text of up to 24 px fits, and leaves room for the field")
+    sys.exit(bool(failures))
 
 
 main()

@@ -12,9 +12,9 @@ def opener(row, column):
     return {"kick": {"setup": setup, "heading": 38, "radius": 2600, "offset": -40, "run_up": 1080}}
 
 
-def played(marks):
+def played(marks, kind="ordinary"):
     """A round with these marks, whose kicks are those of `set_round` in site/src/players.tests."""
-    return {"openers": [opener(*divmod(cell, 3)) for cell in range(9)], "marks": marks}
+    return {"openers": [opener(*divmod(cell, 3)) for cell in range(9)], "marks": marks, "kind": kind}
 
 
 def load(tab, rounds):

@@ -1,0 +1,81 @@
+"""Shows each of the page's screens in turn. The scripts beside this one import it."""
+import tempfile
+import time
+
+from chromium import open_tab, serve_site
+from saves import load, played
+
+
+def aim(tab):
+    tab.wait_for("Where will it come out?")
+
+
+def mark(tab):
+    """Marks so far out that the verdict has its longest words."""
+    aim(tab)
+    for _ in range(2):
+        tab.call("Input.dispatchKeyEvent", type="keyDown", key="ArrowLeft", modifiers=8)
+    tab.press("Enter")
+    tab.wait_until("/Your mark was|Marked/.test(document.body.innerText)")
+
+
+def warm_up(tab):
+    aim(tab)
+    yield "the warm-up"
+    mark(tab)
+    yield "the warm-up's answer"
+
+
+def damaged_save(tab):
+    load(tab, "damaged")
+    tab.wait_for("couldn't be read")
+    aim(tab)
+    yield "the notice of a damaged save"
+
+
+def ordinary_kick(tab):
+    load(tab, [played([0] * 7)])
+    tab.wait_for("Kick 8 of 18")
+    aim(tab)
+    yield "an ordinary kick"
+    mark(tab)
+    yield "a kick's answer"
+
+
+def blind_kick(tab):
+    load(tab, [played([0] * 7, "blind")])
+    tab.wait_for("Kick 8 of 18")
+    aim(tab)
+    yield "a blind kick"
+
+
+def results(tab):
+    load(tab, [played([900, -900, -900] * 6, "blind")] * 10 + [played([0] * 18)])
+    tab.wait_for("is real")
+    yield "the ending's question"
+    time.sleep(1)
+    tab.click("A is real")
+    tab.wait_for("Roofs off")
+    yield "the ending's answer"
+
+
+def dialog(tab):
+    load(tab, [played([0] * 7)])
+    tab.wait_for("Start over")
+    tab.click("Start over")
+    tab.wait_for("Erase")
+    yield "the dialog"
+
+
+KICKS = [warm_up, damaged_save, ordinary_kick, blind_kick]
+ALL = KICKS + [results, dialog]
+
+
+def screens(visits):
+    """Yields a tab and the name of what it shows. Each visit has a browser of its own."""
+    address = serve_site()
+    for visit in visits:
+        with tempfile.TemporaryDirectory(ignore_cleanup_errors=True) as profile:
+            with open_tab(address, profile) as tab:
+                for name in visit(tab):
+                    yield tab, name
