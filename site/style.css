@@ -48,7 +48,12 @@ h2 { font-size: clamp(1.45rem, 3vw, 2rem); line-height: 1.15; text-wrap: balance
   .tools button:not(:only-child) { width: min-content; height: auto; min-height: 2.75rem; padding: 0 0.5rem; border: 1px solid var(--border); line-height: 1.15; white-space: normal }
 }
 
-/* Beside its panel, the field gives up the room that this takes. */
+/* With large text on a phone, the buttons go under the title. */
+@media (max-width: 16rem) {
+  .masthead { flex-wrap: wrap; gap: 0.25rem; padding-block: 0.25rem }
+}
+
+/* The field gives up the room that this takes. */
 main:has(> .lost-save) { --notice-height: 2.75rem }
 .lost-save {
   display: flex;

@@ -18,8 +18,11 @@ def faults(tab, size):
     tab.wait_until(f"getComputedStyle(document.documentElement).fontSize == '{size}px'")
     if parts := tab.evaluate(OFF_THE_SIDE):
         yield f"{', '.join(dict.fromkeys(parts))} ran off the side"
-    if any(field["width"] < 240 for field in tab.boxes(".stage .field")):
-        yield "the field is under 240 px wide"
+    for field in tab.boxes(".stage .field"):
+        if field["width"] < 240:
+            yield "the field is under 240 px wide"
+        if field["bottom"] > 568 and not tab.boxes("[role=alert]"):
+            yield "the approach is out of sight"
     if any(dot["width"] < 8 for dot in tab.boxes(".tally li")):
         yield "the tally's dots are specks"
 

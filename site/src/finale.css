@@ -59,3 +59,9 @@ figcaption span { color: var(--muted-foreground); font-size: 0.95rem; text-wrap:
   .segmented { width: 100% }
   .segmented button { flex: 1; padding-inline: 0.4rem }
 }
+
+/* This is a phone with large text. */
+@media (max-width: 19.5rem) {
+  .controls { padding-inline: 0.5rem }
+  .controls header, .segmented { flex-wrap: wrap }
+}

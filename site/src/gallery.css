@@ -27,3 +27,8 @@ dd strong { display: block; color: var(--foreground); font: 700 1.7rem / 1.3 var
   .split-up { grid-column: 1 / -1 }
   figcaption strong { display: block }
 }
+
+/* This is a phone with large text. */
+@media (max-width: 19.5rem) {
+  .gallery :global([role=tablist]) { grid-template-columns: repeat(3, minmax(0, 1fr)) }
+}

@@ -41,6 +41,15 @@ tbody tr:has([aria-current=true]) { --tint: var(--selected) }
   .pull { grid-template-columns: minmax(0, 1fr) }
 }
 
+/* With large text on a phone, the pull goes under the rest of its row. */
+@media (max-width: 16rem) {
+  tr { display: grid; grid-template-columns: 3.2rem 1fr 1fr }
+  th, td { align-content: center; height: auto }
+  th:last-child, td:last-child { grid-column: 1 / -1; width: auto }
+  th:not(:last-child), td:not(:last-child) { border: 0; box-shadow: none }
+  td:last-child { box-shadow: none }
+}
+
 @media print {
   th, td { padding-inline: 6px }
   th { border-bottom: 1px solid var(--input); box-shadow: none }

@@ -31,3 +31,10 @@ svg { width: 100%; height: 36px; overflow: visible }
   .figures { grid-template-columns: 1fr 1fr; gap: 1.25rem 0.75rem }
   .figures > div { padding-left: 0.7rem }
 }
+
+/* With large text on a phone, a bar goes under its name and figure. */
+@media (max-width: 19.5rem) {
+  .figures { grid-template-columns: 1fr }
+  .bar-row { grid-template-columns: 1fr auto; grid-auto-flow: dense; row-gap: 0 }
+  .bar-row svg { grid-column: 1 / -1 }
+}

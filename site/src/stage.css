@@ -10,7 +10,7 @@ p { color: var(--muted-foreground) }
   .for-touch { display: block }
 }
 
-@media (max-width: 38rem), (max-height: 32rem) {
+@media (max-width: 38rem), (max-height: 32rem), (max-height: 44rem) and (orientation: portrait) {
   [role=status] { min-height: 3.2rem }
   h3 { margin-bottom: 0.1rem; font-size: 1.2rem }
   p { font-size: 0.9rem }
