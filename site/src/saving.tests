@@ -1,0 +1,74 @@
+import test_tabs { BrowserTab, css, wait }
+
+import ./deal { deal }
+import ./players { four_misses }
+import ./round { Kind }
+import ./visits { open_with, saved_rounds }
+
+with test_tabs
+
+// Moves on from the last kick's answer if that's showing, and marks `steps` of 5 cm to the right.
+fn mark(tab: BrowserTab, steps: Int = 1) {
+  if tab.is_visible("Next kick") { tab.click("Next kick") }
+  wait(3s)
+  for _ in 0..steps { tab.press_in(css("#wall"), "right") }
+  tab.press("enter")
+  wait(2s)
+}
+
+// The marks in the table that this tab downloads.
+fn table(tab: BrowserTab) -> List<Int> {
+  if not tab.is_visible("Download marks") { return [] }
+  tab.click("Download marks")
+  file = tab.downloads().last() else panic("nothing was downloaded")
+  file.text()
+    .lines()[1..]
+    .map(line => line.split(',').list()[9].to_int() else panic("a mark is a number"))
+}
+
+fn alerts(tab: BrowserTab) -> List<Text> { tab.texts(css("[role=alert]")) }
+
+fn warning(count: Int) -> Text {
+  marks = if count == 1 { "1 mark isn't" } else { "{count} marks aren't" }
+  "{marks} saved. Use Download marks to keep a copy."
+}
+
+test "a small phone warns of every unsaved mark, and covers nothing, until there's room" {
+  set_time_limit(120s)
+  tab = open_with([four_misses(deal(1, kind: each(Kind.ordinary, :blind)), count: 4)])
+  tab.resize(320, 568)
+  tab.set_storage_full(true)
+  for count in 1..=4 {
+    mark(tab)
+    expect alerts(tab) == [warning(count)] and not tab.is_visible("Dismiss")
+    boxes = ["[role=alert]", ".tools", ".about", ".field", ".prompt button"].map(
+      part => tab.bounding_box(css(part))
+    )
+
+    for i, box in boxes {
+      expect box.y >= 0.0 and box.y + box.height <= 568.0
+      expect boxes[..i].all(other => not other.overlaps(box))
+    }
+  }
+
+  expect table(tab).size == 8
+  tab.set_storage_full(false)
+  mark(tab)
+  expect alerts(tab).is_empty()
+  tab.reload()
+  expect tab.is_visible("Kick 10 of 18")
+}
+
+test "the results open with the warning in sight, and another round saves their marks" {
+  set_time_limit(120s)
+  tab = open_with([four_misses(deal(1)), four_misses(deal(2, kind: :blind), count: 17)])
+  tab.resize(320, each(280, 568))
+  tab.set_storage_full(true)
+  mark(tab)
+  tab.click("See my results")
+  expect alerts(tab) == [warning(1)] and tab.bounding_box(css("[role=alert]")).y >= 0.0
+
+  tab.set_storage_full(false)
+  tab.click("Play 18 more kicks")
+  expect alerts(tab).is_empty() and saved_rounds(tab).map(round => round.marks.size) == [18, 18, 0]
+}
