@@ -72,3 +72,43 @@ test "the results open with the warning in sight, and another round saves their 
   tab.click("Play 18 more kicks")
   expect alerts(tab).is_empty() and saved_rounds(tab).map(round => round.marks.size) == [18, 18, 0]
 }
+
+// Takes a tab from wherever it is to a kick that counts.
+fn reach_kick(tab: BrowserTab) {
+  if tab.is_visible("Warm-up") { mark(tab) }
+  for label in ["See my results", "Play 18 kicks", "Play 18 more kicks"] {
+    if tab.is_visible(label) { tab.click(label) }
+  }
+}
+
+fn saved_marks(tab: BrowserTab) -> List<Int> { saved_rounds(tab).flat_map(round => round.marks) }
+
+type Step = mark | fill | make_room | reload
+type Steps = List<Step> where it.size <= 16
+
+test "whatever happens, a mark is either saved or warned of" (steps: Steps) {
+  set_time_limit(120s)
+  tab = open_with([four_misses(deal(1), count: 16)])
+  var saved = saved_marks(tab), unsaved = List<Int>(), is_full = false
+  for number, step in steps {
+    match step {
+      :mark => {
+        reach_kick(tab)
+        mark(tab, steps: number + 1)
+        unsaved.push(5 * (number + 1))
+        if not is_full { saved.append(replace(edit unsaved, [])) }
+      }
+      :fill | :make_room => {
+        is_full = step == :fill
+        tab.set_storage_full(is_full)
+      }
+      :reload => {
+        tab.reload()
+        unsaved = []
+      }
+    }
+
+    expect saved_marks(tab) == saved and table(tab) == saved + unsaved
+    expect alerts(tab) == if unsaved.is_empty() { [] } else { [warning(unsaved.size)] }
+  }
+}
