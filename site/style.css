@@ -54,11 +54,11 @@ h2 { font-size: clamp(1.45rem, 3vw, 2rem); line-height: 1.15; text-wrap: balance
 }
 
 /* The field gives up the room that this takes. */
-main:has(> .lost-save) { --notice-height: 2.75rem }
-.lost-save {
+main:has(> .save-notice) { --notice-height: 2.75rem }
+.save-notice {
   display: flex;
   align-items: center;
-  min-height: calc(var(--notice-height) - 0.5rem);
+  min-height: 2.25rem;
   margin-bottom: 0.5rem;
   padding-inline: 0.6rem;
   border-left: 3px solid var(--primary-text);
@@ -70,7 +70,7 @@ main:has(> .lost-save) { --notice-height: 2.75rem }
 
 /* In a small window, it takes the place of the introduction, which this player has read before. */
 @media (max-width: 52rem), (max-height: 32rem) {
-  .lost-save + * .lede { display: none }
+  .save-notice + * .lede { display: none }
 }
 
 .eyebrow {

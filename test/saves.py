@@ -21,3 +21,10 @@ def load(tab, rounds):
     tab.wait_for("Can a barn bend your eye?")
     tab.evaluate(f"localStorage['barn-notebook'] = {json.dumps({'rounds': rounds})!r}")
     tab.call("Page.reload")
+
+
+def fill_storage(tab):
+    """Gives another key of the site's the longest text that it takes."""
+    tab.evaluate("""for (let size = 0, step = 2 ** 23; step >= 1; step /= 2) {
+      try { localStorage.filler = 'x'.repeat(size + step); size += step } catch {}
+    }""")

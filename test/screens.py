@@ -3,7 +3,7 @@ import tempfile
 import time
 
 from chromium import open_tab, serve_site
-from saves import load, played
+from saves import fill_storage, load, played
 
 
 def aim(tab):
@@ -49,6 +49,15 @@ def blind_kick(tab):
     yield "a blind kick"
 
 
+def full_storage(tab):
+    load(tab, [played([0] * 7)])
+    tab.wait_for("Kick 8 of 18")
+    fill_storage(tab)
+    mark(tab)
+    tab.wait_for("1 mark isn't saved")
+    yield "the warning of an unsaved mark"
+
+
 def results(tab):
     load(tab, [played([900, -900, -900] * 6, "blind")] * 10 + [played([0] * 18)])
     tab.wait_for("is real")
@@ -67,7 +76,7 @@ def dialog(tab):
     yield "the dialog"
 
 
-KICKS = [warm_up, damaged_save, ordinary_kick, blind_kick]
+KICKS = [warm_up, damaged_save, ordinary_kick, blind_kick, full_storage]
 ALL = KICKS + [results, dialog]
 
 

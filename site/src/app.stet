@@ -4,6 +4,7 @@ import widgets/dialog
 import ./download { DownloadButton }
 import ./game
 import ./notebook { Notebook }
+import ./notices { Notices }
 import ./play { Play, WarmUp }
 import ./results { Results }
 
@@ -47,14 +48,10 @@ view Page() {
       </div>
     </header>
     <main>
+      <Notices/>
       if game.cue is some(cue) {
         <Play key={cue} cue={cue}/>
       } else if @is_new_player {
-        if game.is_save_lost {
-          <p class="lost-save" role="alert">
-            "Your saved marks couldn't be read, so you're starting afresh."
-          </p>
-        }
         // Erasing removes the button that had the focus, and a new warm-up takes it.
         <WarmUp key={game.is_save_lost}/>
       } else {

@@ -2,8 +2,8 @@
 .finale > header { text-align: center }
 .finale > header p { margin-top: 0.35rem; color: var(--muted-foreground); text-wrap: balance }
 
-/* When this takes the focus, the choice of rounds above it comes into sight too. */
-h2 { outline: none; scroll-margin-top: 9rem }
+/* When this takes the focus, any notice and the choice of rounds come into sight too. */
+h2 { outline: none; scroll-margin-top: calc(9rem + var(--notice-height, 0rem)) }
 
 .versions { display: grid; grid-template-columns: 1fr 1fr; gap: 1.25rem }
 figure { margin: 0; min-width: 0 }

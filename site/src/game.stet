@@ -15,7 +15,7 @@ live inherited = storage.slot(storage_key, Notebook(), on.outside_change: move_o
 
 // This is the one area in which a save outlasts a killed browser.
 live saved =
-  storage.slot(storage_key, @inherited.value, area: :unsent, on.outside_change: move_on())
+  storage.slot(storage_key, @inherited.value, area: :unsent, shows_notice: false, on.outside_change: move_on())
 
 // Once a write has failed, the slot has a newer game than whatever text is still stored.
 pub live is_save_lost = not @saved.has_failed
@@ -28,6 +28,8 @@ live readable = if @is_save_lost { Notebook() } else { @saved.value }
 // A mark is saved as soon as it's made, so that a reload can't take it back. Its shot stays on the
 // screen until the player moves on.
 var answered: Cue? = none
+
+pub var unsaved_count = 0
 
 pub live notebook = @readable
 pub live cue: Cue? = if @answered is none or @is_save_lost { @notebook.cue() } else { @answered }
@@ -50,6 +52,7 @@ pub fn begin_round(kind: Kind) {
 
   round = deal(Random.below(1_000_000_000), kind: kind)
   @saved.change(it => it.begin(round))
+  if not @saved.has_failed { @unsaved_count = 0 }
 }
 
 pub fn mark(cue: Cue, spot: Spot) {
@@ -57,12 +60,14 @@ pub fn mark(cue: Cue, spot: Spot) {
   read_again()
   if @is_save_lost { return }
   @saved.change(it => it.mark(cue, spot))
+  @unsaved_count = if @saved.has_failed { @unsaved_count + 1 } else { 0 }
 }
 
 pub fn move_on() { @answered = none }
 
 pub fn forget_player() {
   @answered = none
+  @unsaved_count = 0
   @saved.set(Notebook())
 
   // A slot keeps a copy of a save that it couldn't read in full, and that has marks in it too.
