@@ -1,10 +1,10 @@
-import test_tabs { BrowserTab, css, open_blank_tab, open_tab, wait }
+import test_tabs { BrowserTab, css, open_tab, wait }
 
 import ./deal { deal }
 import ./players { cutting_corners, play_round }
 import ./reading { is_near, number, points, position }
 import ./round { Round }
-import ./visits { click_twice, open_with, save_of, saved_rounds, storage_key }
+import ./visits { click_twice, open_inherited, open_with, save_of, saved_rounds, storage_key }
 import ./words { sideways }
 
 with test_tabs
@@ -244,15 +244,6 @@ test "starting over also erases the marks that were set aside" {
   tab.click("Start over")
   tab.click("Erase")
   expect tab.stored_keys(:unsent) == [storage_key] and saved_rounds(tab).is_empty()
-}
-
-// Opens the page on a save from a version that kept it in `:local`.
-fn open_inherited(rounds: [Round]) -> BrowserTab {
-  tab = open_blank_tab()
-  tab.set_frame_rate(10)
-  tab.store(:local, storage_key, save_of(rounds))
-  tab.visit("/")
-  tab
 }
 
 test "a game that an earlier version saved goes on from where it was" {

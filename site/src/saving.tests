@@ -1,9 +1,9 @@
-import test_tabs { BrowserTab, css, wait }
+import test_tabs { BrowserTab, css, open_tab, wait }
 
 import ./deal { deal }
 import ./players { four_misses }
 import ./round { Kind }
-import ./visits { open_with, saved_rounds }
+import ./visits { open_inherited, open_with, saved_rounds }
 
 with test_tabs
 
@@ -82,6 +82,84 @@ fn reach_kick(tab: BrowserTab) {
 }
 
 fn saved_marks(tab: BrowserTab) -> List<Int> { saved_rounds(tab).flat_map(round => round.marks) }
+
+fn dropped(count: Int) -> Text {
+  marks = if count == 1 { "1 unsaved mark was" } else { "{count} unsaved marks were" }
+  "{marks} dropped, since the save changed outside this tab."
+}
+
+fn open_another() -> BrowserTab {
+  tab = open_tab("/")
+  tab.set_frame_rate(10)
+  tab
+}
+
+fn mark_while_full(tab: BrowserTab) {
+  tab.set_storage_full(true)
+  mark(tab)
+  tab.set_storage_full(false)
+}
+
+fn erase(tab: BrowserTab) {
+  tab.click("Start over")
+  tab.click("Erase")
+}
+
+test "a refused mark gives way to another tab's, and the later ones are saved" {
+  set_time_limit(120s)
+  first = open_with([four_misses(deal(1), count: 14)])
+  earlier = table(first)
+  mark_while_full(first)
+  mark(open_another(), steps: 2)
+  expect alerts(first) == [dropped(1)] and table(first) == earlier + [10]
+
+  for _ in 0..21 {
+    reach_kick(first)
+    mark(first)
+    expect alerts(first).is_empty()
+  }
+
+  first.reload()
+  expect first.count(css(".history tbody tr")) == 2
+  expect table(first) == earlier + [10] + List.filled(21, 5)
+}
+
+test "a tab with a refused mark goes on to the results of the round that another finishes" {
+  set_time_limit(120s)
+  first = open_with([four_misses(deal(1), count: 14)])
+  earlier = table(first)
+  mark_while_full(first)
+  second = open_another()
+  for _ in 15..=18 { mark(second, steps: 2) }
+  expect first.is_visible("Round by round") and alerts(first) == [dropped(1)]
+  expect table(first) == earlier + [10, 10, 10, 10]
+}
+
+test "erasing reaches a tab that has a refused mark" {
+  first = open_with([four_misses(deal(1)), four_misses(deal(2), count: 4)])
+  mark_while_full(first)
+  erase(open_another())
+  expect alerts(first) == [dropped(1)]
+  for _ in 0..2 {
+    expect first.is_visible("Warm-up") and not first.is_visible("Download marks")
+    first.reload()
+  }
+}
+
+test "a tab saves again after erasing an earlier version's save from a full storage" {
+  set_time_limit(120s)
+  tab = open_inherited([four_misses(deal(1), count: 4)])
+  tab.set_storage_full(true)
+  mark(tab)
+  erase(tab)
+  expect alerts(tab).is_empty()
+
+  tab.set_storage_full(false)
+  reach_kick(tab)
+  for _ in 0..3 { mark(tab) }
+  tab.reload()
+  expect tab.is_visible("Round 1") and tab.is_visible("Kick 4 of 18") and table(tab) == [5, 5, 5]
+}
 
 type Step = mark | fill | make_room | reload
 type Steps = List<Step> where it.size <= 16

@@ -21,6 +21,15 @@ pub fn open_with(rounds: [Round]) -> BrowserTab {
   tab
 }
 
+// Opens the page on a save from a version that kept it in `:local`.
+pub fn open_inherited(rounds: [Round]) -> BrowserTab {
+  tab = open_blank_tab()
+  tab.set_frame_rate(10)
+  tab.store(:local, storage_key, save_of(rounds))
+  tab.visit("/")
+  tab
+}
+
 pub fn saved_rounds(tab: BrowserTab) -> List<Round> {
   json.decode<Notebook>(tab.stored(:unsent, storage_key) else return []).rounds
 }
