@@ -81,8 +81,6 @@ fn reach_kick(tab: BrowserTab) {
   }
 }
 
-fn saved_marks(tab: BrowserTab) -> List<Int> { saved_rounds(tab).flat_map(round => round.marks) }
-
 fn dropped(count: Int) -> Text {
   marks = if count == 1 { "1 unsaved mark was" } else { "{count} unsaved marks were" }
   "{marks} dropped, since the save changed outside this tab."
@@ -161,32 +159,76 @@ test "a tab saves again after erasing an earlier version's save from a full stor
   expect tab.is_visible("Round 1") and tab.is_visible("Kick 4 of 18") and table(tab) == [5, 5, 5]
 }
 
-type Step = mark | fill | make_room | reload
-type Steps = List<Step> where it.size <= 16
+type Side = left | right
+type Start = first_visit | saved_game | inherited_game
+type Step = mark(Side) | erase(Side) | reload(Side) | fill | make_room
+type Steps = List<Step> where it.size <= 12
 
-test "whatever happens, a mark is either saved or warned of" (steps: Steps) {
+data ModelTab { unsaved: List<Int> = [], dropped_count: Int = 0 }
+
+// What's saved, and what each of two tabs has beyond that.
+data Model { saved: List<Int>, tabs: [ModelTab; 2] = [ModelTab {}, ModelTab {}] }
+
+// One tab saves or erases, and that wins over whatever the other hasn't saved.
+fn Model.save(edit self, side: Side, take marks: List<Int>) {
+  @saved = marks
+  @tabs[Int(side)] = ModelTab {}
+  edit other = @tabs[1 - Int(side)]
+  other.dropped_count += other.unsaved.size
+  other.unsaved = []
+}
+
+fn ModelTab.alerts(self) -> List<Text> {
+  var words = List<Text>()
+  if @dropped_count > 0 { words.push(dropped(@dropped_count)) }
+  if not @unsaved.is_empty() { words.push(warning(@unsaved.size)) }
+  words
+}
+
+// The storage begins full, so that most runs have a refused mark.
+test "whatever two tabs do, a mark is either saved or warned of, and the save wins" (
+  start: Start,
+  steps: Steps,
+) {
   set_time_limit(120s)
-  tab = open_with([four_misses(deal(1), count: 16)])
-  var saved = saved_marks(tab), unsaved = List<Int>(), is_full = false
+  rounds = [four_misses(deal(1), count: 16)]
+  first = match start {
+    :first_visit => open_another()
+    :saved_game => open_with(rounds)
+    :inherited_game => open_inherited(rounds)
+  }
+
+  tabs = [first, open_another()]
+  var model = Model { saved: table(first) }, is_full = true
   for number, step in steps {
+    for tab in tabs { tab.set_storage_full(is_full) }
     match step {
-      :mark => {
-        reach_kick(tab)
-        mark(tab, steps: number + 1)
-        unsaved.push(5 * (number + 1))
-        if not is_full { saved.append(replace(edit unsaved, [])) }
+      :mark(side) => {
+        reach_kick(tabs[Int(side)])
+        mark(tabs[Int(side)], steps: number + 1)
+        unsaved = model.tabs[Int(side)].unsaved + [5 * (number + 1)]
+        if is_full {
+          model.tabs[Int(side)] = ModelTab { unsaved }
+        } else {
+          model.save(side, model.saved + unsaved)
+        }
       }
-      :fill | :make_room => {
-        is_full = step == :fill
-        tab.set_storage_full(is_full)
+      :erase(side) => if tabs[Int(side)].is_visible("Start over") {
+        erase(tabs[Int(side)])
+        model.save(side, [])
       }
-      :reload => {
-        tab.reload()
-        unsaved = []
+      :reload(side) => {
+        tabs[Int(side)].reload()
+        model.tabs[Int(side)] = ModelTab {}
       }
+      :fill | :make_room => is_full = step == :fill
     }
 
-    expect saved_marks(tab) == saved and table(tab) == saved + unsaved
-    expect alerts(tab) == if unsaved.is_empty() { [] } else { [warning(unsaved.size)] }
+    for i, tab in tabs {
+      expect table(tab) == model.saved + model.tabs[i].unsaved
+      expect alerts(tab) == model.tabs[i].alerts()
+    }
   }
+
+  expect table(open_another()) == model.saved
 }
