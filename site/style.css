@@ -53,8 +53,9 @@ h2 { font-size: clamp(1.45rem, 3vw, 2rem); line-height: 1.15; text-wrap: balance
   .masthead { flex-wrap: wrap; gap: 0.25rem; padding-block: 0.25rem }
 }
 
-/* The field gives up the room that this takes. */
+/* The field gives up the room that the notices take. */
 main:has(> .save-notice) { --notice-height: 2.75rem }
+main:has(> .save-notice + .save-notice) { --notice-height: 5.5rem }
 .save-notice {
   display: flex;
   align-items: center;
@@ -68,7 +69,13 @@ main:has(> .save-notice) { --notice-height: 2.75rem }
   line-height: 1.2;
 }
 
-/* In a small window, it takes the place of the introduction, which this player has read before. */
+/* Two are drawn closer together where each takes one line. */
+@media (min-width: 35rem) {
+  main:has(> .save-notice + .save-notice) { --notice-height: 3rem }
+  main:has(> .save-notice + .save-notice) > .save-notice { min-height: 1.25rem; margin-bottom: 0.25rem }
+}
+
+/* In a small window, a notice takes the place of the introduction, which this player has read before. */
 @media (max-width: 52rem), (max-height: 32rem) {
   .save-notice + * .lede { display: none }
 }

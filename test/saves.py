@@ -17,9 +17,13 @@ def played(marks, kind="ordinary"):
     return {"openers": [opener(*divmod(cell, 3)) for cell in range(9)], "marks": marks, "kind": kind}
 
 
+def store(tab, rounds):
+    tab.evaluate(f"localStorage['barn-notebook'] = {json.dumps({'rounds': rounds})!r}")
+
+
 def load(tab, rounds):
     tab.wait_for("Can a barn bend your eye?")
-    tab.evaluate(f"localStorage['barn-notebook'] = {json.dumps({'rounds': rounds})!r}")
+    store(tab, rounds)
     tab.call("Page.reload")
 
 

@@ -3,7 +3,7 @@ import tempfile
 import time
 
 from chromium import open_tab, serve_site
-from saves import fill_storage, load, played
+from saves import fill_storage, load, played, store
 
 
 def aim(tab):
@@ -56,6 +56,17 @@ def full_storage(tab):
     mark(tab)
     tab.wait_for("1 mark isn't saved")
     yield "the warning of an unsaved mark"
+
+    # A tab doesn't hear of its own write, so it finds this one as it marks.
+    tab.press("Enter")
+    tab.wait_for("Kick 9 of 18")
+    tab.evaluate("delete localStorage.filler")
+    store(tab, [played([0] * 8)])
+    fill_storage(tab)
+    mark(tab)
+    tab.wait_for("was dropped")
+    tab.wait_for("1 mark isn't saved")
+    yield "that warning and the notice of a dropped mark"
 
 
 def results(tab):

@@ -1,6 +1,7 @@
 import page
 import widgets/dialog
 
+import ./desk { Desk }
 import ./download { DownloadButton }
 import ./game
 import ./notebook { Notebook }
@@ -14,7 +15,16 @@ claim before game.forget_player() { dialog.confirm returned true }
 // Nothing goes around that, by writing to storage or by putting a blank notebook in place of the
 // saved one. The game only starts with a blank one if there's none to read.
 claim never uses Storage.set except [game.begin_round, game.mark, game.forget_player]
-claim never uses Notebook.new except [game.inherited, game.readable, game.forget_player]
+
+claim never uses Notebook.new except [
+  game.inherited,
+  game.writer,
+  game.desk,
+  game.give_way,
+  Desk.begin,
+  Desk.mark,
+  game.forget_player,
+]
 
 // Every saved mark comes from a kick that's being played, so none comes with a round that's new.
 claim never uses Notebook.mark except [Play]
@@ -50,7 +60,7 @@ view Page() {
     <main>
       <Notices/>
       if game.cue is some(cue) {
-        <Play key={cue} cue={cue}/>
+        <Play key={(cue, game.interruptions)} cue={cue}/>
       } else if @is_new_player {
         // Erasing removes the button that had the focus, and a new warm-up takes it.
         <WarmUp key={game.is_save_lost}/>

@@ -1,81 +1,99 @@
 // The page's state.
+import browser
 import json
 import page { StorageArea }
 import storage
 
 import ./deal { deal }
+import ./desk { Desk, Save }
 import ./kick { Spot }
 import ./notebook { Cue, Notebook }
 import ./round { Kind }
 
 const storage_key = "barn-notebook"
+const erasure_channel = "barn-erased"
 
 // Earlier versions saved in `:local`, and their notebook stands in while there's no newer save.
-live inherited = storage.slot(storage_key, Notebook(), on.outside_change: move_on())
+live inherited = storage.slot(storage_key, Notebook())
 
-// This is the one area in which a save outlasts a killed browser.
-live saved =
-  storage.slot(storage_key, @inherited.value, area: :unsent, shows_notice: false, on.outside_change: move_on())
+// This is the one area in which a save outlasts a killed browser. The slot is only for writing: it
+// sets aside a save that couldn't be read in full, and keeps an earlier version's tab from spoiling
+// one. Once a write has been refused, its own value stops following the save.
+live writer = storage.slot(storage_key, Notebook(), area: :unsent, shows_notice: false)
 
-// Once a write has failed, the slot has a newer game than whatever text is still stored.
-pub live is_save_lost = not @saved.has_failed
-  and (@saved.is_unreadable or (@saved.found is none and @inherited.is_unreadable))
-
-// In place of a lost save, the slot has the inherited notebook or the last one that it read, and
-// either may be behind the player.
-live readable = if @is_save_lost { Notebook() } else { @saved.value }
+var desk = Desk(stored())
+live other_tabs = storage.watch(storage_key, on.outside_change: catch_up())
 
 // A mark is saved as soon as it's made, so that a reload can't take it back. Its shot stays on the
 // screen until the player moves on.
 var answered: Cue? = none
 
-pub var unsaved_count = 0
+// How often another tab has cut an answer short. The next kick may then be that same one again.
+pub var interruptions = 0
 
-pub live notebook = @readable
-pub live cue: Cue? = if @answered is none or @is_save_lost { @notebook.cue() } else { @answered }
+pub live notebook = @desk.notebook
+pub live cue: Cue? = if @answered is none { @notebook.cue() } else { @answered }
+pub live is_save_lost = @desk.is_save_lost()
+pub live unsaved_count = @desk.unsaved_count
+pub live dropped_count = @desk.dropped_count
 
-// A save can be damaged without this tab's hearing of it, and a change would cover that up.
-fn read_again() {
+fn stored() -> Save {
+  if Storage.get(:unsent, storage_key) is some(text) { return :newer(text) }
+  :inherited(if @inherited.is_unreadable { none } else { @inherited.value })
+}
+
+// A tab may not have heard of a change.
+fn stored_now() -> Save {
   @inherited.read_again()
-  @saved.read_again()
+  stored()
+}
+
+fn catch_up() {
+  if stored_now() != @desk.save { give_way() }
+}
+
+fn give_way() {
+  if @answered.take() is not none { @interruptions += 1 }
+  @desk.give_way(stored_now())
+}
+
+// If nothing has been saved, erasing may leave the storage just as it was.
+task hear_erasures {
+  run while @desk.is_ahead
+
+  BroadcastChannel(erasure_channel).on_message(_ => give_way())
+  await until false
+}
+
+fn save() {
+  if not @desk.is_ahead { return }
+  @writer.set(@desk.notebook)
+  @desk.check_saved(stored_now())
 }
 
 pub fn begin_round(kind: Kind) {
-  was_told = @is_save_lost
   @answered = none
-  read_again()
-  if @is_save_lost {
-    // A round would take the notice away, so none begins until the player has had it.
-    if not was_told { return }
-    @saved.set(@notebook)
-  }
-
   round = deal(Random.below(1_000_000_000), kind: kind)
-  @saved.change(it => it.begin(round))
-  if not @saved.has_failed { @unsaved_count = 0 }
+  @desk.begin(stored_now(), round)
+  save()
 }
 
 pub fn mark(cue: Cue, spot: Spot) {
-  @answered = cue
-  read_again()
-  if @is_save_lost { return }
-  @saved.change(it => it.mark(cue, spot))
-  @unsaved_count = if @saved.has_failed { @unsaved_count + 1 } else { 0 }
+  if @desk.mark(stored_now(), cue, spot) { @answered = cue }
+  save()
 }
 
 pub fn move_on() { @answered = none }
 
 pub fn forget_player() {
-  @answered = none
-  @unsaved_count = 0
-  @saved.set(Notebook())
-
   // A slot keeps a copy of a save that it couldn't read in full, and that has marks in it too.
   for area in [StorageArea.local, :unsent] {
     for suffix in ["", ".unread", ".replaced"] { _ = Storage.set(area, storage_key + suffix, none) }
   }
 
-  // A crash can bring back what was in `:local`, so a blank save has to hide it. The slot won't
-  // write one if the notebook that it has is blank already.
+  // A crash can bring back what was in `:local`, so a blank save has to hide it.
   _ = Storage.set(:unsent, storage_key, json.encode(Notebook()))
+  BroadcastChannel(erasure_channel).post_message(none)
+  @answered = none
+  @desk = Desk(stored_now())
 }

@@ -19,7 +19,7 @@ pub type Notebook { pub readonly rounds: List<Round> }
 pub Notebook is Json
 
 // Every round is still there, with the same kind and shots, and with all the marks that it had.
-spec fn keeps_the_record(was: Notebook, now: Notebook) -> Bool {
+pub spec fn keeps_the_record(was: Notebook, now: Notebook) -> Bool {
   was.rounds.size <= now.rounds.size and every i, round in was.rounds {
     now.rounds[i].kind == round.kind
       and (every turn: Turn { now.rounds[i].shot(turn) == round.shot(turn) })
@@ -80,6 +80,16 @@ pub fn Notebook.mark(edit self, cue: Cue, spot: Spot) {
   claim @cue() != cue
 
   if @cue() == cue { @rounds[@rounds.size - 1].mark(cue.turn, spot) }
+}
+
+// Whether the other notebook has a different mark for the kick that this one marked last.
+pub fn Notebook.is_overruled_by(self, other: Notebook) -> Bool {
+  round = @rounds.last() else return false
+  turn = Turn.of(round.marks.size - 1) else return false
+  rival = other.rounds.get(@rounds.size - 1) else return false
+  rival.shot(turn) == round.shot(turn)
+    and turn < rival.marks.size
+    and rival.marks[turn] != round.marks[turn]
 }
 
 // How far each of the latest round's earlier marks was to the right of its ball. In a blind round,

@@ -1,9 +1,11 @@
-import test_tabs { BrowserTab, css, open_tab, wait }
+import random
+import test_tabs { BrowserTab, becomes_true, css, open_tab, wait }
 
 import ./deal { deal }
+import ./kick { Spot }
 import ./players { four_misses }
 import ./round { Kind }
-import ./visits { open_inherited, open_with, saved_rounds }
+import ./visits { open_inherited, open_with, save_of, saved_rounds, storage_key }
 
 with test_tabs
 
@@ -159,10 +161,92 @@ test "a tab saves again after erasing an earlier version's save from a full stor
   expect tab.is_visible("Round 1") and tab.is_visible("Kick 4 of 18") and table(tab) == [5, 5, 5]
 }
 
+test "erasing reaches a tab even if nothing was ever saved" {
+  first = open_another()
+  second = open_another()
+  for tab in [first, second] {
+    tab.set_storage_full(true)
+    reach_kick(tab)
+  }
+
+  expect alerts(first).is_empty()
+  mark(first)
+  erase(second)
+  expect becomes_true(5s, () => first.is_visible("Warm-up"))
+  expect alerts(first) == [dropped(1)] and table(first).is_empty()
+
+  // The warm-up's mark doesn't count.
+  reach_kick(first)
+  expect alerts(first) == [dropped(1)]
+  mark(first)
+  expect alerts(first) == [warning(1)]
+}
+
+test "a kick whose mark was dropped can be played again, even if its answer was showing" {
+  first = open_with([four_misses(deal(1), count: 4)])
+  earlier = table(first)
+  for _ in 5..=6 { mark_while_full(first) }
+  mark(open_another(), steps: 2)
+  expect alerts(first) == [dropped(2)] and first.is_visible("Kick 6 of 18")
+  mark(first, steps: 3)
+  expect saved_rounds(first)[0].marks == earlier + [10, 15]
+}
+
+test "refused marks don't replace a save that the tab hadn't heard of, and it says so" {
+  set_time_limit(120s)
+  tab = open_with([four_misses(deal(1), count: 4)])
+  mark_while_full(tab)
+  newer = four_misses(deal(1), count: each(5, 7))
+  tab.store(:unsent, storage_key, save_of([newer]), is_heard: false)
+  mark(tab)
+
+  // The mark for kick 6 is taken only if the newer save hasn't got one.
+  (taken, count): (List<Spot>, Int) = if newer.marks.size == 5 { ([5], 1) } else { ([], 2) }
+  expect saved_rounds(tab)[0].marks == newer.marks + taken and alerts(tab) == [dropped(count)]
+}
+
+test "if two tabs mark one kick at the same moment, the one that loses is told" {
+  tab = open_with([four_misses(deal(1), count: 4)])
+  bystander = open_another()
+  mark(tab)
+  (spot, words): (Int, List<Text>) = each((10, [dropped(1)]), (5, []))
+  var rival = four_misses(deal(1), count: 4)
+  for turn in 4..6 { rival.mark(turn, spot) }
+  tab.store(:unsent, storage_key, save_of([rival]))
+  expect alerts(tab) == words and table(tab) == rival.marks and alerts(bystander).is_empty()
+}
+
+test "a blind round looks the same under both notices, whatever its misses were" {
+  set_time_limit(120s)
+  screens = [1, 30].map(steps => {
+    tab = open_with([four_misses(deal(1, kind: :blind), count: 4)])
+    tab.set_storage_full(true)
+    mark(tab, steps: steps)
+    newer = four_misses(deal(1, kind: :blind), count: 5)
+    tab.set_storage_full(false)
+    tab.store(:unsent, storage_key, save_of([newer]), is_heard: false)
+    tab.set_storage_full(true)
+    mark(tab, steps: steps)
+    expect alerts(tab) == [dropped(1), warning(1)] and tab.count(css(".roof.open")) == 0
+    screen = tab.texts(css("main"))
+    tab.set_storage_full(false)
+    tab.close()
+    screen
+  })
+
+  expect screens[0] == screens[1]
+}
+
 type Side = left | right
 type Start = first_visit | saved_game | inherited_game
 type Step = mark(Side) | erase(Side) | reload(Side) | fill | make_room
-type Steps = List<Step> where it.size <= 12
+
+// Most are marks, so that a tab often has some to lose.
+const choices: List<Step> = [
+  :mark(:left), :mark(:left), :mark(:left), :mark(:right), :mark(:right), :mark(:right),
+  :erase(:left), :erase(:right), :reload(:left), :reload(:right), :fill, :fill, :make_room,
+  :make_room,
+]
 
 data ModelTab { unsaved: List<Int> = [], dropped_count: Int = 0 }
 
@@ -186,11 +270,12 @@ fn ModelTab.alerts(self) -> List<Text> {
 }
 
 // The storage begins full, so that most runs have a refused mark.
-test "whatever two tabs do, a mark is either saved or warned of, and the save wins" (
-  start: Start,
-  steps: Steps,
-) {
+test "whatever two tabs do, a mark is either saved or warned of, and the save wins" {
   set_time_limit(120s)
+  start = each(Start.first_visit, :saved_game, :inherited_game)
+  var rng = random.new(each(0..4) + 4 * Int(start))
+  steps = List.filled_by(12, _ => choices[rng.below(choices.size)])
+
   rounds = [four_misses(deal(1), count: 16)]
   first = match start {
     :first_visit => open_another()
