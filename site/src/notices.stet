@@ -11,7 +11,7 @@ pub view Notices() {
   if game.dropped_count > 0 {
     <p class="save-notice" role="alert">
       "{game.dropped_count.with_noun("unsaved mark was", "unsaved marks were")} dropped, "
-      "since the save changed outside this tab."
+      "since the save changed elsewhere."
     </p>
   }
   if game.unsaved_count > 0 {

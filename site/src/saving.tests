@@ -85,7 +85,7 @@ fn reach_kick(tab: BrowserTab) {
 
 fn dropped(count: Int) -> Text {
   marks = if count == 1 { "1 unsaved mark was" } else { "{count} unsaved marks were" }
-  "{marks} dropped, since the save changed outside this tab."
+  "{marks} dropped, since the save changed elsewhere."
 }
 
 fn open_another() -> BrowserTab {
