@@ -14,7 +14,7 @@ figure { margin: 0; min-width: 0 }
 .picked .frame { outline: 3px solid var(--primary); outline-offset: 2px }
 
 /* This covers the pond, where no kick goes, so the page doesn't move as the roofs come off. */
-.inset { position: absolute; right: 2%; bottom: 2%; width: 50%; overflow: hidden; border: 2px solid var(--card); border-radius: 0.5rem; background: var(--card); box-shadow: var(--lift) }
+.inset { position: absolute; right: 2%; bottom: 2%; width: 50%; overflow: hidden; border: 2px solid var(--card); border-radius: 0.5rem; background: var(--card); print-color-adjust: exact; box-shadow: var(--lift) }
 .inset p { font-size: clamp(0.75rem, 1.6vw, 1rem); line-height: 1.4; text-align: center }
 
 figcaption {

@@ -1,4 +1,5 @@
-.field, .close-up { display: block; width: 100%; background: #5f9f4c; user-select: none }
+/* The grass is printed even with background graphics off, or the chalk would be white on white. */
+.field, .close-up { display: block; width: 100%; background: #5f9f4c; print-color-adjust: exact; user-select: none }
 
 .shadow { fill: #12300f; opacity: 0.25 }
 .floor { fill: #e3c888 }
