@@ -3,7 +3,21 @@
 import sys
 
 from paint import contrast, lights, show_whole_page
-from screens import blind_kick, ordinary_kick, results, screens
+from screens import KICKS, results, screens
+
+# Where each piece of text is, unless it's only for a screen reader or on a disabled button.
+WORDS = """(() => {
+  const walker = document.createTreeWalker(document.body, NodeFilter.SHOW_TEXT), words = []
+  while (walker.nextNode()) {
+    const node = walker.currentNode, range = new Range()
+    range.selectNode(node)
+    const box = range.getBoundingClientRect()
+    if (/\\w/.test(node.data) && box.width && !node.parentElement.closest('.sr-only, :disabled')) {
+      words.push({...box.toJSON(), text: node.data})
+    }
+  }
+  return words
+})()"""
 
 
 def inside(box):
@@ -12,6 +26,11 @@ def inside(box):
 
 def middle(box):
     return [int(box["left"] + box["width"] / 2), int(box["top"] + box["height"] / 2), 1, 1]
+
+
+def left_end(box):
+    """This is inside a button's border, and outside what's in it."""
+    return [round(box["left"]) + 3, int(box["top"] + box["height"] / 2), 1, 1]
 
 
 def tally_faults(tab, screen):
@@ -29,20 +48,33 @@ def tally_faults(tab, screen):
 
 
 def word_faults(tab):
-    if any(contrast(pull) < 4.5 for pull in lights(tab, [inside(it) for it in tab.boxes(".thumbnail .pull")])):
-        yield "a thumbnail's pull can't be read"
+    words = tab.evaluate(WORDS)
+    for word, found in zip(words, lights(tab, [inside(word) for word in words])):
+        if contrast(found) < 4.5:
+            yield f"{word['text']!r} can't be read"
+
+
+def choice_faults(tab):
+    """The chosen one of a group is filled with a color that stands out from the others'."""
+    for state in ("aria-selected", "aria-pressed", "aria-current"):
+        chosen, others = (
+            lights(tab, [left_end(box) for box in tab.boxes(f"button[{state}={value}]")])
+            for value in ("true", "false")
+        )
+        if any(contrast(one + other) < 3 for one in chosen for other in others):
+            yield f"a button with {state} looks like the others"
 
 
 def main():
     failures = []
-    for tab, screen in screens([ordinary_kick, blind_kick, results]):
+    for tab, screen in screens(KICKS + [results]):
         for theme, width in (("light", 320), ("dark", 1280)):
             features = {"forced-colors": "active", "prefers-color-scheme": theme}
             tab.call("Emulation.setEmulatedMedia",
                      features=[{"name": name, "value": value} for name, value in features.items()])
             show_whole_page(tab, width)
             tab.wait_until("document.getAnimations().length == 0")
-            faults = [*tally_faults(tab, screen), *word_faults(tab)]
+            faults = [*tally_faults(tab, screen), *word_faults(tab), *choice_faults(tab)]
             failures += [f"failed: in a {theme} theme, on {screen}, {it}" for it in faults]
 
     print("\n".join(failures) or "ok: a high-contrast theme hides nothing")
