@@ -5,6 +5,11 @@
 .gallery :global([role=tab][aria-selected=true]) { border-color: var(--primary-text); background: var(--card) }
 .gallery :global([role=tabpanel]) { margin: 0; padding: 0 }
 
+/* The look gives the chosen one a high-contrast theme's text color, which needs its own background. */
+@media (forced-colors: active) {
+  .gallery :global([role=tab][aria-selected=true]) { border-color: Highlight; background: Highlight }
+}
+
 .thumbnail { --chalk: 44; position: relative; display: grid; gap: 0.2rem; width: 100%; font-size: 0.85rem; white-space: normal }
 .thumbnail :global(svg) { height: auto; border-radius: 0.5rem }
 

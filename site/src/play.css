@@ -22,6 +22,12 @@
 .went-off { --color: #e39a26; --fill: 56% }
 .went-fooled { --color: #c8402b; --fill: 36% }
 
+/* A high-contrast theme would take away the fills, so the dots are drawn in its own colors. */
+@media (forced-colors: active) {
+  .tally li { --color: CanvasText; --border: GrayText; --foreground: CanvasText; --muted-foreground: CanvasText; forced-color-adjust: none }
+  .tally li[aria-hidden]:not(.current) { border-width: 1px }
+}
+
 @media (max-width: 52rem), (max-height: 32rem) {
   .lede { margin-top: 0.4rem; font-size: 0.9rem; line-height: 1.4 }
   .aside { display: none }
