@@ -37,3 +37,8 @@ dd strong { display: block; color: var(--foreground); font: 700 1.7rem / 1.3 var
 @media (max-width: 19.5rem) {
   .gallery :global([role=tablist]) { grid-template-columns: repeat(3, minmax(0, 1fr)) }
 }
+
+/* A row of thumbnails that's pushed to the next sheet would be printed over the pair's paths. */
+@media print {
+  .gallery :global([role=tablist]) { break-inside: avoid }
+}
