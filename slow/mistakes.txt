@@ -342,31 +342,52 @@ The results outlast the notebook that they're of
 
 = game.stet: app.stet, app.tests
 Rule: a new round begins in a blank notebook
-  - it => it.begin(round)
-  + it => { it = Notebook(); it.begin(round) }
+  - @desk.begin(stored_now(), round)
+  + @desk.begin(:inherited(Notebook()), round)
 Rule: moving on writes to storage
   - pub fn move_on() { @answered = none }
   + pub fn move_on() { @answered = none; _ = Storage.set(:local, storage_key, none) }
 Rule: a mark is saved over another tab's newer ones
-  - @answered = cue
-  + @answered = cue\n  var stale = copy @notebook\n  stale.mark(cue, spot)\n  @saved.set(stale)
+  - @desk.mark(stored_now(), cue, spot)
+  + @desk.mark(copy @desk.save, cue, spot)
 
 = game.stet: app.tests
 A damaged save brings back older marks
-  - if @is_save_lost { Notebook() }
-  + if @is_save_lost and @saved.value.rounds.is_empty() { Notebook() }
+  - is some(text) { return
+  + is some(text) and text.ends_with("}") { return
 A mark covers up a damaged save
-  - if @is_save_lost { return }
+  - if not @desk.is_ahead { return }
   +
-A new round covers up a damaged save
-  - if not was_told { return }
-  + _ = was_told
 An earlier version's damaged save goes unmentioned
-  - and @inherited.is_unreadable
-  + and false
+  - if @inherited.is_unreadable { none }
+  + if @inherited.is_unreadable { Notebook() }
 Erasing leaves no blank save to hide an older one
   - storage_key, json.encode(Notebook()))
   + storage_key + ".blank", json.encode(Notebook()))
+
+= desk.stet: app.tests
+A new round covers up a damaged save
+  - (was_told or not @is_save_lost())
+  + (was_told or @is_save_lost() or not @is_save_lost())
+
+= desk.stet: desk.stet
+Saving: a refused mark isn't counted
+  - @unsaved_count += 1
+  +
+Saving: the warning goes though the write was refused
+  - if save != :newer(json.encode(@notebook)) { return }
+  +
+Saving: marks are dropped without a word
+  - max(@unsaved_count, Int(was_overwritten))
+  + Int(was_overwritten)
+
+= game.stet: saving.tests
+Saving: an erasure that changes no storage reaches no other tab
+  - BroadcastChannel(erasure_channel).post_message(none)
+  +
+Saving: a dropped kick is stuck on its answer
+  - @interruptions += 1
+  + @interruptions += 0
 
 = sheet.stet: sheet.stet
 Table: a blind round's answers can be downloaded early
