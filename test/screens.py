@@ -1,6 +1,5 @@
 """Shows each of the page's screens in turn. The scripts beside this one import it."""
 import tempfile
-import time
 
 from chromium import open_tab, serve_site
 from saves import fill_storage, load, played, store
@@ -73,9 +72,9 @@ def results(tab):
     load(tab, [played([900, -900, -900] * 6, "blind")] * 10 + [played([0] * 18)])
     tab.wait_for("is real")
     yield "the ending's question"
-    time.sleep(1)
-    tab.click("A is real")
-    tab.wait_for("Roofs off")
+
+    # The ending ignores an answer that comes too soon.
+    tab.wait_until("document.querySelector('.asking button')?.click(), !!document.querySelector('.inset')")
     yield "the ending's answer"
 
 
