@@ -4,18 +4,11 @@ import ./deal { deal }
 import ./players { cutting_corners, play_round }
 import ./reading { is_near, number, points, position }
 import ./round { Round }
-import ./visits { click_twice, open_inherited, open_with, save_of, saved_rounds, storage_key }
+import ./steps { click_twice, erase, mark_by_keys }
+import ./visits { open_inherited, open_with, save_of, saved_rounds, storage_key }
 import ./words { sideways }
 
 with test_tabs
-
-// Watches a kick, marks the spot 50 cm to the right of the wall's middle, and waits for the ball.
-fn mark_right_of_middle(tab: BrowserTab) {
-  wait(3s)
-  tab.press("shift+right")
-  tab.press("enter")
-  wait(2s)
-}
 
 fn heading(tab: BrowserTab) -> Text { tab.texts(css("h2"))[0] }
 
@@ -28,14 +21,14 @@ fn round_opening(is_mirrored: Bool) -> Round {
 
 test "after the warm-up, a round shows nine kicks and the exact mirror image of each" {
   tab = open_with([])
-  mark_right_of_middle(tab)
+  mark_by_keys(tab, spot: 50)
   tab.click("Play 18 kicks")
   expect saved_rounds(tab)[0].marks.is_empty()
 
   var seen = Map<Text, List<Text>>()
   for number in 1..=18 {
     expect heading(tab) == "Kick {number} of 18" and tab.is_focused(css(".stage"))
-    mark_right_of_middle(tab)
+    mark_by_keys(tab, spot: 50)
     drawing = [
       (".tilt", "transform"), (".tiles", "height"), (".stripes", "d"), (".approach", "points"),
       (".hidden", "points"),
@@ -54,7 +47,7 @@ test "after the warm-up, a round shows nine kicks and the exact mirror image of 
 test "left and right are the player's own, in a mirror image too" {
   is_mirrored = each(false, true)
   tab = open_with([round_opening(is_mirrored)])
-  mark_right_of_middle(tab)
+  mark_by_keys(tab, spot: 50)
 
   flip = if is_mirrored { -1.0 } else { 1.0 }
   exit = points(tab, ".hidden")[24]
@@ -129,7 +122,7 @@ test "a late mark doesn't undo what another tab has just played or erased" {
 
   tab = open_with([deal(1)])
   save_unheard(tab, newer)
-  mark_right_of_middle(tab)
+  mark_by_keys(tab, spot: 50)
   expect saved_rounds(tab) == newer
 }
 
@@ -172,15 +165,14 @@ test "whatever a tab was showing, once its save is replaced it shows what a relo
 
 test "starting over asks first" {
   tab = open_with([deal(1)])
-  mark_right_of_middle(tab)
+  mark_by_keys(tab, spot: 50)
   tab.click("Start over")
   tab.click("Cancel")
   tab.click("Start over")
   tab.press("escape")
   expect saved_rounds(tab).map(round => round.marks) == [[50]]
 
-  tab.click("Start over")
-  tab.click("Erase")
+  erase(tab)
   expect tab.is_visible("Warm-up") and saved_rounds(tab).is_empty()
 }
 
@@ -189,15 +181,14 @@ test "the arrow keys still work after a click somewhere else" {
   tab.click(css("h1"))
   expect not tab.is_focused(css(".stage"))
   tab.press("right")
-  mark_right_of_middle(tab)
+  mark_by_keys(tab, spot: 50)
   expect saved_rounds(tab)[0].marks == [50]
 }
 
 test "starting over from the results takes every tab back to the warm-up" {
   first = open_with([play_round(1, 0, _ => 40.0)])
   second = open_tab("/")
-  first.click("Start over")
-  first.click("Erase")
+  erase(first)
   expect first.is_visible("Warm-up") and second.is_visible("Warm-up")
 }
 
@@ -205,7 +196,7 @@ test "the game goes on when nothing can be saved" {
   tab = open_with([deal(1)])
   tab.set_storage_full(true)
   for _ in 0..2 {
-    mark_right_of_middle(tab)
+    mark_by_keys(tab, spot: 50)
     tab.click("Next kick")
   }
 
@@ -226,23 +217,22 @@ test "a save with an abandoned round gives a fresh start, and its text is set as
   tab.reload()
   expect tab.is_visible("Warm-up")
 
-  mark_right_of_middle(tab)
+  mark_by_keys(tab, spot: 50)
   tab.click("Play 18 kicks")
   expect saved_rounds(tab).size == 1 and tab.stored(:unsent, "{storage_key}.unread") == abandoned
 }
 
 test "starting over also erases the marks that were set aside" {
   tab = open_with([deal(1), play_round(2, 0, _ => 0.0)])
-  mark_right_of_middle(tab)
+  mark_by_keys(tab, spot: 50)
   tab.click("Play 18 kicks")
 
   // The slot sets aside a save that had a field which it doesn't know, too.
   tab.store(:unsent, storage_key, save_of([deal(1)]).replace(`{"rounds"`, `{"newer":1,"rounds"`))
-  mark_right_of_middle(tab)
+  mark_by_keys(tab, spot: 50)
   expect tab.stored_keys(:unsent).size == 3
 
-  tab.click("Start over")
-  tab.click("Erase")
+  erase(tab)
   expect tab.stored_keys(:unsent) == [storage_key] and saved_rounds(tab).is_empty()
 }
 
@@ -252,7 +242,7 @@ test "a game that an earlier version saved goes on from where it was" {
   begun.mark(0, 7)
 
   tab = open_inherited([finished, begun])
-  mark_right_of_middle(tab)
+  mark_by_keys(tab, spot: 50)
   tab.reload()
   begun.mark(1, 50)
   expect heading(tab) == "Kick 3 of 18" and saved_rounds(tab) == [finished, begun]
@@ -261,8 +251,7 @@ test "a game that an earlier version saved goes on from where it was" {
 test "starting over erases all that an earlier version saved" {
   tab = open_inherited([deal(1)])
   for suffix in ["unread", "replaced"] { tab.store(:local, "{storage_key}.{suffix}", "marks") }
-  tab.click("Start over")
-  tab.click("Erase")
+  erase(tab)
   tab.reload()
   expect tab.is_visible("Warm-up") and tab.stored_keys(:local).is_empty()
 
@@ -282,7 +271,7 @@ fn cut_short(text: Str) -> Text { text.first_bytes(text.size - 9) }
 
 test "a damaged save doesn't bring back the marks that an earlier version saved" {
   tab = open_inherited([marked(1, 4)])
-  mark_right_of_middle(tab)
+  mark_by_keys(tab, spot: 50)
   tab.store(:unsent, storage_key, cut_short(save_of(saved_rounds(tab))), is_heard: false)
   tab.reload()
   expect heading(tab) == "Can a barn bend your eye?"
@@ -295,7 +284,7 @@ type Discovery = reloading | hearing | marking
 fn open_damaged(text: Str, has_played: Bool, discovery: Discovery) -> BrowserTab {
   tab = open_inherited([marked(1, 4)])
   if has_played {
-    mark_right_of_middle(tab)
+    mark_by_keys(tab, spot: 50)
     tab.click("Next kick")
   }
 
@@ -303,7 +292,7 @@ fn open_damaged(text: Str, has_played: Bool, discovery: Discovery) -> BrowserTab
   match discovery {
     :reloading => tab.reload()
     :hearing => {}
-    :marking => mark_right_of_middle(tab)
+    :marking => mark_by_keys(tab, spot: 50)
   }
 
   tab
@@ -316,7 +305,7 @@ test "however a damaged save comes to light, no old kick is shown or saved again
   expect heading(tab) == "Can a barn bend your eye?" and tab.stored(:unsent, storage_key) == text
   expect is_told(tab)
 
-  mark_right_of_middle(tab)
+  mark_by_keys(tab, spot: 50)
   tab.click("Play 18 kicks")
   expect heading(tab) == "Kick 1 of 18" and saved_rounds(tab).map(round => round.marks.size) == [0]
 }
@@ -331,7 +320,7 @@ test "the game goes on from a damaged save when nothing can be saved" {
   tab = open_damaged("", each(false, true), :hearing)
   tab.set_storage_full(true)
   for label in ["Play 18 kicks", "Next kick"] {
-    mark_right_of_middle(tab)
+    mark_by_keys(tab, spot: 50)
     tab.click(label)
   }
 
@@ -371,8 +360,7 @@ test "the notice of a damaged save stays until it's erased, which asks first" {
     expect (tab.stored(:local, storage_key), tab.stored(:unsent, storage_key)) == (earlier, newer)
   }
 
-  tab.click("Start over")
-  tab.click("Erase")
+  erase(tab)
   for _ in 0..2 {
     expect tab.is_focused(css(".stage")) and tab.is_visible("Warm-up")
     expect not tab.is_visible(notice) and not tab.is_visible("Start over")
@@ -387,8 +375,7 @@ test "erasing a damaged save takes the notice from every tab, even when storage 
   other = open_tab("/")
   expect is_told(other)
   tab.set_storage_full(each(false, true))
-  tab.click("Start over")
-  tab.click("Erase")
+  erase(tab)
   for it in [tab, other, open_tab("/")] {
     expect it.is_visible("Warm-up") and not it.is_visible(notice)
   }
@@ -405,10 +392,10 @@ test "the notice goes for good once a round has begun" {
   }
 
   tab.reload()
-  mark_right_of_middle(tab)
+  mark_by_keys(tab, spot: 50)
   expect is_told(tab)
   tab.click("Play 18 kicks")
-  mark_right_of_middle(tab)
+  mark_by_keys(tab, spot: 50)
   expect not tab.is_visible(notice)
   tab.reload()
   expect heading(tab) == "Kick 2 of 18" and tab.is_visible("Round 1") and not tab.is_visible(notice)
@@ -418,10 +405,10 @@ test "a player is told if an earlier version's save is damaged while it's the on
   is_heard = each(false, true)
   tab = open_inherited([marked(1, 4)])
   tab.store(:local, storage_key, cut_short(save_of([marked(1, 9)])), is_heard: is_heard)
-  if not is_heard { mark_right_of_middle(tab) }
+  if not is_heard { mark_by_keys(tab, spot: 50) }
   expect is_told(tab)
 
-  mark_right_of_middle(tab)
+  mark_by_keys(tab, spot: 50)
   tab.click("Play 18 kicks")
   expect saved_rounds(tab).map(round => round.marks.size) == [0]
 }
@@ -455,7 +442,7 @@ test "a double click on the last kick doesn't also answer the final question" {
   var almost_over = deal(1)
   for turn in 0..17 { almost_over.mark(turn, 0) }
   tab = open_with([almost_over])
-  mark_right_of_middle(tab)
+  mark_by_keys(tab, spot: 50)
   tab.point_at(css(".field"), 0.0, 0.0)
   click_twice(tab)
   expect tab.is_visible("A is real")
@@ -466,7 +453,7 @@ test "on a phone, pressing the last button twice doesn't press the answer that t
   for turn in 0..17 { almost_over.mark(turn, 0) }
   tab = open_with([almost_over])
   tab.resize(375, 667)
-  mark_right_of_middle(tab)
+  mark_by_keys(tab, spot: 50)
   tab.point_at("See my results", 160.0, 10.0)
   click_twice(tab)
   expect tab.texts(css("#finale-title")) == ["Only one of these kicks is real. Which?"]

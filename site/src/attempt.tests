@@ -5,6 +5,7 @@ import test_tabs { BrowserTab, css, open_blank_tab, open_tab, wait }
 import ./kick { Kick }
 import ./reading { is_near, number, points, position }
 import ./setup { Curl, Setup, Slant, Width }
+import ./steps { aim_by_keys }
 
 with test_tabs
 
@@ -184,7 +185,7 @@ type Detour = scroll | pinch | interrupted_touch | mouse_passes | stray_click
 
 fn place_ring(tab: BrowserTab, placing: Placing) {
   match placing {
-    :keys => for _ in 0..6 { tab.press("shift+right") }
+    :keys => aim_by_keys(tab, 300)
     :tap => {
       tab.finger_down(css(".field"), 248.0, -359.0)
       tab.finger_up()

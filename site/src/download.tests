@@ -2,6 +2,7 @@ import test_tabs { BrowserTab, css, open_blank_tab, open_tab, wait }
 
 import ./players { four_misses, practice_round, set_round }
 import ./round { Kind }
+import ./steps { answer_ending, erase, mark_by_keys }
 import ./visits { open_with, save_of, saved_rounds, storage_key }
 import ./words { sideways, signed }
 
@@ -20,18 +21,11 @@ fn downloaded(tab: BrowserTab) -> Text {
   latest_table(tab)
 }
 
-fn mark_by_keys(tab: BrowserTab) {
-  wait(3s)
-  for key in ["right", "enter"] { tab.press_in(css("#wall"), key) }
-  wait(2s)
-}
-
 test "every round is in the table, and the choice and the ending stay as they were" {
   rounds = [Kind.blind, :ordinary, :blind].map(kind => four_misses(set_round(kind: kind)))
   tab = open_with(rounds)
   tab.click("Ordinary")
-  wait(1s)
-  tab.click("A is real")
+  answer_ending(tab)
   before = tab.screen()
 
   lines = downloaded(tab).lines()
@@ -67,8 +61,7 @@ test "the button is there only while there's a saved mark" {
   lines = downloaded(tab).lines()
   expect lines.size == 2 and lines[1].starts_with("1,ordinary,1,1,")
 
-  tab.click("Start over")
-  tab.click("Erase")
+  erase(tab)
   expect not tab.is_visible(label)
 }
 

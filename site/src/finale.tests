@@ -8,6 +8,7 @@ import ./players {
 }
 import ./reading { distance_from_circle, is_near, number, points, position }
 import ./setup { Curl, Roof, Setup }
+import ./steps { answer_ending, choose_setup }
 import ./visits { open_with }
 
 with test_tabs
@@ -25,11 +26,6 @@ fn open_finale() -> BrowserTab {
       kick => cutting_corners(kick, if kick.setup.roof == :crosswise { 0.2 } else { 0.1 }),
     ),
   ])
-}
-
-fn answer(tab: BrowserTab, letter: Str) {
-  wait(1s)
-  tab.click("{letter} is real")
 }
 
 fn figure(letter: Str) -> Text { "figure:has([aria-label='Kick {letter}'])" }
@@ -63,7 +59,7 @@ test "the two kicks differ only by the player's illusion, with their habit left 
 test "picking the kick that looks right lifts the roofs and shows the gap" {
   tab = open_finale()
   (real, perceived) = letters(tab)
-  answer(tab, perceived)
+  answer_ending(tab, letter: perceived)
   expect tab.is_visible("You picked the one that can't happen.")
     and tab.count(css(".finale .field .roof.open")) == 2
   expect caption(tab, perceived)
@@ -111,14 +107,14 @@ test "the real kick may be on either side" {
 test "the prediction follows the barn that's chosen" {
   tab = open_finale()
   (_, perceived) = letters(tab)
-  answer(tab, "A")
+  answer_ending(tab)
 
   // The run is 300 × tan 25° = 140 cm, and a tenth of that is 14.
-  for choice in ["25°", "3 m", "Plain"] { tab.click(css(".controls button", text: choice)) }
+  choose_setup(tab, ["25°", "3 m", "Plain"])
   expect slide(tab, perceived) == -14.0 and number(tab, "{field("A")} .tiles", "height") == 300.0
   expect tab.texts(css(".controls [aria-pressed=true]")) == ["25°", "3 m", "Plain", "Straight"]
 
-  tab.click(css(".controls button", text: "Square"))
+  choose_setup(tab, ["Square"])
   expect caption(tab, perceived) == ["Looks right to you", "It's the very same kick."]
 }
 
@@ -130,7 +126,7 @@ test "a player who allows too much for the slant sees it slid the other way" {
       kick => cutting_corners(kick, if kick.setup.roof == :plain { -0.2 } else { 0.0 }),
     ),
   ])
-  answer(tab, "A")
+  answer_ending(tab)
   expect caption(tab, letters(tab).1)[1] == "It comes out 143 cm too far right, give or take 0 cm."
 }
 
@@ -143,8 +139,8 @@ test "a player who only has a habit isn't asked to tell two equal kicks apart" {
 test "both pictures have the whole of the real path, with the curl that's chosen" {
   curl = each(Curl.left, :straight, :right)
   tab = open_finale()
-  answer(tab, "A")
-  tab.click(css(".controls button", text: curl.label))
+  answer_ending(tab)
+  choose_setup(tab, [curl.label])
 
   setup = Setup { slant: :steep, width: :wide, roof: :crosswise, curl }
   kick = Kick { setup, heading: 38, radius: 2600, offset: -40, run_up: 1080 }
@@ -167,7 +163,7 @@ test "a player who follows every ball straight on is shown a curl that comes out
       F64(kick.exit_spot()) - kick.point(kick.entry()).x - cutting_corners(kick, 1.0)
     }),
   ])
-  for choice in ["Square", "Right"] { tab.click(css(".controls button", text: choice)) }
+  choose_setup(tab, ["Square", "Right"])
 
   // On a radius of 2600, this ball comes out level with where it went in. It was then heading left,
   // at an angle whose sine is 300 / 2600, which would have taken it 69.7 cm in 6 m.
@@ -179,10 +175,6 @@ test "the question is asked once the two kicks are 15 cm apart" {
   (share, is_asked) = each((0.017, false), (0.025, true))
   tab = open_with([play_round(1, 0, kick => cutting_corners(kick, share))])
   expect tab.is_visible("A is real") == is_asked
-}
-
-fn choose(tab: BrowserTab, choices: [Str]) {
-  for choice in choices { tab.click(css(".controls button", text: choice)) }
 }
 
 // What's written under "Looks right to you".
@@ -200,20 +192,20 @@ test "after the pick, the gap comes with its margin and with whether it may be c
   expect tab.texts(css("figcaption"))[..2] == ["A is real", "B is real"]
   expect not tab.has_text(css(".finale"), "chance") and tab.count(css(".perceived")) == 0
 
-  answer(tab, "A")
+  answer_ending(tab)
   expect verdict(tab) == ["It comes out 71 cm too far left, give or take {margin} cm.", chance]
 }
 
 test "the margin and the verdict follow the barn and the curl that are chosen" {
   tab = open_with([play_with_slip(0.1, 30)])
-  answer(tab, "A")
-  choose(tab, ["25°", "3 m"])
+  answer_ending(tab)
+  choose_setup(tab, ["25°", "3 m"])
   expect verdict(tab) == ["It comes out 14 cm too far left, give or take 9 cm.", beyond_chance]
 
-  choose(tab, ["Square", "6 m", "Right"])
+  choose_setup(tab, ["Square", "6 m", "Right"])
   expect verdict(tab) == ["It comes out 7 cm too far right, give or take 9 cm.", within_chance]
 
-  choose(tab, ["Straight"])
+  choose_setup(tab, ["Straight"])
   expect verdict(tab) == ["It's the very same kick."]
 }
 
@@ -240,10 +232,10 @@ test "it's too soon to tell after a pull that no share explains" {
 
 // The ending's words for each roof at the chart's barn, which have to match that roof's bar.
 fn words_on_chance(tab: BrowserTab) -> List<Text> {
-  answer(tab, "A")
+  answer_ending(tab)
   var words = List<Text>()
   for place, roof in Roof.all {
-    choose(tab, [roof.label])
+    choose_setup(tab, [roof.label])
     row = "[aria-label='Pull by stripes'] .bar-row:nth-of-type({place + 1})"
     margin = tab.texts(css("{row} small"))[0].replace("± ", "")
     is_hollow = tab.count(css("{row} .hollow")) == 1
@@ -275,14 +267,14 @@ test "with the roofs off, each picture has a close-up that's labeled with its ga
   tab = open_with([play_with_slip(0.1, 30)])
   (real, perceived) = letters(tab)
   expect tab.count(css(".inset")) == 0
-  answer(tab, "A")
+  answer_ending(tab)
   expect close_up_label(tab, perceived) == "Close-up: 71 cm gap"
   expect close_up_label(tab, real) == "Close-up: 0 cm gap"
   for letter in ["A", "B"] {
     expect position(tab, "{figure(letter)} .close-up .far-half").x == slide(tab, letter)
   }
 
-  choose(tab, ["25°", "3 m"])
+  choose_setup(tab, ["25°", "3 m"])
   expect close_up_label(tab, perceived) == "Close-up: 14 cm gap"
   tab.click("Roofs off")
   expect tab.count(css(".inset")) == 0
@@ -295,9 +287,9 @@ test "the close-ups share a scale, and show all of the gap, however wide" {
   (share, least_zoom) = each((0.1, 4.5), (3.0, 1.0), (-0.5, 2.0))
   tab = open_with([play_round(1, 0, kick => cutting_corners(kick, share))])
   tab.resize(320, 568)
-  answer(tab, "A")
+  answer_ending(tab)
   for angle in ["50°", "Square"] {
-    choose(tab, [angle, "Left"])
+    choose_setup(tab, [angle, "Left"])
     frames = tab.bounding_boxes(css(".close-up"))
     views = ["A", "B"].map(letter => tab.attribute(css("{figure(letter)} .close-up"), "viewBox"))
     expect frames[0].width == frames[1].width and views[0] == views[1]

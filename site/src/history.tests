@@ -2,6 +2,7 @@ import test_tabs { BrowserTab, css, open_blank_tab, wait }
 
 import ./deal { deal }
 import ./players { play_with_slip, practice_round, practice_save }
+import ./steps { answer_ending, mark_by_keys }
 import ./visits { open_with, save_of, storage_key }
 
 with test_tabs
@@ -110,9 +111,7 @@ test "a save from before there were kinds goes on, and its rounds are ordinary" 
   tab.reload()
   expect tab.texts(css(".lost-save, .eyebrow, h2")) == ["Round 2", "Kick 5 of 18"]
   for _ in 4..18 {
-    wait(3s)
-    for key in ["right", "enter"] { tab.press(key) }
-    wait(2s)
+    mark_by_keys(tab)
     expect tab.count(css(".roof.open")) == 1
     tab.press("enter")
   }
@@ -131,8 +130,7 @@ test "picking a round shows its pairs in the gallery, and changes nothing else" 
   alone = gallery(open_with(practice_save()[..1]))
   tab = open_with(practice_save())
   expect is_picked(tab, 3, "blind") and gallery(tab) != alone
-  wait(1s)
-  tab.click("A is real")
+  answer_ending(tab)
 
   rest = css(".finale, .report, .history, footer")
   before = tab.texts(rest)

@@ -3,6 +3,7 @@ import test_tabs { BoundingBox, BrowserTab, css, open_blank_tab, wait }
 import ./deal { deal }
 import ./players { cutting_corners, four_misses, play_round, play_with_slip }
 import ./round { Kind }
+import ./steps { answer_ending, choose_setup, mark_by_keys }
 import ./visits { open_with, save_of, storage_key }
 
 with test_tabs
@@ -119,8 +120,7 @@ test "after the warm-up, the offer of a blind round is in sight, and the field h
   tab.resize(width, height)
   wait(3s)
   field = tab.bounding_box(css(".field"))
-  for key in ["right", "enter"] { tab.press(key) }
-  wait(2s)
+  mark_by_keys(tab)
   for target in ["Play 18 kicks", "Play 18 blind kicks", css("#blind-note")] {
     box = tab.bounding_box(target)
     expect box.x + box.width <= F64(width) and box.y + box.height <= F64(height)
@@ -165,19 +165,17 @@ test "in a window of any shape, the whole field is in sight without scrolling" {
 test "the results fit a narrow phone" {
   tab = open_with([play_round(1, -100, kick => cutting_corners(kick, -0.2))])
   tab.resize(340, 700)
-  wait(1s)
-  tab.click("A is real")
+  answer_ending(tab)
   expect tab.is_visible("Roofs off") and not tab.overflows_horizontally(css("html"))
 }
 
 test "the words on chance fit, and don't move the controls as they change" {
   tab = open_with([play_with_slip(0.1, 90)])
-  wait(1s)
-  tab.click("A is real")
+  answer_ending(tab)
   for width in [320, 609, 865] {
     tab.resize(width, 700)
     heights = ["Square", "50°"].map(angle => {
-      tab.click(css(".controls button", text: angle))
+      choose_setup(tab, [angle])
       tab.bounding_box(css(".versions")).height
     })
 
@@ -231,10 +229,7 @@ test "the results open at their top, and so does the next round" {
   for turn in 0..17 { almost_over.mark(turn, 0) }
   tab = open_with([almost_over])
   tab.resize(375, 667)
-  wait(3s)
-  tab.press("left")
-  tab.press("enter")
-  wait(2s)
+  mark_by_keys(tab)
   tab.click("See my results")
   expect tab.bounding_box(css("#finale-title")).y >= 0.0
 
@@ -247,10 +242,7 @@ test "the results open with the choice of rounds in sight" {
   for turn in 0..17 { almost_over.mark(turn, 0) }
   tab = open_with([play_with_slip(0.1, 30), almost_over])
   tab.resize(320, each(280, 480))
-  wait(3s)
-  tab.press("left")
-  tab.click("Mark it")
-  wait(1s)
+  mark_by_keys(tab)
   tab.click("See my results")
   box = tab.bounding_box(css(".which-rounds"))
   expect box.y >= 0.0 and box.x >= 0.0 and box.x + box.width <= 320.0

@@ -5,6 +5,7 @@ import ./deal { deal }
 import ./reading { distance_from_circle, is_near, number, points, position }
 import ./round { Round }
 import ./setup { Curl, Roof, Setup }
+import ./steps { mark_by_keys }
 import ./visits { open_with }
 
 with test_tabs
@@ -80,9 +81,7 @@ test "the ball and its chalk are under the roof until the ball is out" {
   expect tab.count(css(".floor ~ .approach ~ .ball ~ .roof:not(.open)")) == 1
   expect tab.count(css(".trail")) == 1 and tab.count(css(".gap")) == 0
 
-  tab.press("right")
-  tab.press("enter")
-  wait(3s)
+  mark_by_keys(tab)
   expect tab.count(css(".ball")) == 1 and tab.count(css(".roof.open ~ .mark ~ .ball")) == 1
 }
 
@@ -132,9 +131,7 @@ test "the lit wall and the gap both lie along the far wall" {
   expect ["x1", "y1", "x2", "y2"].map(name => number(tab, ".far-wall", name))
     == [-900.0, -300.0, 900.0, -300.0]
 
-  tab.press("right")
-  tab.press("enter")
-  wait(3s)
+  mark_by_keys(tab)
   expect ["x1", "y1", "x2", "y2"].map(name => number(tab, ".gap", name))
     == [5.0, -300.0, 318.0, -300.0]
 }

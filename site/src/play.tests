@@ -7,7 +7,8 @@ import ./players { play_dealt }
 import ./reading { position }
 import ./round { Kind, Round }
 import ./shot { Shot }
-import ./visits { click_twice, open_with, save_of, saved_rounds, storage_key }
+import ./steps { aim_by_keys, click_twice, mark_by_keys }
+import ./visits { open_with, save_of, saved_rounds, storage_key }
 
 with test_tabs
 
@@ -20,13 +21,6 @@ fn blind_round_for_keys() -> Round {
   })
 
   Round(openers, kind: :blind)
-}
-
-fn aim_by_keys(tab: BrowserTab, spot: Int) {
-  arrow = if spot < 0 { "left" } else { "right" }
-  for key in ["left", "right"] { tab.press(key) }
-  for _ in 0..spot.abs() / 50 { tab.press("shift+{arrow}") }
-  for _ in 0..spot.abs() % 50 / 5 { tab.press(arrow) }
 }
 
 // All that's drawn on the field, apart from where the ring is.
@@ -78,10 +72,7 @@ test "a blind round looks and sounds the same however well it's played" {
 test "a blind round is still blind after a reload" {
   tab = open_with([deal(1, kind: :blind)])
   for spot in [0, -100, 200, -300, 400] {
-    wait(3s)
-    aim_by_keys(tab, spot)
-    tab.press("enter")
-    wait(1s)
+    mark_by_keys(tab, spot: spot)
     tab.press("enter")
   }
 
@@ -141,8 +132,7 @@ test "the warm-up offers a blind round along with an ordinary one, and explains 
   tab = open_with([])
   wait(3s)
   expect not tab.is_visible("Play 18 blind kicks")
-  for key in ["right", "enter"] { tab.press(key) }
-  wait(2s)
+  mark_by_keys(tab)
   expect tab.is_visible("Blind kicks get no answers until the round ends.")
 
   // Tab goes from the field to one button, and then to the other.
@@ -175,9 +165,8 @@ test "a tab that hasn't heard of a new round joins it, and doesn't change its ki
 test "another tab gives away no more of a blind round" {
   first = open_with([play_dealt(deal(1), _ => 0, _ => 0.0), deal(2, kind: :blind)])
   second = open_tab("/")
-  wait(3s)
-  for key in ["right", "enter"] { first.press(key) }
-  wait(3s)
+  mark_by_keys(first)
+  wait(1s)
   expect second.is_visible("Kick 2 of 18") and second.texts(css(".tally span")) == ["Done"]
   expect second.count(css(".roof.open, .gap, .hidden, .beyond")) == 0
 }

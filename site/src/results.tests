@@ -1,6 +1,7 @@
 import test_tabs { BrowserTab, css, wait }
 
 import ./players { play_with_slip, practice_round, practice_save }
+import ./steps { answer_ending, choose_setup }
 import ./visits { open_with, save_of, storage_key }
 
 with test_tabs
@@ -33,8 +34,7 @@ test "only the chosen rounds count, and choosing saves nothing" {
 
 // The ending's two pictures are left out, since they come in a random order.
 fn figures(tab: BrowserTab) -> List<Text> {
-  wait(1s)
-  tab.click("A is real")
+  answer_ending(tab)
   tab.texts(
     css(".perceived ~ span, .controls [aria-pressed=true], .report, .thumbnail, .pair, footer")
   )
@@ -47,7 +47,7 @@ test "the results are those of a player who has only the chosen rounds" {
 
   tab = open_with(rounds)
   expect figures(tab) != alone
-  tab.click(css(".controls button", text: "25°"))
+  choose_setup(tab, ["25°"])
   tab.click(css("[role=tab]:first-child"))
   tab.click(label)
   expect figures(tab) == alone

@@ -1,21 +1,19 @@
 import random
-import test_tabs { BrowserTab, becomes_true, css, open_tab, wait }
+import test_tabs { BrowserTab, becomes_true, css, open_tab }
 
 import ./deal { deal }
 import ./kick { Spot }
 import ./players { four_misses }
 import ./round { Kind }
+import ./steps { erase, mark_by_keys }
 import ./visits { open_inherited, open_with, save_of, saved_rounds, storage_key }
 
 with test_tabs
 
-// Moves on from the last kick's answer if that's showing, and marks `steps` of 5 cm to the right.
-fn mark(tab: BrowserTab, steps: Int = 1) {
+// Moves on from the last kick's answer if that's showing, and marks the next.
+fn mark_next(tab: BrowserTab, spot: Int = 5) {
   if tab.is_visible("Next kick") { tab.click("Next kick") }
-  wait(3s)
-  for _ in 0..steps { tab.press_in(css("#wall"), "right") }
-  tab.press("enter")
-  wait(2s)
+  mark_by_keys(tab, spot: spot)
 }
 
 // The marks in the table that this tab downloads.
@@ -41,7 +39,7 @@ test "a small phone warns of every unsaved mark, and covers nothing, until there
   tab.resize(320, 568)
   tab.set_storage_full(true)
   for count in 1..=4 {
-    mark(tab)
+    mark_next(tab)
     expect alerts(tab) == [warning(count)] and not tab.is_visible("Dismiss")
     boxes = ["[role=alert]", ".tools", ".about", ".field", ".prompt button"].map(
       part => tab.bounding_box(css(part))
@@ -55,7 +53,7 @@ test "a small phone warns of every unsaved mark, and covers nothing, until there
 
   expect table(tab).size == 8
   tab.set_storage_full(false)
-  mark(tab)
+  mark_next(tab)
   expect alerts(tab).is_empty()
   tab.reload()
   expect tab.is_visible("Kick 10 of 18")
@@ -66,7 +64,7 @@ test "the results open with the warning in sight, and another round saves their 
   tab = open_with([four_misses(deal(1)), four_misses(deal(2, kind: :blind), count: 17)])
   tab.resize(320, each(280, 568))
   tab.set_storage_full(true)
-  mark(tab)
+  mark_next(tab)
   tab.click("See my results")
   expect alerts(tab) == [warning(1)] and tab.bounding_box(css("[role=alert]")).y >= 0.0
 
@@ -77,7 +75,7 @@ test "the results open with the warning in sight, and another round saves their 
 
 // Takes a tab from wherever it is to a kick that counts.
 fn reach_kick(tab: BrowserTab) {
-  if tab.is_visible("Warm-up") { mark(tab) }
+  if tab.is_visible("Warm-up") { mark_next(tab) }
   for label in ["See my results", "Play 18 kicks", "Play 18 more kicks"] {
     if tab.is_visible(label) { tab.click(label) }
   }
@@ -96,13 +94,8 @@ fn open_another() -> BrowserTab {
 
 fn mark_while_full(tab: BrowserTab) {
   tab.set_storage_full(true)
-  mark(tab)
+  mark_next(tab)
   tab.set_storage_full(false)
-}
-
-fn erase(tab: BrowserTab) {
-  tab.click("Start over")
-  tab.click("Erase")
 }
 
 test "a refused mark gives way to another tab's, and the later ones are saved" {
@@ -110,12 +103,12 @@ test "a refused mark gives way to another tab's, and the later ones are saved" {
   first = open_with([four_misses(deal(1), count: 14)])
   earlier = table(first)
   mark_while_full(first)
-  mark(open_another(), steps: 2)
+  mark_next(open_another(), spot: 10)
   expect alerts(first) == [dropped(1)] and table(first) == earlier + [10]
 
   for _ in 0..21 {
     reach_kick(first)
-    mark(first)
+    mark_next(first)
     expect alerts(first).is_empty()
   }
 
@@ -130,7 +123,7 @@ test "a tab with a refused mark goes on to the results of the round that another
   earlier = table(first)
   mark_while_full(first)
   second = open_another()
-  for _ in 15..=18 { mark(second, steps: 2) }
+  for _ in 15..=18 { mark_next(second, spot: 10) }
   expect first.is_visible("Round by round") and alerts(first) == [dropped(1)]
   expect table(first) == earlier + [10, 10, 10, 10]
 }
@@ -150,13 +143,13 @@ test "a tab saves again after erasing an earlier version's save from a full stor
   set_time_limit(120s)
   tab = open_inherited([four_misses(deal(1), count: 4)])
   tab.set_storage_full(true)
-  mark(tab)
+  mark_next(tab)
   erase(tab)
   expect alerts(tab).is_empty()
 
   tab.set_storage_full(false)
   reach_kick(tab)
-  for _ in 0..3 { mark(tab) }
+  for _ in 0..3 { mark_next(tab) }
   tab.reload()
   expect tab.is_visible("Round 1") and tab.is_visible("Kick 4 of 18") and table(tab) == [5, 5, 5]
 }
@@ -170,7 +163,7 @@ test "erasing reaches a tab even if nothing was ever saved" {
   }
 
   expect alerts(first).is_empty()
-  mark(first)
+  mark_next(first)
   erase(second)
   expect becomes_true(5s, () => first.is_visible("Warm-up"))
   expect alerts(first) == [dropped(1)] and table(first).is_empty()
@@ -178,7 +171,7 @@ test "erasing reaches a tab even if nothing was ever saved" {
   // The warm-up's mark doesn't count.
   reach_kick(first)
   expect alerts(first) == [dropped(1)]
-  mark(first)
+  mark_next(first)
   expect alerts(first) == [warning(1)]
 }
 
@@ -186,9 +179,9 @@ test "a kick whose mark was dropped can be played again, even if its answer was 
   first = open_with([four_misses(deal(1), count: 4)])
   earlier = table(first)
   for _ in 5..=6 { mark_while_full(first) }
-  mark(open_another(), steps: 2)
+  mark_next(open_another(), spot: 10)
   expect alerts(first) == [dropped(2)] and first.is_visible("Kick 6 of 18")
-  mark(first, steps: 3)
+  mark_next(first, spot: 15)
   expect saved_rounds(first)[0].marks == earlier + [10, 15]
 }
 
@@ -198,7 +191,7 @@ test "refused marks don't replace a save that the tab hadn't heard of, and it sa
   mark_while_full(tab)
   newer = four_misses(deal(1), count: each(5, 7))
   tab.store(:unsent, storage_key, save_of([newer]), is_heard: false)
-  mark(tab)
+  mark_next(tab)
 
   // The mark for kick 6 is taken only if the newer save hasn't got one.
   (taken, count): (List<Spot>, Int) = if newer.marks.size == 5 { ([5], 1) } else { ([], 2) }
@@ -208,7 +201,7 @@ test "refused marks don't replace a save that the tab hadn't heard of, and it sa
 test "if two tabs mark one kick at the same moment, the one that loses is told" {
   tab = open_with([four_misses(deal(1), count: 4)])
   bystander = open_another()
-  mark(tab)
+  mark_next(tab)
   (spot, words): (Int, List<Text>) = each((10, [dropped(1)]), (5, []))
   var rival = four_misses(deal(1), count: 4)
   for turn in 4..6 { rival.mark(turn, spot) }
@@ -218,15 +211,15 @@ test "if two tabs mark one kick at the same moment, the one that loses is told" 
 
 test "a blind round looks the same under both notices, whatever its misses were" {
   set_time_limit(120s)
-  screens = [1, 30].map(steps => {
+  screens = [5, 150].map(spot => {
     tab = open_with([four_misses(deal(1, kind: :blind), count: 4)])
     tab.set_storage_full(true)
-    mark(tab, steps: steps)
+    mark_next(tab, spot: spot)
     newer = four_misses(deal(1, kind: :blind), count: 5)
     tab.set_storage_full(false)
     tab.store(:unsent, storage_key, save_of([newer]), is_heard: false)
     tab.set_storage_full(true)
-    mark(tab, steps: steps)
+    mark_next(tab, spot: spot)
     expect alerts(tab) == [dropped(1), warning(1)] and tab.count(css(".roof.open")) == 0
     screen = tab.texts(css("main"))
     tab.set_storage_full(false)
@@ -290,8 +283,9 @@ test "whatever two tabs do, a mark is either saved or warned of, and the save wi
     match step {
       :mark(side) => {
         reach_kick(tabs[Int(side)])
-        mark(tabs[Int(side)], steps: number + 1)
-        unsaved = model.tabs[Int(side)].unsaved + [5 * (number + 1)]
+        spot = 5 * (number + 1)
+        mark_next(tabs[Int(side)], spot: spot)
+        unsaved = model.tabs[Int(side)].unsaved + [spot]
         if is_full {
           model.tabs[Int(side)] = ModelTab { unsaved }
         } else {

@@ -1,6 +1,6 @@
 // Helpers that bring a tab to some point in a game.
 import json
-import test_tabs { BrowserTab, open_blank_tab, wait }
+import test_tabs { BrowserTab, open_blank_tab }
 
 import ./notebook { Notebook }
 import ./round { Round }
@@ -32,13 +32,4 @@ pub fn open_inherited(rounds: [Round]) -> BrowserTab {
 
 pub fn saved_rounds(tab: BrowserTab) -> List<Round> {
   json.decode<Notebook>(tab.stored(:unsent, storage_key) else return []).rounds
-}
-
-// A person's double click is slow enough for the page to change between the two.
-pub fn click_twice(tab: BrowserTab) {
-  for _ in 0..2 {
-    tab.pointer_down()
-    tab.pointer_up()
-    wait(400ms)
-  }
 }
