@@ -1,7 +1,7 @@
 import test_tabs { BrowserTab, css, open_tab, wait }
 
 import ./deal { deal }
-import ./players { cutting_corners, play_round }
+import ./players { cutting_corners, part_played, play_round, with_marks, with_misses }
 import ./reading { is_near, number, points, position }
 import ./round { Round }
 import ./steps { click_twice, erase, mark_by_keys }
@@ -78,12 +78,7 @@ test "a click lands where the ball is seen to come out, in a mirror image too" {
 }
 
 test "the tally has a dot for how each kick went, on whichever side it missed" {
-  var played = deal(1)
-  for turn, miss in [-24, 25, -61, -121, 200] {
-    played.mark(turn, played.shot(turn).exit_spot() + miss)
-  }
-
-  tab = open_with([played])
+  tab = open_with([with_misses(deal(1), [-24, 25, -61, -121, 200])])
   expect [1, 2, 3, 4, 5, 6].map(
     place => tab.attribute(css(".tally li:nth-child({place})"), "class") else ""
   ) == ["went-spot_on", "went-close", "went-off", "went-fooled", "went-fooled", "current"]
@@ -116,9 +111,7 @@ fn save_unheard(tab: BrowserTab, rounds: [Round]) {
 }
 
 test "a late mark doesn't undo what another tab has just played or erased" {
-  var ahead = deal(1)
-  for turn in 0..2 { ahead.mark(turn, 7) }
-  newer: List<Round> = if each(false, true) { [ahead] } else { [] }
+  newer: List<Round> = if each(false, true) { [part_played(deal(1), 2)] } else { [] }
 
   tab = open_with([deal(1)])
   save_unheard(tab, newer)
@@ -128,8 +121,7 @@ test "a late mark doesn't undo what another tab has just played or erased" {
 
 test "a new round doesn't replace one that another tab has just begun" {
   finished = play_round(1, 0, _ => 0.0)
-  var begun = deal(2)
-  begun.mark(0, 7)
+  begun = part_played(deal(2), 1)
 
   tab = open_with([finished])
   save_unheard(tab, [finished, begun])
@@ -238,14 +230,12 @@ test "starting over also erases the marks that were set aside" {
 
 test "a game that an earlier version saved goes on from where it was" {
   finished = play_round(1, 0, _ => 0.0)
-  var begun = deal(2)
-  begun.mark(0, 7)
+  begun = part_played(deal(2), 1)
 
   tab = open_inherited([finished, begun])
   mark_by_keys(tab, spot: 50)
   tab.reload()
-  begun.mark(1, 50)
-  expect heading(tab) == "Kick 3 of 18" and saved_rounds(tab) == [finished, begun]
+  expect heading(tab) == "Kick 3 of 18" and saved_rounds(tab) == [finished, with_marks(begun, [50])]
 }
 
 test "starting over erases all that an earlier version saved" {
@@ -261,16 +251,10 @@ test "starting over erases all that an earlier version saved" {
   expect tab.is_visible("Warm-up")
 }
 
-fn marked(seed: Int, count: Int) -> Round {
-  var round = deal(seed)
-  for turn in 0..count { round.mark(turn, 7) }
-  round
-}
-
 fn cut_short(text: Str) -> Text { text.first_bytes(text.size - 9) }
 
 test "a damaged save doesn't bring back the marks that an earlier version saved" {
-  tab = open_inherited([marked(1, 4)])
+  tab = open_inherited([part_played(deal(1), 4)])
   mark_by_keys(tab, spot: 50)
   tab.store(:unsent, storage_key, cut_short(save_of(saved_rounds(tab))), is_heard: false)
   tab.reload()
@@ -282,7 +266,7 @@ type Discovery = reloading | hearing | marking
 
 // The page has been on the earlier version's fifth kick, and may have saved a mark for it.
 fn open_damaged(text: Str, has_played: Bool, discovery: Discovery) -> BrowserTab {
-  tab = open_inherited([marked(1, 4)])
+  tab = open_inherited([part_played(deal(1), 4)])
   if has_played {
     mark_by_keys(tab, spot: 50)
     tab.click("Next kick")
@@ -300,7 +284,11 @@ fn open_damaged(text: Str, has_played: Bool, discovery: Discovery) -> BrowserTab
 
 test "however a damaged save comes to light, no old kick is shown or saved again" {
   set_time_limit(120s)
-  text = each("", cut_short(save_of([marked(1, 9)])), save_of([marked(1, 9), deal(2)]))
+  text = each(
+    "",
+    cut_short(save_of([part_played(deal(1), 9)])),
+    save_of([part_played(deal(1), 9), deal(2)]),
+  )
   tab = open_damaged(text, each(false, true), each(Discovery.reloading, :hearing, :marking))
   expect heading(tab) == "Can a barn bend your eye?" and tab.stored(:unsent, storage_key) == text
   expect is_told(tab)
@@ -311,8 +299,8 @@ test "however a damaged save comes to light, no old kick is shown or saved again
 }
 
 test "a tab that slept through some marks doesn't ask for them again if the save is damaged" {
-  tab = open_with([marked(1, 4)])
-  tab.store(:unsent, storage_key, cut_short(save_of([marked(1, 9)])))
+  tab = open_with([part_played(deal(1), 4)])
+  tab.store(:unsent, storage_key, cut_short(save_of([part_played(deal(1), 9)])))
   expect heading(tab) == "Can a barn bend your eye?"
 }
 
@@ -341,14 +329,18 @@ test "a first visit has no notice, and nothing to start over" {
 }
 
 test "with no newer save at all, an earlier version's is used without a notice" {
-  tab = open_inherited([marked(1, 4)])
+  tab = open_inherited([part_played(deal(1), 4)])
   expect heading(tab) == "Kick 5 of 18" and not tab.is_visible(notice)
 }
 
 test "the notice of a damaged save stays until it's erased, which asks first" {
-  damaged = cut_short(save_of([marked(1, 9)]))
-  (earlier, newer): (Text?, Text?) =
-    each((save_of([marked(1, 4)]), damaged), (none, damaged), (damaged, none), (damaged, damaged))
+  damaged = cut_short(save_of([part_played(deal(1), 9)]))
+  (earlier, newer): (Text?, Text?) = each(
+    (save_of([part_played(deal(1), 4)]), damaged),
+    (none, damaged),
+    (damaged, none),
+    (damaged, damaged),
+  )
   tab = open_tab("/")
   tab.store(:local, storage_key, earlier, is_heard: false)
   tab.store(:unsent, storage_key, newer, is_heard: false)
@@ -383,7 +375,8 @@ test "erasing a damaged save takes the notice from every tab, even when storage 
 
 test "the notice goes for good once a round has begun" {
   finished = [1, 2].map(seed => play_round(seed, 0, _ => 0.0))
-  off_the_wall = save_of(finished + [marked(3, 1)]).replace(`"marks":[7]`, `"marks":[901]`)
+  off_the_wall =
+    save_of(finished + [with_marks(deal(3), [7])]).replace(`"marks":[7]`, `"marks":[901]`)
   tab = open_tab("/")
   if each(false, true) {
     tab.store(:unsent, storage_key, off_the_wall)
@@ -403,8 +396,8 @@ test "the notice goes for good once a round has begun" {
 
 test "a player is told if an earlier version's save is damaged while it's the only one" {
   is_heard = each(false, true)
-  tab = open_inherited([marked(1, 4)])
-  tab.store(:local, storage_key, cut_short(save_of([marked(1, 9)])), is_heard: is_heard)
+  tab = open_inherited([part_played(deal(1), 4)])
+  tab.store(:local, storage_key, cut_short(save_of([part_played(deal(1), 9)])), is_heard: is_heard)
   if not is_heard { mark_by_keys(tab, spot: 50) }
   expect is_told(tab)
 
@@ -414,7 +407,7 @@ test "a player is told if an earlier version's save is damaged while it's the on
 }
 
 test "damage to an earlier version's save doesn't matter once there's a newer one" {
-  tab = open_with([marked(1, 4)])
+  tab = open_with([part_played(deal(1), 4)])
   tab.store(:local, storage_key, "")
   tab.reload()
   expect heading(tab) == "Kick 5 of 18" and not tab.is_visible(notice)
@@ -439,9 +432,7 @@ test "a double click on the wall doesn't skip the verdict, even on the shortest 
 }
 
 test "a double click on the last kick doesn't also answer the final question" {
-  var almost_over = deal(1)
-  for turn in 0..17 { almost_over.mark(turn, 0) }
-  tab = open_with([almost_over])
+  tab = open_with([part_played(deal(1), 17)])
   mark_by_keys(tab, spot: 50)
   tab.point_at(css(".field"), 0.0, 0.0)
   click_twice(tab)
@@ -449,9 +440,7 @@ test "a double click on the last kick doesn't also answer the final question" {
 }
 
 test "on a phone, pressing the last button twice doesn't press the answer that takes its place" {
-  var almost_over = deal(1)
-  for turn in 0..17 { almost_over.mark(turn, 0) }
-  tab = open_with([almost_over])
+  tab = open_with([part_played(deal(1), 17)])
   tab.resize(375, 667)
   mark_by_keys(tab, spot: 50)
   tab.point_at("See my results", 160.0, 10.0)

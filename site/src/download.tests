@@ -1,6 +1,6 @@
 import test_tabs { BrowserTab, css, open_blank_tab, open_tab, wait }
 
-import ./players { four_misses, practice_round, set_round }
+import ./players { four_misses, part_played, play_round, play_with_slip, set_round, with_marks }
 import ./round { Kind }
 import ./steps { answer_ending, erase, mark_by_keys }
 import ./visits { open_with, save_of, saved_rounds, storage_key }
@@ -66,7 +66,7 @@ test "the button is there only while there's a saved mark" {
 }
 
 test "the button is there before a later round's first mark, and goes if the save is damaged" {
-  tab = open_with([four_misses(set_round()), set_round(kind: :blind)])
+  tab = open_with([play_round(1, 0, _ => 0.0), set_round(kind: :blind)])
   expect downloaded(tab).lines().size == 19
   tab.store(:unsent, storage_key, "damaged")
   expect tab.count(css(".lost-save")) == 1 and not tab.is_visible(label)
@@ -80,7 +80,7 @@ test "a blind round's table gets its answers with the last mark" {
 }
 
 test "the table has the marks of another tab, and those that couldn't be saved" {
-  first = open_with([four_misses(set_round(), count: 1)])
+  first = open_with([part_played(set_round(), 1)])
   second = open_tab("/")
   mark_by_keys(second)
   expect downloaded(first).lines().size == 3
@@ -97,13 +97,12 @@ fn shown(table: Str, place: Int, words: fn(F64) -> Text) -> List<Text> {
 }
 
 test "the misses are the tally's, and the pulls are the gallery's" {
-  round = practice_round(:ordinary, each(0.2, -0.1))
+  round = play_with_slip(each(0.2, -0.1))
   tab = open_with([round])
   table = downloaded(tab)
   expect shown(table, 12, pull => "{signed(pull)} cm")[..9] == tab.texts(css(".thumbnail .pull"))
 
-  var almost_over = set_round()
-  for turn in 0..17 { almost_over.mark(turn, round.marks[turn]) }
+  almost_over = with_marks(set_round(), round.marks[..17])
   tab.store(:unsent, storage_key, save_of([almost_over]))
   expect shown(table, 11, sideways)[..17] == tab.texts(css(".tally span"))
 }
@@ -111,7 +110,7 @@ test "the misses are the tally's, and the pulls are the gallery's" {
 fn ring(tab: BrowserTab) -> Text? { tab.attribute(css("#wall"), "aria-valuenow") }
 
 test "downloading by keys leaves the kick in play, and the very next arrow moves its ring" {
-  rounds = [four_misses(set_round(), count: 10)]
+  rounds = [part_played(set_round(), 10)]
   tab = open_with(rounds)
   table = downloaded(tab)
   wait(3s)
@@ -135,7 +134,7 @@ test "downloading by keys leaves the kick in play, and the very next arrow moves
 }
 
 test "an arrow on the button isn't kept for a later kick, and a shortcut moves no ring" {
-  tab = open_with([four_misses(set_round())])
+  tab = open_with([play_round(1, 0, _ => 0.0)])
   tab.press_in(label, "right")
   tab.click("Play 18 more kicks")
   wait(3s)
@@ -147,7 +146,7 @@ test "a finger downloads, and its ring stays where it was" {
   tab = open_blank_tab()
   tab.add_touch_screen()
   tab.resize(320, 568)
-  tab.store(:local, storage_key, save_of([four_misses(set_round(), count: 10)]))
+  tab.store(:local, storage_key, save_of([part_played(set_round(), 10)]))
   tab.visit("/")
   wait(3s)
   tab.tap(css(".field"))

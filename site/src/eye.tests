@@ -3,7 +3,7 @@ import random
 import ./deal { deal }
 import ./examples { example }
 import ./pair { pairs_of }
-import ./players { cutting_corners, play_dealt, play_round }
+import ./players { cutting_corners, play_dealt, play_round, with_marks }
 import ./setup { Setup }
 
 type Habit = Int where -80 <= it <= 80
@@ -49,9 +49,7 @@ test "a kick looks as if it comes out nearer the short way across" {
 }
 
 test "no nearby shares fit wild marks any better" (seed: Int, marks: [Spot; 18]) {
-  var played = deal(seed)
-  for turn, mark in marks { played.mark(turn, mark) }
-  pairs = pairs_of(played)
+  pairs = pairs_of(with_marks(deal(seed), marks))
   best = Eye.fit(pairs)
 
   for step in [-0.001, 0.001] {
@@ -93,12 +91,7 @@ test "the margin of any kick, or of a mean, is three standard errors, however wi
   setup: Setup,
   others: [Setup; 3],
 ) {
-  pairs = rounds.flat_map(((seed, marks)) => {
-    var played = deal(seed)
-    for turn, mark in marks { played.mark(turn, mark) }
-    pairs_of(played)
-  })
-
+  pairs = rounds.flat_map(((seed, marks)) => pairs_of(with_marks(deal(seed), marks)))
   kick = example(setup).kick
   expect F64(Margins(pairs).for_kick(kick)).is_near(plain_margin(pairs, [kick]), 0.5001)
 

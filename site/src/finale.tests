@@ -4,7 +4,7 @@ import test_tabs { BrowserTab, css, wait }
 import ./deal { deal }
 import ./kick { Kick }
 import ./players {
-  cutting_corners, is_square_on, play_dealt, play_round, play_with_slip, set_round,
+  cutting_corners, is_square_on, play_dealt, play_round, play_with_slip, set_round, straying,
 }
 import ./reading { distance_from_circle, is_near, number, points, position }
 import ./setup { Curl, Roof, Setup }
@@ -158,11 +158,7 @@ test "both pictures have the whole of the real path, with the curl that's chosen
 }
 
 test "a player who follows every ball straight on is shown a curl that comes out straight ahead" {
-  tab = open_with([
-    play_round(1, -20, kick => {
-      F64(kick.exit_spot()) - kick.point(kick.entry()).x - cutting_corners(kick, 1.0)
-    }),
-  ])
+  tab = open_with([play_round(1, -20, straying)])
   choose_setup(tab, ["Square", "Right"])
 
   // On a radius of 2600, this ball comes out level with where it went in. It was then heading left,
@@ -188,7 +184,9 @@ test "after the pick, the gap comes with its margin and with whether it may be c
     (90, -40, 1, 136, within_chance),
     (90, 0, 4, 60, beyond_chance),
   )
-  tab = open_with(List.filled(round_count, play_with_slip(0.1, slip, habit: habit)))
+  tab = open_with(
+    List.filled(round_count, play_with_slip(0.1, under: :lengthwise, slip: slip, habit: habit))
+  )
   expect tab.texts(css("figcaption"))[..2] == ["A is real", "B is real"]
   expect not tab.has_text(css(".finale"), "chance") and tab.count(css(".perceived")) == 0
 
@@ -197,7 +195,7 @@ test "after the pick, the gap comes with its margin and with whether it may be c
 }
 
 test "the margin and the verdict follow the barn and the curl that are chosen" {
-  tab = open_with([play_with_slip(0.1, 30)])
+  tab = open_with([play_with_slip(0.1, under: :lengthwise)])
   answer_ending(tab)
   choose_setup(tab, ["25°", "3 m"])
   expect verdict(tab) == ["It comes out 14 cm too far left, give or take 9 cm.", beyond_chance]
@@ -217,7 +215,7 @@ test "a player who isn't asked is told that barns hardly fool them only if every
     (33, "Too soon to tell."),
     (90, "Too soon to tell."),
   )
-  tab = open_with([play_with_slip(0.0, slip)])
+  tab = open_with([play_with_slip(0.0, slip: slip)])
   expect tab.texts(css("#finale-title")) == [headline] and not tab.is_visible("A is real")
   expect tab.has_text(css(".finale"), "scatter enough to hide an illusion") == (slip > 32)
   expect tab.count(css(".finale .field")) == 2 and tab.is_visible("Roofs off")
@@ -264,7 +262,7 @@ fn close_up_label(tab: BrowserTab, letter: Str) -> Text {
 }
 
 test "with the roofs off, each picture has a close-up that's labeled with its gap" {
-  tab = open_with([play_with_slip(0.1, 30)])
+  tab = open_with([play_with_slip(0.1, under: :lengthwise)])
   (real, perceived) = letters(tab)
   expect tab.count(css(".inset")) == 0
   answer_ending(tab)

@@ -1,15 +1,9 @@
-import ./kick { Kick }
 import ./pair { pairs_of }
-import ./players { cutting_corners, play_round }
+import ./players { cutting_corners, play_round, straying }
 
 // These keep every mark short of a corner of the barn.
 type SlantPercent = Int where -10 <= it <= 25
 type CurlPercent = Int where 0 <= it <= 100
-
-// How far from the ball's exit it would have come out if it had gone straight on.
-fn straying(kick: Kick) -> F64 {
-  F64(kick.exit_spot()) - kick.point(kick.entry()).x - cutting_corners(kick, 1.0)
-}
 
 test "the bars for angle and width depend on the player, and not on the deal" (
   seed: Int,

@@ -1,7 +1,7 @@
 import test_tabs { BrowserTab, css, open_blank_tab, wait }
 
 import ./deal { deal }
-import ./players { play_with_slip, practice_round, practice_save }
+import ./players { part_played, play_with_slip, practice_save }
 import ./steps { answer_ending, mark_by_keys }
 import ./visits { open_with, save_of, storage_key }
 
@@ -22,7 +22,7 @@ fn improved_by(round: Int) -> Text {
 
 test "each round is listed with its own figures, and a habit changes only its average miss" {
   (habit, miss) = each((0, "15 cm"), (-40, "37 cm"))
-  tab = open_with(practice_save()[..2] + [practice_round(:blind, 0.04, habit: habit)])
+  tab = open_with(practice_save()[..2] + [play_with_slip(0.04, habit: habit, kind: :blind)])
   expect numbers(tab) == "1 2 3" and column(tab, 2) == ["blind", "ordinary", "blind"]
   expect column(tab, 3) == ["61 cm", "26 cm", miss]
   expect pulls(tab) == ["143 ± 21 cm", "57 ± 21 cm", "29 ± 21 cm"]
@@ -51,7 +51,7 @@ test "with wide margins, the smaller bars are hollow and the change may be chanc
 }
 
 test "the bars share a scale, on either side of zero" {
-  tab = open_with([0.2, -0.08].map(share => practice_round(:ordinary, share)))
+  tab = open_with([0.2, -0.08].map(share => play_with_slip(share)))
 
   // The scale runs from -57 to 143.
   for (row, drawn) in [(1, ["28.5%", "71.5%"]), (2, ["0.0%", "28.5%"])] {
@@ -63,7 +63,7 @@ test "the bars share a scale, on either side of zero" {
 }
 
 test "a round is compared only with one of its own kind" {
-  rounds = [play_with_slip(0.0, 30), play_with_slip(0.1, 30, kind: :blind)]
+  rounds = [play_with_slip(0.0), play_with_slip(0.1, under: :lengthwise, kind: :blind)]
   tab = open_with(rounds)
   expect pulls(tab) == ["0 ± 21 cm", "24 ± 21 cm"]
   expect comparison(tab) == "Play another blind round to compare."
@@ -73,7 +73,7 @@ test "a round is compared only with one of its own kind" {
 }
 
 fn open_long_game(round_count: Int) -> BrowserTab {
-  open_with(practice_save() + List.filled(round_count - 3, practice_round(:blind, 0.04)))
+  open_with(practice_save() + List.filled(round_count - 3, play_with_slip(0.04, kind: :blind)))
 }
 
 test "ten rounds are all listed" {
@@ -101,9 +101,9 @@ test "Show all isn't held to one page of the table" {
 
 test "a save from before there were kinds goes on, and its rounds are ordinary" {
   set_time_limit(120s)
-  var begun = deal(2)
-  for turn in 0..4 { begun.mark(turn, 7) }
-  saved = save_of([play_with_slip(0.1, 30), begun]).replace(`,"kind":"ordinary"`, "")
+  begun = part_played(deal(2), 4)
+  saved =
+    save_of([play_with_slip(0.1, under: :lengthwise), begun]).replace(`,"kind":"ordinary"`, "")
   expect not saved.contains("kind")
 
   tab = open_with([])

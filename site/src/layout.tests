@@ -1,7 +1,7 @@
 import test_tabs { BoundingBox, BrowserTab, css, open_blank_tab, wait }
 
 import ./deal { deal }
-import ./players { cutting_corners, four_misses, play_round, play_with_slip }
+import ./players { cutting_corners, part_played, play_round, play_wildly, play_with_slip }
 import ./round { Kind }
 import ./steps { answer_ending, choose_setup, mark_by_keys }
 import ./visits { open_with, save_of, storage_key }
@@ -13,7 +13,7 @@ type Screen = warm_up | notice | kick | later_kick
 fn open_screen(screen: Screen) -> BrowserTab {
   tab = open_with(match screen {
     :kick => [deal(1)]
-    :later_kick => [four_misses(deal(1), count: 10)]
+    :later_kick => [part_played(deal(1), 10)]
     else => []
   })
 
@@ -49,7 +49,7 @@ fn open_aiming(kind: Kind, has_touch_screen: Bool) -> BrowserTab {
   tab = open_blank_tab()
   tab.set_frame_rate(10)
   if has_touch_screen { tab.add_touch_screen() }
-  tab.store(:local, storage_key, save_of([four_misses(deal(1, kind: kind), count: 10)]))
+  tab.store(:local, storage_key, save_of([part_played(deal(1, kind: kind), 10)]))
   tab.visit("/")
   wait(3s)
   tab
@@ -170,7 +170,7 @@ test "the results fit a narrow phone" {
 }
 
 test "the words on chance fit, and don't move the controls as they change" {
-  tab = open_with([play_with_slip(0.1, 90)])
+  tab = open_with([play_with_slip(0.1, under: :lengthwise, slip: 90)])
   answer_ending(tab)
   for width in [320, 609, 865] {
     tab.resize(width, 700)
@@ -184,12 +184,7 @@ test "the words on chance fit, and don't move the controls as they change" {
 }
 
 test "even the widest margins stay inside their chart on a narrow phone" {
-  var wild = deal(1)
-  for turn in 0..18 {
-    wild.mark(turn, if turn % 3 == 0 { 900 } else { -900 })
-  }
-
-  tab = open_with([wild])
+  tab = open_with([play_wildly(deal(1))])
   tab.resize(320, 568)
   expect not tab.overflows_horizontally(css(".report"))
 
@@ -203,11 +198,7 @@ test "even the widest margins stay inside their chart on a narrow phone" {
 
 test "the list of rounds and the gallery fit, even with the wildest marks" {
   set_time_limit(120s)
-  var wild = deal(1, kind: :blind)
-  for turn in 0..18 {
-    wild.mark(turn, if turn % 3 == 0 { 900 } else { -900 })
-  }
-
+  wild = play_wildly(deal(1, kind: :blind))
   pull = each(-2000.0, 2000.0)
   tab = open_with(List.filled(10, wild) + [play_round(1, 0, _ => pull)])
   for width in [320, 609, 833] {
@@ -225,9 +216,7 @@ test "the list of rounds and the gallery fit, even with the wildest marks" {
 }
 
 test "the results open at their top, and so does the next round" {
-  var almost_over = deal(1)
-  for turn in 0..17 { almost_over.mark(turn, 0) }
-  tab = open_with([almost_over])
+  tab = open_with([part_played(deal(1), 17)])
   tab.resize(375, 667)
   mark_by_keys(tab)
   tab.click("See my results")
@@ -238,9 +227,7 @@ test "the results open at their top, and so does the next round" {
 }
 
 test "the results open with the choice of rounds in sight" {
-  var almost_over = deal(1, kind: :blind)
-  for turn in 0..17 { almost_over.mark(turn, 0) }
-  tab = open_with([play_with_slip(0.1, 30), almost_over])
+  tab = open_with([play_with_slip(0.1, under: :lengthwise), part_played(deal(1, kind: :blind), 17)])
   tab.resize(320, each(280, 480))
   mark_by_keys(tab)
   tab.click("See my results")

@@ -1,6 +1,6 @@
 import ./deal { deal }
 import ./finished { pooled }
-import ./players { play_round }
+import ./players { part_played, play_round }
 import ./visits { save_of }
 
 test "a second round can't begin until the first is over" {
@@ -30,8 +30,7 @@ test "pairs add up over the rounds that are finished" {
 
 test "a save is refused if an unfinished round comes before a later one" {
   finished = play_round(1, 0, _ => 0.0)
-  var unfinished = deal(2)
-  for turn in 0..each(0, 17) { unfinished.mark(turn, 0) }
+  unfinished = part_played(deal(2), each(0, 17))
 
   expect read_back([finished, unfinished])?.rounds == [finished, unfinished]
   expect read_back([unfinished, finished]) is none

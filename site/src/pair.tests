@@ -1,5 +1,5 @@
 import ./deal { deal }
-import ./players { play_round }
+import ./players { part_played, play_round }
 
 type Small = Int where -100 <= it <= 100
 
@@ -32,7 +32,5 @@ test "marking straight across from where the ball went in is a pull, and no habi
 }
 
 test "a round that's one mark short has no pairs" {
-  var played = deal(1)
-  for turn in 0..shot_count - 1 { played.mark(turn, 0) }
-  expect pairs_of(played).is_empty()
+  expect pairs_of(part_played(deal(1), shot_count - 1)).is_empty()
 }

@@ -3,7 +3,7 @@ import test_tabs { BrowserTab, css, open_blank_tab, open_tab, wait }
 import ./deal { deal }
 import ./fairness { FairKick }
 import ./kick { Kick }
-import ./players { play_dealt }
+import ./players { play_dealt, play_round }
 import ./reading { position }
 import ./round { Kind, Round }
 import ./shot { Shot }
@@ -151,7 +151,7 @@ test "the results offer a round of either kind, whichever came before" {
 }
 
 test "a tab that hasn't heard of a new round joins it, and doesn't change its kind" {
-  finished = play_dealt(deal(1), _ => 0, _ => 0.0)
+  finished = play_round(1, 0, _ => 0.0)
   (label, kind, heading) = each(
     ("Play 18 more kicks", Kind.blind, "Round 2, blind"),
     ("Play 18 blind kicks", Kind.ordinary, "Round 2"),
@@ -163,7 +163,7 @@ test "a tab that hasn't heard of a new round joins it, and doesn't change its ki
 }
 
 test "another tab gives away no more of a blind round" {
-  first = open_with([play_dealt(deal(1), _ => 0, _ => 0.0), deal(2, kind: :blind)])
+  first = open_with([play_round(1, 0, _ => 0.0), deal(2, kind: :blind)])
   second = open_tab("/")
   mark_by_keys(first)
   wait(1s)

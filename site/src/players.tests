@@ -1,9 +1,32 @@
 // Made-up players, whose habits and illusions are known.
 import ./deal { deal }
 import ./examples { example }
-import ./kick { Kick, nearest_spot }
+import ./kick { Kick, Spot, nearest_spot }
 import ./round { Kind, Round, shot_count }
 import ./setup { Curl, Roof, Setup, Slant, Width }
+
+// Makes these marks, after any that the round has.
+pub fn with_marks(take played: Round, marks: [Spot]) -> Round {
+  for mark in marks { played.mark(played.marks.size, mark) }
+  played
+}
+
+// The first `count` marks, for a test in which their misses don't matter. They're -1, -2 and so on,
+// so none can be taken for another, or for one that's made to the right by keys.
+pub fn part_played(take played: Round, count: Int) -> Round {
+  with_marks(played, List.filled_by(count, turn => -1 - turn))
+}
+
+// Every mark is at a corner of the barn, which gives the widest figures.
+pub fn play_wildly(take played: Round) -> Round {
+  with_marks(played, List.filled_by(shot_count, turn => if turn % 3 == 0 { 900 } else { -900 }))
+}
+
+// Makes a round's first marks, each this far to the right of its ball.
+pub fn with_misses(take played: Round, misses: [Int]) -> Round {
+  for turn, miss in misses { played.mark(turn, played.shot(turn).exit_spot() + miss) }
+  played
+}
 
 // Plays a whole round, aiming `habit` to the right, and pulled the short way across by `pull`.
 pub fn play_round(seed: Int, habit: Int, pull: fn(Kick) -> F64) -> Round {
@@ -31,6 +54,11 @@ pub fn cutting_corners(kick: Kick, share: F64) -> F64 {
   share * F64(kick.setup.width.centimeters) * step.x / -step.y
 }
 
+// How far from the ball's exit it would have come out if it had gone straight on.
+pub fn straying(kick: Kick) -> F64 {
+  F64(kick.exit_spot()) - kick.point(kick.entry()).x - cutting_corners(kick, 1.0)
+}
+
 // A round that's dealt by hand, with every radius 26 m.
 pub fn set_round(kind: Kind = :ordinary) -> Round {
   cells: List<(Roof, Curl)> = [
@@ -51,44 +79,38 @@ pub fn is_square_on(kick: Kick) -> Bool {
   kick.setup.slant == :square and kick.setup.curl == :straight
 }
 
-// This player overlooks a share of the slant under lengthwise stripes, and slips to the right on
-// both marks of the straight kick at the square barn.
-pub fn play_with_slip(share: F64, slip: Int, habit: Int = 0, kind: Kind = :ordinary) -> Round {
+// A player of the set round, who slips to the right on both marks of the straight kick at the
+// square barn. They overlook a share of the slant under one roof, or under all three.
+pub fn play_with_slip(
+  share: F64,
+  under: Roof? = none,
+  slip: Int = 30,
+  habit: Int = 0,
+  kind: Kind = :ordinary,
+) -> Round {
   play_dealt(
     set_round(kind: kind),
     kick => habit + if is_square_on(kick) { slip } else { 0 },
-    kick => cutting_corners(kick, if kick.setup.roof == :lengthwise { share } else { 0.0 }),
-  )
-}
-
-// This one has the same slip, and overlooks the share under every roof.
-pub fn practice_round(kind: Kind, share: F64, slip: Int = 30, habit: Int = 0) -> Round {
-  play_dealt(
-    set_round(kind: kind),
-    kick => habit + if is_square_on(kick) { slip } else { 0 },
-    kick => cutting_corners(kick, share),
+    kick => cutting_corners(
+      kick,
+      if under is none or under == kick.setup.roof { share } else { 0.0 },
+    ),
   )
 }
 
 // They test themselves, practice, and test again.
 pub fn practice_save(slip: Int = 30) -> List<Round> {
   [(Kind.blind, 0.2), (Kind.ordinary, 0.08), (Kind.blind, 0.04)].map(
-    ((kind, share)) => practice_round(kind, share, slip: slip)
+    ((kind, share)) => play_with_slip(share, slip: slip, kind: kind)
   )
 }
 
 // The first `count` marks of these kicks, which are exact but for kicks 3, 8, 10 and 18.
 pub fn four_misses(take played: Round, count: Int = shot_count) -> Round {
-  for turn in 0..count {
-    miss = match turn + 1 {
-      3 | 10 => 30
-      8 => -60
-      18 => 25
-      else => 0
-    }
-
-    played.mark(turn, played.shot(turn).exit_spot() + miss)
-  }
-
-  played
+  with_misses(played, List.filled_by(count, turn => match turn + 1 {
+    3 | 10 => 30
+    8 => -60
+    18 => 25
+    else => 0
+  }))
 }

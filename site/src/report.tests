@@ -2,7 +2,7 @@ import test_tabs { BrowserTab, css }
 
 import ./kick { Kick }
 import ./players {
-  cutting_corners, is_square_on, play_dealt, play_round, play_with_slip, set_round,
+  cutting_corners, is_square_on, play_dealt, play_round, play_with_slip, set_round, straying,
 }
 import ./visits { open_with }
 
@@ -97,20 +97,12 @@ test "each roof is judged on the same barn, whichever barns it was dealt" {
 }
 
 test "a player who follows every ball straight on has allowed for none of the curl" {
-  tab = open_with([
-    play_round(1, 0, kick => {
-      F64(kick.exit_spot()) - kick.point(kick.entry()).x - cutting_corners(kick, 1.0)
-    }),
-  ])
+  tab = open_with([play_round(1, 0, straying)])
   expect figure(tab, 2)[0] == "0%"
 }
 
 test "a player who only overlooks the curl isn't told that the walls pull them" {
-  tab = open_with([
-    play_round(7, 0, kick => {
-      F64(kick.exit_spot()) - kick.point(kick.entry()).x - cutting_corners(kick, 1.0)
-    }),
-  ])
+  tab = open_with([play_round(7, 0, straying)])
   expect tab.is_visible("These barns can hardly fool you.")
   expect figure(tab, 1) == ["0 cm", "in either direction"]
   expect rows(tab, "width") == ["3 m", "0 cm", "4.5 m", "0 cm", "6 m", "0 cm"]
@@ -135,7 +127,7 @@ test "each bar for stripes gives its margin, and is hollow if it may be chance" 
     (90, 0, ["0 ± 91 cm", "71 ± 136 cm", "0 ± 126 cm"], true),
     (90, -40, ["0 ± 91 cm", "71 ± 136 cm", "0 ± 126 cm"], true),
   )
-  tab = open_with([play_with_slip(0.1, slip, habit: habit)])
+  tab = open_with([play_with_slip(0.1, under: :lengthwise, slip: slip, habit: habit)])
   expect stripes(tab) == figures
 
   middle = chart("stripes", ".bar-row:nth-of-type(2)")

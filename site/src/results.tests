@@ -1,6 +1,6 @@
 import test_tabs { BrowserTab, css, wait }
 
-import ./players { play_with_slip, practice_round, practice_save }
+import ./players { play_with_slip, practice_save }
 import ./steps { answer_ending, choose_setup }
 import ./visits { open_with, save_of, storage_key }
 
@@ -11,7 +11,7 @@ fn plain_bar(tab: BrowserTab) -> Text { tab.texts(css("[aria-label='Pull by stri
 
 test "there's no choice until a round of each kind is finished" {
   kind = each(Kind.ordinary, :blind)
-  tab = open_with([practice_round(kind, 0.2), practice_round(kind, 0.1)])
+  tab = open_with([play_with_slip(0.2, kind: kind), play_with_slip(0.1, kind: kind)])
   expect tab.has_text(css("footer"), "rests on 36 kicks") and not tab.is_visible("All rounds")
 }
 
@@ -42,7 +42,7 @@ fn figures(tab: BrowserTab) -> List<Text> {
 
 test "the results are those of a player who has only the chosen rounds" {
   (label, kind) = each(("Ordinary", Kind.ordinary), ("Blind", Kind.blind))
-  rounds = practice_save() + [play_with_slip(-0.3, 90, habit: 25)]
+  rounds = practice_save() + [play_with_slip(-0.3, under: :lengthwise, slip: 90, habit: 25)]
   alone = figures(open_with(rounds.filter(round => round.kind == kind)))
 
   tab = open_with(rounds)
@@ -61,7 +61,7 @@ fn gap_after_answering(tab: BrowserTab) -> Text {
 }
 
 test "changing the choice starts the ending afresh, and pressing the same one again doesn't" {
-  tab = open_with([play_with_slip(0.0, 30), play_with_slip(0.1, 30, kind: :blind)])
+  tab = open_with([play_with_slip(0.0), play_with_slip(0.1, under: :lengthwise, kind: :blind)])
   expect gap_after_answering(tab) == "It comes out 36 cm too far left, give or take 66 cm."
   tab.click("All rounds")
   expect not tab.is_visible("A is real")

@@ -3,7 +3,7 @@ import test_tabs { BrowserTab, becomes_true, css, open_tab }
 
 import ./deal { deal }
 import ./kick { Spot }
-import ./players { four_misses }
+import ./players { part_played, play_round, with_marks }
 import ./round { Kind }
 import ./steps { erase, mark_by_keys }
 import ./visits { open_inherited, open_with, save_of, saved_rounds, storage_key }
@@ -35,7 +35,7 @@ fn warning(count: Int) -> Text {
 
 test "a small phone warns of every unsaved mark, and covers nothing, until there's room" {
   set_time_limit(120s)
-  tab = open_with([four_misses(deal(1, kind: each(Kind.ordinary, :blind)), count: 4)])
+  tab = open_with([part_played(deal(1, kind: each(Kind.ordinary, :blind)), 4)])
   tab.resize(320, 568)
   tab.set_storage_full(true)
   for count in 1..=4 {
@@ -61,7 +61,7 @@ test "a small phone warns of every unsaved mark, and covers nothing, until there
 
 test "the results open with the warning in sight, and another round saves their marks" {
   set_time_limit(120s)
-  tab = open_with([four_misses(deal(1)), four_misses(deal(2, kind: :blind), count: 17)])
+  tab = open_with([play_round(1, 0, _ => 0.0), part_played(deal(2, kind: :blind), 17)])
   tab.resize(320, each(280, 568))
   tab.set_storage_full(true)
   mark_next(tab)
@@ -100,7 +100,7 @@ fn mark_while_full(tab: BrowserTab) {
 
 test "a refused mark gives way to another tab's, and the later ones are saved" {
   set_time_limit(120s)
-  first = open_with([four_misses(deal(1), count: 14)])
+  first = open_with([part_played(deal(1), 14)])
   earlier = table(first)
   mark_while_full(first)
   mark_next(open_another(), spot: 10)
@@ -119,7 +119,7 @@ test "a refused mark gives way to another tab's, and the later ones are saved" {
 
 test "a tab with a refused mark goes on to the results of the round that another finishes" {
   set_time_limit(120s)
-  first = open_with([four_misses(deal(1), count: 14)])
+  first = open_with([part_played(deal(1), 14)])
   earlier = table(first)
   mark_while_full(first)
   second = open_another()
@@ -129,7 +129,7 @@ test "a tab with a refused mark goes on to the results of the round that another
 }
 
 test "erasing reaches a tab that has a refused mark" {
-  first = open_with([four_misses(deal(1)), four_misses(deal(2), count: 4)])
+  first = open_with([play_round(1, 0, _ => 0.0), part_played(deal(2), 4)])
   mark_while_full(first)
   erase(open_another())
   expect alerts(first) == [dropped(1)]
@@ -141,7 +141,7 @@ test "erasing reaches a tab that has a refused mark" {
 
 test "a tab saves again after erasing an earlier version's save from a full storage" {
   set_time_limit(120s)
-  tab = open_inherited([four_misses(deal(1), count: 4)])
+  tab = open_inherited([part_played(deal(1), 4)])
   tab.set_storage_full(true)
   mark_next(tab)
   erase(tab)
@@ -176,7 +176,7 @@ test "erasing reaches a tab even if nothing was ever saved" {
 }
 
 test "a kick whose mark was dropped can be played again, even if its answer was showing" {
-  first = open_with([four_misses(deal(1), count: 4)])
+  first = open_with([part_played(deal(1), 4)])
   earlier = table(first)
   for _ in 5..=6 { mark_while_full(first) }
   mark_next(open_another(), spot: 10)
@@ -187,9 +187,9 @@ test "a kick whose mark was dropped can be played again, even if its answer was 
 
 test "refused marks don't replace a save that the tab hadn't heard of, and it says so" {
   set_time_limit(120s)
-  tab = open_with([four_misses(deal(1), count: 4)])
+  tab = open_with([part_played(deal(1), 4)])
   mark_while_full(tab)
-  newer = four_misses(deal(1), count: each(5, 7))
+  newer = part_played(deal(1), each(5, 7))
   tab.store(:unsent, storage_key, save_of([newer]), is_heard: false)
   mark_next(tab)
 
@@ -199,12 +199,11 @@ test "refused marks don't replace a save that the tab hadn't heard of, and it sa
 }
 
 test "if two tabs mark one kick at the same moment, the one that loses is told" {
-  tab = open_with([four_misses(deal(1), count: 4)])
+  tab = open_with([part_played(deal(1), 4)])
   bystander = open_another()
   mark_next(tab)
   (spot, words): (Int, List<Text>) = each((10, [dropped(1)]), (5, []))
-  var rival = four_misses(deal(1), count: 4)
-  for turn in 4..6 { rival.mark(turn, spot) }
+  rival = with_marks(part_played(deal(1), 4), [spot, spot])
   tab.store(:unsent, storage_key, save_of([rival]))
   expect alerts(tab) == words and table(tab) == rival.marks and alerts(bystander).is_empty()
 }
@@ -212,10 +211,10 @@ test "if two tabs mark one kick at the same moment, the one that loses is told" 
 test "a blind round looks the same under both notices, whatever its misses were" {
   set_time_limit(120s)
   screens = [5, 150].map(spot => {
-    tab = open_with([four_misses(deal(1, kind: :blind), count: 4)])
+    tab = open_with([part_played(deal(1, kind: :blind), 4)])
     tab.set_storage_full(true)
     mark_next(tab, spot: spot)
-    newer = four_misses(deal(1, kind: :blind), count: 5)
+    newer = part_played(deal(1, kind: :blind), 5)
     tab.set_storage_full(false)
     tab.store(:unsent, storage_key, save_of([newer]), is_heard: false)
     tab.set_storage_full(true)
@@ -269,7 +268,7 @@ test "whatever two tabs do, a mark is either saved or warned of, and the save wi
   var rng = random.new(each(0..4) + 4 * Int(start))
   steps = List.filled_by(12, _ => choices[rng.below(choices.size)])
 
-  rounds = [four_misses(deal(1), count: 16)]
+  rounds = [part_played(deal(1), 16)]
   first = match start {
     :first_visit => open_another()
     :saved_game => open_with(rounds)

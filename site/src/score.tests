@@ -4,7 +4,7 @@ import ./deal { deal }
 import ./findings { Findings }
 import ./kick { Spot }
 import ./pair { pairs_of }
-import ./players { cutting_corners, play_dealt, play_with_slip, practice_save }
+import ./players { cutting_corners, play_dealt, play_with_slip, practice_save, with_marks }
 import ./round { Round }
 
 fn score_of(round: Round) -> Score {
@@ -18,15 +18,15 @@ fn pulls(rounds: [Round]) -> List<(Int, Int)> {
 test "each round has a pull and a margin of its own" {
   expect pulls(practice_save()) == [(143, 21), (57, 21), (29, 21)]
   expect pulls(practice_save(slip: 120)) == [(143, 84), (57, 84), (29, 84)]
-  expect pulls([play_with_slip(0.0, 30), play_with_slip(0.1, 30)]) == [(0, 21), (24, 21)]
+  expect pulls([play_with_slip(0.0), play_with_slip(0.1, under: :lengthwise)])
+    == [(0, 21), (24, 21)]
 }
 
 test "a round's figures agree with its own report, however wild the marks" (
   seed: Int,
   marks: [Spot; 18],
 ) {
-  var played = deal(seed)
-  for turn, mark in marks { played.mark(turn, mark) }
+  played = with_marks(deal(seed), marks)
   (pairs, score) = (pairs_of(played), score_of(played))
   bars = Findings(pairs, Eye.fit(pairs), Margins(pairs)).by_roof
   expect F64(score.pull).is_near(bars.sum(bar => bar.pull) / 3.0, 0.5001)

@@ -1,5 +1,5 @@
 import ./deal { deal }
-import ./players { four_misses, set_round }
+import ./players { four_misses, set_round, with_marks, with_misses }
 
 fn table_of(rounds: [Round]) -> Text {
   var notebook = Notebook()
@@ -49,11 +49,7 @@ test "a blind round's answers are left empty until its last mark, and an earlier
 
 test "a pull of half a centimeter keeps its sign, and one of zero has none" {
   (miss, pull) = each((1, "-0.5"), (0, "0.0"), (-1, "0.5"))
-  var round = set_round()
-  for turn in 0..10 {
-    round.mark(turn, round.shot(turn).exit_spot() + if turn == 2 { miss } else { 0 })
-  }
-
+  round = with_misses(set_round(), List.filled_by(10, turn => if turn == 2 { miss } else { 0 }))
   expect table_of([round]).lines()[10].ends_with(",40,40,0,{pull}")
 }
 
@@ -95,9 +91,9 @@ test "any game gives the rows that a plain model does" (
 ) {
   var rounds = List<Round>(), lines = List<Text>()
   for i, kind in kinds {
-    var round = deal(Int(seed) + i, kind: kind)
     count = if i == kinds.size - 1 { Int(latest_count) % 19 } else { 18 }
-    for turn in 0..count { round.mark(turn, spots[(turn + i) % 18]) }
+    marks = List.filled_by(count, turn => spots[(turn + i) % 18])
+    round = with_marks(deal(Int(seed) + i, kind: kind), marks)
     lines.extend(plain_lines(i + 1, round))
     rounds.push(round)
   }
