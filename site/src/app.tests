@@ -1,16 +1,19 @@
 import test_tabs { BrowserTab, css, open_tab, wait }
 
 import ./deal { deal }
-import ./players { cutting_corners, part_played, play_round, with_marks, with_misses }
-import ./reading { is_near, number, points, position }
+import ./players {
+  cutting_corners, part_played, play_round, practice_save, with_marks, with_misses,
+}
+import ./reading { heading, is_near, number, points, position }
 import ./round { Round }
 import ./steps { click_twice, erase, mark_by_keys }
-import ./visits { open_inherited, open_with, save_of, saved_rounds, storage_key }
+import ./visits {
+  open_inherited, open_with, reload_with, save_elsewhere, save_of, save_unheard, saved_rounds,
+  saved_text, storage_key,
+}
 import ./words { sideways }
 
 with test_tabs
-
-fn heading(tab: BrowserTab) -> Text { tab.texts(css("h2"))[0] }
 
 // A round whose first shot is or isn't a mirror image.
 fn round_opening(is_mirrored: Bool) -> Round {
@@ -105,16 +108,11 @@ test "two tabs share one round, and a kick takes only the first mark" {
   expect heading(second) == "Kick 2 of 18" and saved_rounds(first)[0].marks == [5]
 }
 
-// Saves these rounds as another tab would, a moment before this one could hear of it.
-fn save_unheard(tab: BrowserTab, rounds: [Round]) {
-  tab.store(:unsent, storage_key, save_of(rounds), is_heard: false)
-}
-
 test "a late mark doesn't undo what another tab has just played or erased" {
   newer: List<Round> = if each(false, true) { [part_played(deal(1), 2)] } else { [] }
 
   tab = open_with([deal(1)])
-  save_unheard(tab, newer)
+  save_unheard(tab, save_of(newer))
   mark_by_keys(tab, spot: 50)
   expect saved_rounds(tab) == newer
 }
@@ -124,7 +122,7 @@ test "a new round doesn't replace one that another tab has just begun" {
   begun = part_played(deal(2), 1)
 
   tab = open_with([finished])
-  save_unheard(tab, [finished, begun])
+  save_unheard(tab, save_of([finished, begun]))
   tab.click("Play 18 more kicks")
   expect saved_rounds(tab) == [finished, begun] and heading(tab) == "Kick 2 of 18"
 }
@@ -149,7 +147,7 @@ test "whatever a tab was showing, once its save is replaced it shows what a relo
   wait(1s)
   if tab.is_visible("A is real") { tab.click("A is real") }
 
-  tab.store(:unsent, storage_key, save_of(some_rounds(after)))
+  save_elsewhere(tab, save_of(some_rounds(after)))
   shown = tab.screen()
   tab.reload()
   expect shown == tab.screen()
@@ -197,7 +195,7 @@ test "the game goes on when nothing can be saved" {
 
 test "a damaged save gives a fresh start" {
   tab = open_with([deal(1)])
-  tab.store(:unsent, storage_key, `{"rounds":[{"openers":[],"marks":[]}]}`)
+  save_elsewhere(tab, `{"rounds":[{"openers":[],"marks":[]}]}`)
   tab.reload()
   expect tab.is_visible("Warm-up")
 }
@@ -205,7 +203,7 @@ test "a damaged save gives a fresh start" {
 test "a save with an abandoned round gives a fresh start, and its text is set aside" {
   abandoned = save_of([deal(1), play_round(2, 0, _ => 0.0)])
   tab = open_with([])
-  tab.store(:unsent, storage_key, abandoned)
+  save_elsewhere(tab, abandoned)
   tab.reload()
   expect tab.is_visible("Warm-up")
 
@@ -220,7 +218,7 @@ test "starting over also erases the marks that were set aside" {
   tab.click("Play 18 kicks")
 
   // The slot sets aside a save that had a field which it doesn't know, too.
-  tab.store(:unsent, storage_key, save_of([deal(1)]).replace(`{"rounds"`, `{"newer":1,"rounds"`))
+  save_elsewhere(tab, save_of([deal(1)]).replace(`{"rounds"`, `{"newer":1,"rounds"`))
   mark_by_keys(tab, spot: 50)
   expect tab.stored_keys(:unsent).size == 3
 
@@ -236,6 +234,17 @@ test "a game that an earlier version saved goes on from where it was" {
   mark_by_keys(tab, spot: 50)
   tab.reload()
   expect heading(tab) == "Kick 3 of 18" and saved_rounds(tab) == [finished, with_marks(begun, [50])]
+}
+
+test "an earlier version's save shows just what a newer one would" {
+  set_time_limit(120s)
+  rounds =
+    each([part_played(deal(1), 10)], [part_played(deal(1, kind: :blind), 10)], practice_save())
+  tab = open_inherited(rounds)
+  shown = tab.screen()
+  tab.store(:local, storage_key, none)
+  reload_with(tab, save_of(rounds))
+  expect shown == tab.screen()
 }
 
 test "starting over erases all that an earlier version saved" {
@@ -256,8 +265,7 @@ fn cut_short(text: Str) -> Text { text.first_bytes(text.size - 9) }
 test "a damaged save doesn't bring back the marks that an earlier version saved" {
   tab = open_inherited([part_played(deal(1), 4)])
   mark_by_keys(tab, spot: 50)
-  tab.store(:unsent, storage_key, cut_short(save_of(saved_rounds(tab))), is_heard: false)
-  tab.reload()
+  reload_with(tab, cut_short(save_of(saved_rounds(tab))))
   expect heading(tab) == "Can a barn bend your eye?"
 }
 
@@ -290,7 +298,7 @@ test "however a damaged save comes to light, no old kick is shown or saved again
     save_of([part_played(deal(1), 9), deal(2)]),
   )
   tab = open_damaged(text, each(false, true), each(Discovery.reloading, :hearing, :marking))
-  expect heading(tab) == "Can a barn bend your eye?" and tab.stored(:unsent, storage_key) == text
+  expect heading(tab) == "Can a barn bend your eye?" and saved_text(tab) == text
   expect is_told(tab)
 
   mark_by_keys(tab, spot: 50)
@@ -300,7 +308,7 @@ test "however a damaged save comes to light, no old kick is shown or saved again
 
 test "a tab that slept through some marks doesn't ask for them again if the save is damaged" {
   tab = open_with([part_played(deal(1), 4)])
-  tab.store(:unsent, storage_key, cut_short(save_of([part_played(deal(1), 9)])))
+  save_elsewhere(tab, cut_short(save_of([part_played(deal(1), 9)])))
   expect heading(tab) == "Can a barn bend your eye?"
 }
 
@@ -349,7 +357,7 @@ test "the notice of a damaged save stays until it's erased, which asks first" {
     tab.click("Start over")
     tab.click("Cancel")
     expect is_told(tab)
-    expect (tab.stored(:local, storage_key), tab.stored(:unsent, storage_key)) == (earlier, newer)
+    expect (tab.stored(:local, storage_key), saved_text(tab)) == (earlier, newer)
   }
 
   erase(tab)
@@ -357,7 +365,7 @@ test "the notice of a damaged save stays until it's erased, which asks first" {
     expect tab.is_focused(css(".stage")) and tab.is_visible("Warm-up")
     expect not tab.is_visible(notice) and not tab.is_visible("Start over")
     expect tab.stored_keys(:local).is_empty() and tab.stored_keys(:unsent) == [storage_key]
-    expect tab.stored(:unsent, storage_key) == save_of([])
+    expect saved_text(tab) == save_of([])
     tab.reload()
   }
 }
@@ -379,7 +387,7 @@ test "the notice goes for good once a round has begun" {
     save_of(finished + [with_marks(deal(3), [7])]).replace(`"marks":[7]`, `"marks":[901]`)
   tab = open_tab("/")
   if each(false, true) {
-    tab.store(:unsent, storage_key, off_the_wall)
+    save_elsewhere(tab, off_the_wall)
   } else {
     tab.store(:local, storage_key, off_the_wall)
   }
@@ -415,7 +423,7 @@ test "damage to an earlier version's save doesn't matter once there's a newer on
 
 test "a player is told of a damaged save that's only found as they ask for another round" {
   tab = open_with([play_round(1, 0, _ => 0.0)])
-  tab.store(:unsent, storage_key, "", is_heard: false)
+  save_unheard(tab, "")
   tab.click("Play 18 more kicks")
   expect is_told(tab)
 }

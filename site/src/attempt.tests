@@ -6,6 +6,7 @@ import ./kick { Kick }
 import ./reading { is_near, number, points, position }
 import ./setup { Curl, Setup, Slant, Width }
 import ./steps { aim_by_keys }
+import ./visits { open_page }
 
 with test_tabs
 
@@ -128,9 +129,7 @@ test "the ring is drawn under the mouse, and goes when the mouse leaves the fiel
 }
 
 test "a finger places the ring, and only the button lets the ball out" {
-  tab = open_blank_tab()
-  tab.add_touch_screen()
-  tab.visit("/")
+  tab = open_page(has_touch_screen: true)
   wait(3s)
   tab.finger_down(css(".field"), 0.0, 0.0)
   tab.finger_move(css(".field"), 311.0, -66.0)
@@ -155,11 +154,8 @@ test "with reduced motion, the whole approach appears at once" {
 
 // The window is that of a small phone with its toolbars, where the button is below the fold.
 fn open_on_phone() -> BrowserTab {
-  tab = open_blank_tab()
-  tab.add_touch_screen()
+  tab = open_page(has_touch_screen: true)
   tab.resize(375, 553)
-  tab.set_frame_rate(10)
-  tab.visit("/")
   wait(3s)
   tab
 }

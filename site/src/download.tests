@@ -1,9 +1,9 @@
-import test_tabs { BrowserTab, css, open_blank_tab, open_tab, wait }
+import test_tabs { BrowserTab, css, open_tab, wait }
 
 import ./players { four_misses, part_played, play_round, play_with_slip, set_round, with_marks }
 import ./round { Kind }
 import ./steps { answer_ending, erase, mark_by_keys }
-import ./visits { open_with, save_of, saved_rounds, storage_key }
+import ./visits { open_with, reload_with, save_elsewhere, save_of, saved_rounds, saved_text }
 import ./words { sideways, signed }
 
 with test_tabs
@@ -44,9 +44,8 @@ test "a save from before there were kinds gives the same table" {
 
   saved = save_of(rounds).replace(`,"kind":"ordinary"`, "")
   expect not saved.contains("kind")
-  tab.store(:unsent, storage_key, saved, is_heard: false)
-  tab.reload()
-  expect downloaded(tab) == table and tab.stored(:unsent, storage_key) == saved
+  reload_with(tab, saved)
+  expect downloaded(tab) == table and saved_text(tab) == saved
 }
 
 test "the button is there only while there's a saved mark" {
@@ -68,7 +67,7 @@ test "the button is there only while there's a saved mark" {
 test "the button is there before a later round's first mark, and goes if the save is damaged" {
   tab = open_with([play_round(1, 0, _ => 0.0), set_round(kind: :blind)])
   expect downloaded(tab).lines().size == 19
-  tab.store(:unsent, storage_key, "damaged")
+  save_elsewhere(tab, "damaged")
   expect tab.count(css(".lost-save")) == 1 and not tab.is_visible(label)
 }
 
@@ -103,7 +102,7 @@ test "the misses are the tally's, and the pulls are the gallery's" {
   expect shown(table, 12, pull => "{signed(pull)} cm")[..9] == tab.texts(css(".thumbnail .pull"))
 
   almost_over = with_marks(set_round(), round.marks[..17])
-  tab.store(:unsent, storage_key, save_of([almost_over]))
+  save_elsewhere(tab, save_of([almost_over]))
   expect shown(table, 11, sideways)[..17] == tab.texts(css(".tally span"))
 }
 
@@ -143,11 +142,8 @@ test "an arrow on the button isn't kept for a later kick, and a shortcut moves n
 }
 
 test "a finger downloads, and its ring stays where it was" {
-  tab = open_blank_tab()
-  tab.add_touch_screen()
+  tab = open_with([part_played(set_round(), 10)], has_touch_screen: true)
   tab.resize(320, 568)
-  tab.store(:local, storage_key, save_of([part_played(set_round(), 10)]))
-  tab.visit("/")
   wait(3s)
   tab.tap(css(".field"))
   placed = tab.bounding_box(css(".mark"))

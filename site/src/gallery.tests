@@ -2,7 +2,7 @@ import test_tabs { BrowserTab, css }
 
 import ./players { play_round }
 import ./reading { number, points, position }
-import ./visits { open_with, save_of, storage_key }
+import ./visits { open_with, save_elsewhere, save_of }
 
 with test_tabs
 
@@ -70,6 +70,6 @@ test "each pair's words match its picture" {
 
 test "a tab that slept through starting over and a new round doesn't show an erased pair" {
   tab = open_with([play_round(1, 0, _ => 200.0)])
-  tab.store(:unsent, storage_key, save_of([play_round(2, 0, _ => 30.0)]))
+  save_elsewhere(tab, save_of([play_round(2, 0, _ => 30.0)]))
   expect tab.texts(css(".pair dd")) == ["0 cm", "30 cm left, and right in the mirror"]
 }

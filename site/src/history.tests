@@ -1,9 +1,9 @@
-import test_tabs { BrowserTab, css, open_blank_tab, wait }
+import test_tabs { BrowserTab, css, wait }
 
 import ./deal { deal }
 import ./players { part_played, play_with_slip, practice_save }
 import ./steps { answer_ending, mark_by_keys }
-import ./visits { open_with, save_of, storage_key }
+import ./visits { open_with, reload_with, save_of }
 
 with test_tabs
 
@@ -107,8 +107,7 @@ test "a save from before there were kinds goes on, and its rounds are ordinary" 
   expect not saved.contains("kind")
 
   tab = open_with([])
-  tab.store(:unsent, storage_key, saved, is_heard: false)
-  tab.reload()
+  reload_with(tab, saved)
   expect tab.texts(css(".lost-save, .eyebrow, h2")) == ["Round 2", "Kick 5 of 18"]
   for _ in 4..18 {
     mark_by_keys(tab)
@@ -155,11 +154,8 @@ test "Show all hands the focus to the first round, and doesn't pick it" {
 }
 
 test "a finger or a mouse picks a round anywhere along its row" {
-  tab = open_blank_tab()
-  tab.add_touch_screen()
+  tab = open_with(practice_save(), has_touch_screen: true)
   tab.resize(320, 568)
-  tab.store(:local, storage_key, save_of(practice_save()))
-  tab.visit("/")
   tab.tap("Blind")
   tab.tap(css(".history tbody tr:first-child"))
   expect numbers(tab) == "1 3" and is_picked(tab, 1, "blind")

@@ -1,10 +1,11 @@
-import test_tabs { BoundingBox, BrowserTab, css, open_blank_tab, wait }
+import test_tabs { BrowserTab, css, wait }
 
 import ./deal { deal }
 import ./players { cutting_corners, part_played, play_round, play_wildly, play_with_slip }
+import ./reading { are_apart, is_inside }
 import ./round { Kind }
 import ./steps { answer_ending, choose_setup, mark_by_keys }
-import ./visits { open_with, save_of, storage_key }
+import ./visits { open_with, save_elsewhere }
 
 with test_tabs
 
@@ -17,7 +18,7 @@ fn open_screen(screen: Screen) -> BrowserTab {
     else => []
   })
 
-  if screen == :notice { tab.store(:unsent, storage_key, "damaged") }
+  if screen == :notice { save_elsewhere(tab, "damaged") }
   tab
 }
 
@@ -37,29 +38,16 @@ test "the whole field and the button are in sight together" {
   for (width, height) in [(375, 667), (844, 390), (820, 1180), (1280, 650)] {
     tab.resize(width, height)
     for part in [".field", ".prompt button"] {
-      box = tab.bounding_box(css(part))
-      expect box.x >= 0.0 and box.x + box.width <= F64(width)
-      expect box.y >= 0.0 and box.y + box.height <= F64(height)
+      expect is_inside(tab.bounding_box(css(part)), width, height)
     }
   }
 }
 
 // The player is about to mark kick 11.
 fn open_aiming(kind: Kind, has_touch_screen: Bool) -> BrowserTab {
-  tab = open_blank_tab()
-  tab.set_frame_rate(10)
-  if has_touch_screen { tab.add_touch_screen() }
-  tab.store(:local, storage_key, save_of([part_played(deal(1, kind: kind), 10)]))
-  tab.visit("/")
+  tab = open_with([part_played(deal(1, kind: kind), 10)], has_touch_screen: has_touch_screen)
   wait(3s)
   tab
-}
-
-fn is_inside(box: BoundingBox, width: Int, height: Int) -> Bool {
-  box.x >= 0.0
-    and box.y >= 0.0
-    and box.x + box.width <= F64(width)
-    and box.y + box.height <= F64(height)
 }
 
 test "on a tablet, the whole field and the button that marks are in sight together" {
@@ -90,12 +78,7 @@ test "on a small phone, Download marks is in sight with the field and the button
     target => tab.bounding_box(target)
   )
 
-  for i, box in boxes {
-    expect box.x >= 0.0 and box.x + box.width <= 320.0
-    expect box.y >= 0.0 and box.y + box.height <= 568.0
-    expect boxes[..i].all(other => not other.overlaps(box))
-  }
-
+  expect boxes.all(box => is_inside(box, 320, 568)) and are_apart(boxes)
   expect not tab.overflows_horizontally(css("html"))
 }
 
@@ -122,8 +105,7 @@ test "after the warm-up, the offer of a blind round is in sight, and the field h
   field = tab.bounding_box(css(".field"))
   mark_by_keys(tab)
   for target in ["Play 18 kicks", "Play 18 blind kicks", css("#blind-note")] {
-    box = tab.bounding_box(target)
-    expect box.x + box.width <= F64(width) and box.y + box.height <= F64(height)
+    expect is_inside(tab.bounding_box(target), width, height)
   }
 
   expect tab.bounding_box(css(".field")) == field
@@ -150,11 +132,7 @@ test "in a window of any shape, the whole field is in sight without scrolling" {
     for height in [280, 320, 400, 512, 513, 610, 700, 834, 1200] {
       tab.resize(width, height)
       box = tab.bounding_box(css(".field"))
-      is_in_sight = box.x >= 0.0
-        and box.y >= 0.0
-        and box.x + box.width <= F64(width)
-        and box.y + box.height <= F64(height)
-      expect (width, height, is_in_sight) == (width, height, true)
+      expect (width, height, is_inside(box, width, height)) == (width, height, true)
 
       // It isn't made to fit by being tiny.
       expect box.width >= 0.45 * F64(min(width, height))

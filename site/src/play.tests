@@ -1,4 +1,4 @@
-import test_tabs { BrowserTab, css, open_blank_tab, open_tab, wait }
+import test_tabs { BrowserTab, css, open_tab, wait }
 
 import ./deal { deal }
 import ./fairness { FairKick }
@@ -8,7 +8,7 @@ import ./reading { position }
 import ./round { Kind, Round }
 import ./shot { Shot }
 import ./steps { aim_by_keys, click_twice, mark_by_keys }
-import ./visits { open_with, save_of, saved_rounds, storage_key }
+import ./visits { open_with, save_of, save_unheard, saved_rounds }
 
 with test_tabs
 
@@ -115,10 +115,7 @@ test "a double click doesn't skip a blind mark, with or without motion" {
 }
 
 test "a finger places a blind mark, and the button makes it" {
-  tab = open_blank_tab()
-  tab.add_touch_screen()
-  tab.store(:local, storage_key, save_of([deal(1, kind: :blind)]))
-  tab.visit("/")
+  tab = open_with([deal(1, kind: :blind)], has_touch_screen: true)
   wait(3s)
   tab.tap(css(".field"))
   expect tab.is_visible("Where will it come out?")
@@ -157,7 +154,7 @@ test "a tab that hasn't heard of a new round joins it, and doesn't change its ki
     ("Play 18 blind kicks", Kind.ordinary, "Round 2"),
   )
   tab = open_with([finished])
-  tab.store(:unsent, storage_key, save_of([finished, deal(2, kind: kind)]), is_heard: false)
+  save_unheard(tab, save_of([finished, deal(2, kind: kind)]))
   tab.click(label)
   expect saved_rounds(tab) == [finished, deal(2, kind: kind)] and tab.is_visible(heading)
 }

@@ -1,8 +1,26 @@
-// Helpers that read a drawing back from the page.
-import test_tabs { BrowserTab, css }
+// Helpers that read the page back.
+import test_tabs { BoundingBox, BrowserTab, css }
 
 import ./arc { Point }
 import ./kick { Kick }
+
+pub fn heading(tab: BrowserTab) -> Text { tab.texts(css("h2"))[0] }
+
+// Whether all of the box is in a window of this size.
+pub fn is_inside(box: BoundingBox, width: Int, height: Int) -> Bool {
+  box.x >= 0.0
+    and box.y >= 0.0
+    and box.x + box.width <= F64(width)
+    and box.y + box.height <= F64(height)
+}
+
+pub fn are_apart(boxes: [BoundingBox]) -> Bool {
+  for i, box in boxes {
+    if boxes[..i].any(other => other.overlaps(box)) { return false }
+  }
+
+  true
+}
 
 pub fn number(tab: BrowserTab, selector: Str, attribute: Str) -> F64 {
   text = tab.attribute(css(selector), attribute) else panic("the attribute is missing")

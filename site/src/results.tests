@@ -2,7 +2,7 @@ import test_tabs { BrowserTab, css, wait }
 
 import ./players { play_with_slip, practice_save }
 import ./steps { answer_ending, choose_setup }
-import ./visits { open_with, save_of, storage_key }
+import ./visits { open_with, save_of, saved_text }
 
 with test_tabs
 
@@ -26,7 +26,7 @@ test "only the chosen rounds count, and choosing saves nothing" {
     expect tab.has_text(css("footer"), "rests on {kick_count} kicks")
   }
 
-  expect tab.stored(:unsent, storage_key) == save_of(practice_save())
+  expect saved_text(tab) == save_of(practice_save())
   expect tab.stored_keys(:unsent).size == 1 and tab.stored_keys(:local).is_empty()
   tab.reload()
   expect choice(tab) == ["All rounds"] and plain_bar(tab) == "76 ± 52 cm"

@@ -1,12 +1,15 @@
 import random
-import test_tabs { BrowserTab, becomes_true, css, open_tab }
+import test_tabs { BrowserTab, becomes_true, css }
 
 import ./deal { deal }
 import ./kick { Spot }
 import ./players { part_played, play_round, with_marks }
+import ./reading { are_apart, is_inside }
 import ./round { Kind }
 import ./steps { erase, mark_by_keys }
-import ./visits { open_inherited, open_with, save_of, saved_rounds, storage_key }
+import ./visits {
+  open_inherited, open_page, open_with, save_elsewhere, save_of, save_unheard, saved_rounds,
+}
 
 with test_tabs
 
@@ -45,10 +48,7 @@ test "a small phone warns of every unsaved mark, and covers nothing, until there
       part => tab.bounding_box(css(part))
     )
 
-    for i, box in boxes {
-      expect box.y >= 0.0 and box.y + box.height <= 568.0
-      expect boxes[..i].all(other => not other.overlaps(box))
-    }
+    expect boxes.all(box => is_inside(box, 320, 568)) and are_apart(boxes)
   }
 
   expect table(tab).size == 8
@@ -86,12 +86,6 @@ fn dropped(count: Int) -> Text {
   "{marks} dropped, since the save changed elsewhere."
 }
 
-fn open_another() -> BrowserTab {
-  tab = open_tab("/")
-  tab.set_frame_rate(10)
-  tab
-}
-
 fn mark_while_full(tab: BrowserTab) {
   tab.set_storage_full(true)
   mark_next(tab)
@@ -103,7 +97,7 @@ test "a refused mark gives way to another tab's, and the later ones are saved" {
   first = open_with([part_played(deal(1), 14)])
   earlier = table(first)
   mark_while_full(first)
-  mark_next(open_another(), spot: 10)
+  mark_next(open_page(), spot: 10)
   expect alerts(first) == [dropped(1)] and table(first) == earlier + [10]
 
   for _ in 0..21 {
@@ -122,7 +116,7 @@ test "a tab with a refused mark goes on to the results of the round that another
   first = open_with([part_played(deal(1), 14)])
   earlier = table(first)
   mark_while_full(first)
-  second = open_another()
+  second = open_page()
   for _ in 15..=18 { mark_next(second, spot: 10) }
   expect first.is_visible("Round by round") and alerts(first) == [dropped(1)]
   expect table(first) == earlier + [10, 10, 10, 10]
@@ -131,7 +125,7 @@ test "a tab with a refused mark goes on to the results of the round that another
 test "erasing reaches a tab that has a refused mark" {
   first = open_with([play_round(1, 0, _ => 0.0), part_played(deal(2), 4)])
   mark_while_full(first)
-  erase(open_another())
+  erase(open_page())
   expect alerts(first) == [dropped(1)]
   for _ in 0..2 {
     expect first.is_visible("Warm-up") and not first.is_visible("Download marks")
@@ -155,8 +149,8 @@ test "a tab saves again after erasing an earlier version's save from a full stor
 }
 
 test "erasing reaches a tab even if nothing was ever saved" {
-  first = open_another()
-  second = open_another()
+  first = open_page()
+  second = open_page()
   for tab in [first, second] {
     tab.set_storage_full(true)
     reach_kick(tab)
@@ -179,7 +173,7 @@ test "a kick whose mark was dropped can be played again, even if its answer was 
   first = open_with([part_played(deal(1), 4)])
   earlier = table(first)
   for _ in 5..=6 { mark_while_full(first) }
-  mark_next(open_another(), spot: 10)
+  mark_next(open_page(), spot: 10)
   expect alerts(first) == [dropped(2)] and first.is_visible("Kick 6 of 18")
   mark_next(first, spot: 15)
   expect saved_rounds(first)[0].marks == earlier + [10, 15]
@@ -190,7 +184,7 @@ test "refused marks don't replace a save that the tab hadn't heard of, and it sa
   tab = open_with([part_played(deal(1), 4)])
   mark_while_full(tab)
   newer = part_played(deal(1), each(5, 7))
-  tab.store(:unsent, storage_key, save_of([newer]), is_heard: false)
+  save_unheard(tab, save_of([newer]))
   mark_next(tab)
 
   // The mark for kick 6 is taken only if the newer save hasn't got one.
@@ -200,11 +194,11 @@ test "refused marks don't replace a save that the tab hadn't heard of, and it sa
 
 test "if two tabs mark one kick at the same moment, the one that loses is told" {
   tab = open_with([part_played(deal(1), 4)])
-  bystander = open_another()
+  bystander = open_page()
   mark_next(tab)
   (spot, words): (Int, List<Text>) = each((10, [dropped(1)]), (5, []))
   rival = with_marks(part_played(deal(1), 4), [spot, spot])
-  tab.store(:unsent, storage_key, save_of([rival]))
+  save_elsewhere(tab, save_of([rival]))
   expect alerts(tab) == words and table(tab) == rival.marks and alerts(bystander).is_empty()
 }
 
@@ -216,7 +210,7 @@ test "a blind round looks the same under both notices, whatever its misses were"
     mark_next(tab, spot: spot)
     newer = part_played(deal(1, kind: :blind), 5)
     tab.set_storage_full(false)
-    tab.store(:unsent, storage_key, save_of([newer]), is_heard: false)
+    save_unheard(tab, save_of([newer]))
     tab.set_storage_full(true)
     mark_next(tab, spot: spot)
     expect alerts(tab) == [dropped(1), warning(1)] and tab.count(css(".roof.open")) == 0
@@ -270,12 +264,12 @@ test "whatever two tabs do, a mark is either saved or warned of, and the save wi
 
   rounds = [part_played(deal(1), 16)]
   first = match start {
-    :first_visit => open_another()
+    :first_visit => open_page()
     :saved_game => open_with(rounds)
     :inherited_game => open_inherited(rounds)
   }
 
-  tabs = [first, open_another()]
+  tabs = [first, open_page()]
   var model = Model { saved: table(first) }, is_full = true
   for number, step in steps {
     for tab in tabs { tab.set_storage_full(is_full) }
@@ -308,5 +302,5 @@ test "whatever two tabs do, a mark is either saved or warned of, and the save wi
     }
   }
 
-  expect table(open_another()) == model.saved
+  expect table(open_page()) == model.saved
 }
