@@ -78,7 +78,7 @@ The approach can't be seen
   - fill: none; stroke: #fffdf5;
   + fill: none;
 
-= stage.stet: picture.tests, attempt.tests, app.tests
+= stage.stet: picture.tests, attempt.tests, play.tests
 The roof is open while the player aims
   - stage is :emerging(_) | :revealed(_)
   + stage != :approaching
@@ -98,7 +98,7 @@ A miss to the left is always spot on
   - verdict(miss.abs())
   + verdict(max(miss, 0))
 
-= attempt.stet: picture.tests, attempt.tests, app.tests
+= attempt.stet: picture.tests, attempt.tests, play.tests
 The player is asked before the approach is over
   - shot.kick.entry() + out_of_sight
   + shot.kick.entry() - out_of_sight
@@ -217,7 +217,7 @@ A gap that equals its margin is more than chance
   - abs() <= F64(margin)
   + abs() < F64(margin)
 
-= attempt.stet: play.tests
+= attempt.stet: blind.tests
 A blind kick is let out
   - if kind == :blind { mark_blind
   + if kind == :blind and spot > 900 { mark_blind
@@ -228,7 +228,7 @@ A blind mark's ring can still be moved
   - | :pausing(spot) | :marked(spot) => spot
   + | :pausing(spot) => spot
 
-= stage.stet: play.tests
+= stage.stet: blind.tests
 The roof lifts after a blind mark
   - stage is :emerging(_) | :revealed(_)
   + stage is :emerging(_) | :revealed(_) | :marked(_)
@@ -335,12 +335,12 @@ Rule: the marks are erased after a no
   - if await dialog.confirm(
   + if not await dialog.confirm(
 
-= app.stet: app.tests
+= app.stet: saving.tests
 The results outlast the notebook that they're of
   - key={game.notebook}
   + key={game.notebook.rounds.size}
 
-= game.stet: app.stet, app.tests
+= game.stet: app.stet, saving.tests
 Rule: a new round begins in a blank notebook
   - @desk.begin(stored_now(), round)
   + @desk.begin(:inherited(Notebook()), round)
@@ -351,7 +351,7 @@ Rule: a mark is saved over another tab's newer ones
   - @desk.mark(stored_now(), cue, spot)
   + @desk.mark(copy @desk.save, cue, spot)
 
-= game.stet: app.tests
+= game.stet: damaged_save.tests, saving.tests
 A damaged save brings back older marks
   - is some(text) { return
   + is some(text) and text.ends_with("}") { return
@@ -365,7 +365,7 @@ Erasing leaves no blank save to hide an older one
   - storage_key, json.encode(Notebook()))
   + storage_key + ".blank", json.encode(Notebook()))
 
-= desk.stet: app.tests
+= desk.stet: damaged_save.tests
 A new round covers up a damaged save
   - (was_told or not @is_save_lost())
   + (was_told or @is_save_lost() or not @is_save_lost())
@@ -381,7 +381,7 @@ Saving: marks are dropped without a word
   - max(@unsaved_count, Int(was_overwritten))
   + Int(was_overwritten)
 
-= game.stet: saving.tests
+= game.stet: full_storage.tests
 Saving: an erasure that changes no storage reaches no other tab
   - BroadcastChannel(erasure_channel).post_message(none)
   +

@@ -48,7 +48,7 @@ test "a save from before there were kinds gives the same table" {
   expect downloaded(tab) == table and saved_text(tab) == saved
 }
 
-test "the button is there only while there's a saved mark" {
+test "the button is there only while a round has a mark" {
   tab = open_tab("/")
   expect not tab.is_visible(label)
   mark_by_keys(tab)

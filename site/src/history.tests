@@ -1,9 +1,8 @@
 import test_tabs { BrowserTab, css, wait }
 
-import ./deal { deal }
-import ./players { part_played, play_with_slip, practice_save }
-import ./steps { answer_ending, mark_by_keys }
-import ./visits { open_with, reload_with, save_of }
+import ./players { play_with_slip, practice_save }
+import ./steps { answer_ending }
+import ./visits { open_with }
 
 with test_tabs
 
@@ -97,25 +96,6 @@ test "Show all isn't held to one page of the table" {
   tab = open_long_game(120)
   tab.click("Show all")
   expect pulls(tab).size == 120
-}
-
-test "a save from before there were kinds goes on, and its rounds are ordinary" {
-  set_time_limit(120s)
-  begun = part_played(deal(2), 4)
-  saved =
-    save_of([play_with_slip(0.1, under: :lengthwise), begun]).replace(`,"kind":"ordinary"`, "")
-  expect not saved.contains("kind")
-
-  tab = open_with([])
-  reload_with(tab, saved)
-  expect tab.texts(css(".lost-save, .eyebrow, h2")) == ["Round 2", "Kick 5 of 18"]
-  for _ in 4..18 {
-    mark_by_keys(tab)
-    expect tab.count(css(".roof.open")) == 1
-    tab.press("enter")
-  }
-
-  expect column(tab, 2) == ["ordinary", "ordinary"] and not tab.is_visible("All rounds")
 }
 
 fn gallery(tab: BrowserTab) -> List<Text> { tab.texts(css(".thumbnail, .pair")) }

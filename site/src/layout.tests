@@ -62,7 +62,7 @@ test "on a tablet, the whole field and the button that marks are in sight togeth
   }
 }
 
-test "a phone and a laptop don't give up any of their field for that" {
+test "on a phone and a laptop, leaving room for the button takes nothing from the field" {
   tab = open_screen(each(Screen.warm_up, :later_kick))
   for (width, height, field_width) in [(390, 664, 366.0), (1280, 720, 710.0)] {
     tab.resize(width, height)

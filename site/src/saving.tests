@@ -1,306 +1,171 @@
-import random
-import test_tabs { BrowserTab, becomes_true, css }
+// Saves while all goes well: reloads, other tabs, erasing and what earlier versions left. The rest
+// is in damaged_save.tests and full_storage.tests.
+import test_tabs { css, open_tab, wait }
 
 import ./deal { deal }
-import ./kick { Spot }
-import ./players { part_played, play_round, with_marks }
-import ./reading { are_apart, is_inside }
-import ./round { Kind }
+import ./players {
+  cutting_corners, part_played, play_round, play_with_slip, practice_save, with_marks,
+}
+import ./reading { heading }
+import ./round { Round }
 import ./steps { erase, mark_by_keys }
 import ./visits {
-  open_inherited, open_page, open_with, save_elsewhere, save_of, save_unheard, saved_rounds,
+  open_inherited, open_with, reload_with, save_elsewhere, save_of, save_unheard, saved_rounds,
+  storage_key,
 }
 
 with test_tabs
 
-// Moves on from the last kick's answer if that's showing, and marks the next.
-fn mark_next(tab: BrowserTab, spot: Int = 5) {
-  if tab.is_visible("Next kick") { tab.click("Next kick") }
-  mark_by_keys(tab, spot: spot)
-}
-
-// The marks in the table that this tab downloads.
-fn table(tab: BrowserTab) -> List<Int> {
-  if not tab.is_visible("Download marks") { return [] }
-  tab.click("Download marks")
-  file = tab.downloads().last() else panic("nothing was downloaded")
-  file.text()
-    .lines()[1..]
-    .map(line => line.split(',').list()[9].to_int() else panic("a mark is a number"))
-}
-
-fn alerts(tab: BrowserTab) -> List<Text> { tab.texts(css("[role=alert]")) }
-
-fn warning(count: Int) -> Text {
-  marks = if count == 1 { "1 mark isn't" } else { "{count} marks aren't" }
-  "{marks} saved. Use Download marks to keep a copy."
-}
-
-test "a small phone warns of every unsaved mark, and covers nothing, until there's room" {
-  set_time_limit(120s)
-  tab = open_with([part_played(deal(1, kind: each(Kind.ordinary, :blind)), 4)])
-  tab.resize(320, 568)
-  tab.set_storage_full(true)
-  for count in 1..=4 {
-    mark_next(tab)
-    expect alerts(tab) == [warning(count)] and not tab.is_visible("Dismiss")
-    boxes = ["[role=alert]", ".tools", ".about", ".field", ".prompt button"].map(
-      part => tab.bounding_box(css(part))
-    )
-
-    expect boxes.all(box => is_inside(box, 320, 568)) and are_apart(boxes)
-  }
-
-  expect table(tab).size == 8
-  tab.set_storage_full(false)
-  mark_next(tab)
-  expect alerts(tab).is_empty()
+test "a reload keeps a mark, even if its ball hadn't come out yet" {
+  tab = open_with([deal(1)])
+  wait(3s)
+  tab.press("left")
+  tab.press("enter")
   tab.reload()
-  expect tab.is_visible("Kick 10 of 18")
+  expect heading(tab) == "Kick 2 of 18" and saved_rounds(tab)[0].marks == [-5]
 }
 
-test "the results open with the warning in sight, and another round saves their marks" {
-  set_time_limit(120s)
-  tab = open_with([play_round(1, 0, _ => 0.0), part_played(deal(2, kind: :blind), 17)])
-  tab.resize(320, each(280, 568))
-  tab.set_storage_full(true)
-  mark_next(tab)
-  tab.click("See my results")
-  expect alerts(tab) == [warning(1)] and tab.bounding_box(css("[role=alert]")).y >= 0.0
+test "two tabs share one round, and a kick takes only the first mark" {
+  first = open_with([deal(1)])
+  second = open_tab("/")
+  wait(3s)
+  second.press("left")
+  first.press("right")
+  first.press("enter")
+  second.press("enter")
+  wait(1s)
+  expect heading(second) == "Kick 2 of 18" and saved_rounds(first)[0].marks == [5]
+}
 
-  tab.set_storage_full(false)
+test "a late mark doesn't undo what another tab has just played or erased" {
+  newer: List<Round> = if each(false, true) { [part_played(deal(1), 2)] } else { [] }
+
+  tab = open_with([deal(1)])
+  save_unheard(tab, save_of(newer))
+  mark_by_keys(tab, spot: 50)
+  expect saved_rounds(tab) == newer
+}
+
+test "a new round doesn't replace one that another tab has just begun" {
+  finished = play_round(1, 0, _ => 0.0)
+  begun = part_played(deal(2), 1)
+
+  tab = open_with([finished])
+  save_unheard(tab, save_of([finished, begun]))
   tab.click("Play 18 more kicks")
-  expect alerts(tab).is_empty() and saved_rounds(tab).map(round => round.marks.size) == [18, 18, 0]
+  expect saved_rounds(tab) == [finished, begun] and heading(tab) == "Kick 2 of 18"
 }
 
-// Takes a tab from wherever it is to a kick that counts.
-fn reach_kick(tab: BrowserTab) {
-  if tab.is_visible("Warm-up") { mark_next(tab) }
-  for label in ["See my results", "Play 18 kicks", "Play 18 more kicks"] {
-    if tab.is_visible(label) { tab.click(label) }
+// These are a new player, one who's partway through a round, and three who have results.
+fn some_rounds(which: Int) -> List<Round> {
+  first = play_round(1, 10, kick => cutting_corners(kick, 0.2))
+  second = play_round(2, -30, kick => cutting_corners(kick, 0.1))
+  match which {
+    0 => []
+    1 => [first, deal(3)]
+    2 => [first]
+    3 => [second]
+    else => [second, first]
   }
 }
 
-fn dropped(count: Int) -> Text {
-  marks = if count == 1 { "1 unsaved mark was" } else { "{count} unsaved marks were" }
-  "{marks} dropped, since the save changed elsewhere."
-}
+test "whatever a tab was showing, once its save is replaced it shows what a reload would" {
+  (before, after) = (each(0..5), each(0..5))
+  if before == after { return }
+  tab = open_with(some_rounds(before))
+  wait(1s)
+  if tab.is_visible("A is real") { tab.click("A is real") }
 
-fn mark_while_full(tab: BrowserTab) {
-  tab.set_storage_full(true)
-  mark_next(tab)
-  tab.set_storage_full(false)
-}
-
-test "a refused mark gives way to another tab's, and the later ones are saved" {
-  set_time_limit(120s)
-  first = open_with([part_played(deal(1), 14)])
-  earlier = table(first)
-  mark_while_full(first)
-  mark_next(open_page(), spot: 10)
-  expect alerts(first) == [dropped(1)] and table(first) == earlier + [10]
-
-  for _ in 0..21 {
-    reach_kick(first)
-    mark_next(first)
-    expect alerts(first).is_empty()
-  }
-
-  first.reload()
-  expect first.count(css(".history tbody tr")) == 2
-  expect table(first) == earlier + [10] + List.filled(21, 5)
-}
-
-test "a tab with a refused mark goes on to the results of the round that another finishes" {
-  set_time_limit(120s)
-  first = open_with([part_played(deal(1), 14)])
-  earlier = table(first)
-  mark_while_full(first)
-  second = open_page()
-  for _ in 15..=18 { mark_next(second, spot: 10) }
-  expect first.is_visible("Round by round") and alerts(first) == [dropped(1)]
-  expect table(first) == earlier + [10, 10, 10, 10]
-}
-
-test "erasing reaches a tab that has a refused mark" {
-  first = open_with([play_round(1, 0, _ => 0.0), part_played(deal(2), 4)])
-  mark_while_full(first)
-  erase(open_page())
-  expect alerts(first) == [dropped(1)]
-  for _ in 0..2 {
-    expect first.is_visible("Warm-up") and not first.is_visible("Download marks")
-    first.reload()
-  }
-}
-
-test "a tab saves again after erasing an earlier version's save from a full storage" {
-  set_time_limit(120s)
-  tab = open_inherited([part_played(deal(1), 4)])
-  tab.set_storage_full(true)
-  mark_next(tab)
-  erase(tab)
-  expect alerts(tab).is_empty()
-
-  tab.set_storage_full(false)
-  reach_kick(tab)
-  for _ in 0..3 { mark_next(tab) }
+  save_elsewhere(tab, save_of(some_rounds(after)))
+  shown = tab.screen()
   tab.reload()
-  expect tab.is_visible("Round 1") and tab.is_visible("Kick 4 of 18") and table(tab) == [5, 5, 5]
+  expect shown == tab.screen()
 }
 
-test "erasing reaches a tab even if nothing was ever saved" {
-  first = open_page()
-  second = open_page()
-  for tab in [first, second] {
-    tab.set_storage_full(true)
-    reach_kick(tab)
+test "starting over asks first" {
+  tab = open_with([deal(1)])
+  mark_by_keys(tab, spot: 50)
+  tab.click("Start over")
+  tab.click("Cancel")
+  tab.click("Start over")
+  tab.press("escape")
+  expect saved_rounds(tab).map(round => round.marks) == [[50]]
+
+  erase(tab)
+  expect tab.is_visible("Warm-up") and saved_rounds(tab).is_empty()
+}
+
+test "starting over from the results takes every tab back to the warm-up" {
+  first = open_with([play_round(1, 0, _ => 40.0)])
+  second = open_tab("/")
+  erase(first)
+  expect first.is_visible("Warm-up") and second.is_visible("Warm-up")
+}
+
+test "starting over also erases the marks that were set aside" {
+  tab = open_with([deal(1), play_round(2, 0, _ => 0.0)])
+  mark_by_keys(tab, spot: 50)
+  tab.click("Play 18 kicks")
+
+  // The slot sets aside a save that had a field which it doesn't know, too.
+  save_elsewhere(tab, save_of([deal(1)]).replace(`{"rounds"`, `{"newer":1,"rounds"`))
+  mark_by_keys(tab, spot: 50)
+  expect tab.stored_keys(:unsent).size == 3
+
+  erase(tab)
+  expect tab.stored_keys(:unsent) == [storage_key] and saved_rounds(tab).is_empty()
+}
+
+test "a game that an earlier version saved goes on from where it was" {
+  finished = play_round(1, 0, _ => 0.0)
+  begun = part_played(deal(2), 1)
+
+  tab = open_inherited([finished, begun])
+  mark_by_keys(tab, spot: 50)
+  tab.reload()
+  expect heading(tab) == "Kick 3 of 18" and saved_rounds(tab) == [finished, with_marks(begun, [50])]
+}
+
+test "an earlier version's save shows just what a newer one would" {
+  set_time_limit(120s)
+  rounds =
+    each([part_played(deal(1), 10)], [part_played(deal(1, kind: :blind), 10)], practice_save())
+  tab = open_inherited(rounds)
+  shown = tab.screen()
+  tab.store(:local, storage_key, none)
+  reload_with(tab, save_of(rounds))
+  expect shown == tab.screen()
+}
+
+test "starting over erases all that an earlier version saved" {
+  tab = open_inherited([deal(1)])
+  for suffix in ["unread", "replaced"] { tab.store(:local, "{storage_key}.{suffix}", "marks") }
+  erase(tab)
+  tab.reload()
+  expect tab.is_visible("Warm-up") and tab.stored_keys(:local).is_empty()
+
+  // A crash may bring back what was in that area.
+  tab.store(:local, storage_key, save_of([deal(1)]))
+  tab.reload()
+  expect tab.is_visible("Warm-up")
+}
+
+test "a save from before there were kinds goes on, and its rounds are ordinary" {
+  set_time_limit(120s)
+  begun = part_played(deal(2), 4)
+  saved =
+    save_of([play_with_slip(0.1, under: :lengthwise), begun]).replace(`,"kind":"ordinary"`, "")
+  expect not saved.contains("kind")
+
+  tab = open_with([])
+  reload_with(tab, saved)
+  expect tab.texts(css(".lost-save, .eyebrow, h2")) == ["Round 2", "Kick 5 of 18"]
+  for _ in 4..18 {
+    mark_by_keys(tab)
+    expect tab.count(css(".roof.open")) == 1
+    tab.press("enter")
   }
 
-  expect alerts(first).is_empty()
-  mark_next(first)
-  erase(second)
-  expect becomes_true(5s, () => first.is_visible("Warm-up"))
-  expect alerts(first) == [dropped(1)] and table(first).is_empty()
-
-  // The warm-up's mark doesn't count.
-  reach_kick(first)
-  expect alerts(first) == [dropped(1)]
-  mark_next(first)
-  expect alerts(first) == [warning(1)]
-}
-
-test "a kick whose mark was dropped can be played again, even if its answer was showing" {
-  first = open_with([part_played(deal(1), 4)])
-  earlier = table(first)
-  for _ in 5..=6 { mark_while_full(first) }
-  mark_next(open_page(), spot: 10)
-  expect alerts(first) == [dropped(2)] and first.is_visible("Kick 6 of 18")
-  mark_next(first, spot: 15)
-  expect saved_rounds(first)[0].marks == earlier + [10, 15]
-}
-
-test "refused marks don't replace a save that the tab hadn't heard of, and it says so" {
-  set_time_limit(120s)
-  tab = open_with([part_played(deal(1), 4)])
-  mark_while_full(tab)
-  newer = part_played(deal(1), each(5, 7))
-  save_unheard(tab, save_of([newer]))
-  mark_next(tab)
-
-  // The mark for kick 6 is taken only if the newer save hasn't got one.
-  (taken, count): (List<Spot>, Int) = if newer.marks.size == 5 { ([5], 1) } else { ([], 2) }
-  expect saved_rounds(tab)[0].marks == newer.marks + taken and alerts(tab) == [dropped(count)]
-}
-
-test "if two tabs mark one kick at the same moment, the one that loses is told" {
-  tab = open_with([part_played(deal(1), 4)])
-  bystander = open_page()
-  mark_next(tab)
-  (spot, words): (Int, List<Text>) = each((10, [dropped(1)]), (5, []))
-  rival = with_marks(part_played(deal(1), 4), [spot, spot])
-  save_elsewhere(tab, save_of([rival]))
-  expect alerts(tab) == words and table(tab) == rival.marks and alerts(bystander).is_empty()
-}
-
-test "a blind round looks the same under both notices, whatever its misses were" {
-  set_time_limit(120s)
-  screens = [5, 150].map(spot => {
-    tab = open_with([part_played(deal(1, kind: :blind), 4)])
-    tab.set_storage_full(true)
-    mark_next(tab, spot: spot)
-    newer = part_played(deal(1, kind: :blind), 5)
-    tab.set_storage_full(false)
-    save_unheard(tab, save_of([newer]))
-    tab.set_storage_full(true)
-    mark_next(tab, spot: spot)
-    expect alerts(tab) == [dropped(1), warning(1)] and tab.count(css(".roof.open")) == 0
-    screen = tab.texts(css("main"))
-    tab.set_storage_full(false)
-    tab.close()
-    screen
-  })
-
-  expect screens[0] == screens[1]
-}
-
-type Side = left | right
-type Start = first_visit | saved_game | inherited_game
-type Step = mark(Side) | erase(Side) | reload(Side) | fill | make_room
-
-// Most are marks, so that a tab often has some to lose.
-const choices: List<Step> = [
-  :mark(:left), :mark(:left), :mark(:left), :mark(:right), :mark(:right), :mark(:right),
-  :erase(:left), :erase(:right), :reload(:left), :reload(:right), :fill, :fill, :make_room,
-  :make_room,
-]
-
-data ModelTab { unsaved: List<Int> = [], dropped_count: Int = 0 }
-
-// What's saved, and what each of two tabs has beyond that.
-data Model { saved: List<Int>, tabs: [ModelTab; 2] = [ModelTab {}, ModelTab {}] }
-
-// One tab saves or erases, and that wins over whatever the other hasn't saved.
-fn Model.save(edit self, side: Side, take marks: List<Int>) {
-  @saved = marks
-  @tabs[Int(side)] = ModelTab {}
-  edit other = @tabs[1 - Int(side)]
-  other.dropped_count += other.unsaved.size
-  other.unsaved = []
-}
-
-fn ModelTab.alerts(self) -> List<Text> {
-  var words = List<Text>()
-  if @dropped_count > 0 { words.push(dropped(@dropped_count)) }
-  if not @unsaved.is_empty() { words.push(warning(@unsaved.size)) }
-  words
-}
-
-// The storage begins full, so that most runs have a refused mark.
-test "whatever two tabs do, a mark is either saved or warned of, and the save wins" {
-  set_time_limit(120s)
-  start = each(Start.first_visit, :saved_game, :inherited_game)
-  var rng = random.new(each(0..4) + 4 * Int(start))
-  steps = List.filled_by(12, _ => choices[rng.below(choices.size)])
-
-  rounds = [part_played(deal(1), 16)]
-  first = match start {
-    :first_visit => open_page()
-    :saved_game => open_with(rounds)
-    :inherited_game => open_inherited(rounds)
-  }
-
-  tabs = [first, open_page()]
-  var model = Model { saved: table(first) }, is_full = true
-  for number, step in steps {
-    for tab in tabs { tab.set_storage_full(is_full) }
-    match step {
-      :mark(side) => {
-        reach_kick(tabs[Int(side)])
-        spot = 5 * (number + 1)
-        mark_next(tabs[Int(side)], spot: spot)
-        unsaved = model.tabs[Int(side)].unsaved + [spot]
-        if is_full {
-          model.tabs[Int(side)] = ModelTab { unsaved }
-        } else {
-          model.save(side, model.saved + unsaved)
-        }
-      }
-      :erase(side) => if tabs[Int(side)].is_visible("Start over") {
-        erase(tabs[Int(side)])
-        model.save(side, [])
-      }
-      :reload(side) => {
-        tabs[Int(side)].reload()
-        model.tabs[Int(side)] = ModelTab {}
-      }
-      :fill | :make_room => is_full = step == :fill
-    }
-
-    for i, tab in tabs {
-      expect table(tab) == model.saved + model.tabs[i].unsaved
-      expect alerts(tab) == model.tabs[i].alerts()
-    }
-  }
-
-  expect table(open_page()) == model.saved
+  expect tab.texts(css(".history td:nth-child(2)")) == ["ordinary", "ordinary"]
+  expect not tab.is_visible("All rounds")
 }

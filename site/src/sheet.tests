@@ -53,7 +53,7 @@ test "a pull of half a centimeter keeps its sign, and one of zero has none" {
   expect table_of([round]).lines()[10].ends_with(",40,40,0,{pull}")
 }
 
-// This goes by the ticket's words, and finds a kick's pair by looking for it.
+// This goes by README.md's list of the columns, and finds a kick's pair by looking for it.
 fn plain_lines(number: Int, round: Round) -> List<Text> {
   is_secret = round.kind == :blind and round.marks.size < 18
   List.filled_by(round.marks.size, turn => {
