@@ -2,6 +2,8 @@
 // goes in at -398 and comes out at 318, since 300 × tan 50° is 357.5. The barn is turned 12° left.
 import test_tabs { BrowserTab, css, open_blank_tab, open_tab, wait }
 
+import ./arc { Point }
+import ./examples { warm_up }
 import ./kick { Kick }
 import ./reading { is_near, number, points, position }
 import ./setup { Curl, Setup, Slant, Width }
@@ -69,6 +71,22 @@ test "the keys place a mark, and then the roof lifts to show the miss" {
   expect (number(tab, ".gap", "x1"), number(tab, ".gap", "x2")) == (245.0, 318.0)
 }
 
+test "Space makes a mark and moves on, and Enter with a shortcut's key does neither" {
+  tab = open_and_watch()
+  for _ in 0..6 { tab.press("shift+right") }
+  for held in ["ctrl", "alt", "meta"] { tab.press("{held}+enter") }
+  expect status(tab) == ["Where will it come out?"]
+
+  tab.press("space")
+  expect status(tab) == ["Here it comes…"]
+  wait(3s)
+  for held in ["ctrl", "alt", "meta"] { tab.press("{held}+enter") }
+  expect status(tab) == ["Spot on!", "Your mark was 18 cm left of the ball."]
+
+  tab.press("space")
+  expect tab.is_visible("Round 1") and tab.is_visible("Kick 1 of 18")
+}
+
 test "no mark is taken before the ball is hidden, or before one has been placed" {
   tab = open_tab("/")
   wait(1s)
@@ -126,6 +144,22 @@ test "the ring is drawn under the mouse, and goes when the mouse leaves the fiel
 
   tab.hover(css("h1"))
   expect tab.count(css(".mark")) == 0 and tab.is_disabled("Let it out")
+}
+
+test "the mouse shows a ring from within 3 m of the far wall, or of its corner" {
+  tab = open_and_watch()
+
+  // These are in the barn's frame, where the far wall is at y = -300, and ends at x = 900.
+  places: List<(F64, F64, F64?)> = [
+    (0.0, -590.0, 0.0), (0.0, -610.0, none), (0.0, -10.0, 0.0), (0.0, 10.0, none),
+    (1190.0, -300.0, 900.0), (1210.0, -300.0, none),
+  ]
+  for (x, y, spot) in places {
+    place = warm_up().kick.on_field(Point { x, y })
+    tab.point_at(css(".field"), place.x, place.y)
+    expect tab.count(css(".mark")) == Int(spot is not none)
+    if spot is some(wanted) { expect position(tab, ".mark").x == wanted }
+  }
 }
 
 test "a finger places the ring, and only the button lets the ball out" {

@@ -203,6 +203,31 @@ test "if two tabs mark one kick at the same moment, the one that loses is told" 
   expect alerts(tab) == words and table(tab) == rival.marks and alerts(bystander).is_empty()
 }
 
+test "a damaged save drops the refused marks, and a reload ends only the notice of those" {
+  tab = open_with([part_played(deal(1), 4)])
+  for _ in 5..=6 { mark_while_full(tab) }
+  save_elsewhere(tab, "damaged")
+  lost = "Your saved marks couldn't be read, so you're starting afresh."
+  expect tab.is_visible("Warm-up") and not tab.is_visible("Download marks")
+  expect alerts(tab) == [lost, dropped(2)]
+
+  tab.click("Start over")
+  tab.click("Cancel")
+  expect alerts(tab) == [lost, dropped(2)]
+  tab.reload()
+  expect alerts(tab) == [lost]
+}
+
+test "a refused round that has no marks gives no warning, and is gone after a reload" {
+  tab = open_with([play_round(1, 0, _ => 0.0)])
+  tab.set_storage_full(true)
+  tab.click("Play 18 blind kicks")
+  expect tab.texts(css(".eyebrow, h2")) == ["Round 2, blind", "Kick 1 of 18"]
+  expect alerts(tab).is_empty()
+  tab.reload()
+  expect tab.count(css(".history tbody tr")) == 1 and alerts(tab).is_empty()
+}
+
 test "a blind round looks the same under both notices, whatever its misses were" {
   set_time_limit(120s)
   screens = [5, 150].map(spot => {

@@ -1,6 +1,6 @@
 import test_tabs { BrowserTab, css }
 
-import ./players { play_round }
+import ./players { play_round, set_round, with_misses }
 import ./reading { number, points, position }
 import ./visits { open_with, save_elsewhere, save_of }
 
@@ -72,4 +72,23 @@ test "a tab that slept through starting over and a new round doesn't show an era
   tab = open_with([play_round(1, 0, _ => 200.0)])
   save_elsewhere(tab, save_of([play_round(2, 0, _ => 30.0)]))
   expect tab.texts(css(".pair dd")) == ["0 cm", "30 cm left, and right in the mirror"]
+}
+
+test "a pull of half a centimeter is shown first, and an arrow goes on to the next pair" {
+  misses = List.filled_by(18, turn => Int(turn == 2))
+  tab = open_with([with_misses(set_round(), misses)])
+  chosen = "[role=tab][aria-selected=true]"
+  expect tab.texts(css("{chosen} .pull, .setup, .pair dd")) == [
+    "−1 cm",
+    "A straight kick at a 6 m barn with crosswise stripes, set square.",
+    "1 cm right",
+    "1 cm right, and left in the mirror",
+  ]
+
+  tab.press_in(css(chosen), "right")
+  expect tab.texts(css(".setup, .pair dd")) == [
+    "A straight kick at a 3 m barn with lengthwise stripes, turned 25°.",
+    "0 cm",
+    "0 cm either way",
+  ]
 }

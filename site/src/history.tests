@@ -46,6 +46,7 @@ test "with wide margins, the smaller bars are hollow and the change may be chanc
     expect [1, 2, 3].map(row => tab.count(css(".history tr:nth-child({row}) {part}"))) == [0, 1, 1]
   }
 
+  expect tab.texts(css(".history .pull"))[1].ends_with("cm Hollow, so it may be chance.")
   expect comparison(tab).ends_with("a change of 114 cm, give or take 119 cm. That may be chance.")
 }
 

@@ -82,6 +82,20 @@ test "on a small phone, Download marks is in sight with the field and the button
   expect not tab.overflows_horizontally(css("html"))
 }
 
+test "only a small window goes without the hint about the keys" {
+  tab = open_with([part_played(deal(1), 7)])
+  wait(3s)
+  for (width, height, has_hint) in [
+    (700, 705, true), (609, 900, true), (1000, 513, true),
+    (700, 704, false), (608, 900, false), (1000, 512, false),
+  ] {
+    tab.resize(width, height)
+    var hints: List<Text> = ["Click that spot on the far wall."]
+    if has_hint { hints.push("Or use ← → and Enter.") }
+    expect (width, height, tab.texts(css(".prompt p"))) == (width, height, hints)
+  }
+}
+
 test "the field doesn't move when Download marks appears" {
   set_time_limit(120s)
   fields = [Screen.kick, :later_kick].map(screen => {

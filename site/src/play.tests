@@ -2,7 +2,7 @@
 import test_tabs { css, wait }
 
 import ./deal { deal }
-import ./players { with_misses }
+import ./players { part_played, set_round, with_misses }
 import ./reading { heading, is_near, number, points, position }
 import ./round { Round }
 import ./steps { click_twice, mark_by_keys }
@@ -49,6 +49,16 @@ test "a click lands where the ball is seen to come out, in a mirror image too" {
   tab.pointer_up()
   wait(2s)
   expect tab.is_visible("Spot on!") and ring.overlaps(tab.bounding_box(css(".beyond")))
+}
+
+test "an exact mark is called so, and one that's 25 cm out is only close" {
+  (spot, answer): (Int, List<Text>) = each(
+    (-40, ["Spot on!", "Your mark was exactly right."]),
+    (-15, ["Close.", "Your mark was 25 cm right of the ball."]),
+  )
+  tab = open_with([part_played(set_round(), 2)])
+  mark_by_keys(tab, spot: spot)
+  expect tab.texts(css(".prompt h3, .miss")) == answer
 }
 
 test "the tally has a dot for how each kick went, on whichever side it missed" {
