@@ -46,7 +46,7 @@ def read_mistakes():
 
 def command_for(check):
     if check.endswith(".py"):
-        return [f"test/{check}"]
+        return ["sh", "-c", f"stet build --dev -o tmp/site && SITE=tmp/site test/{check}"]
     return ["stet", "test" if check.endswith(".tests") else "prove", f"site/src/{check}"]
 
 

@@ -2,8 +2,8 @@
 """Looks at the page in a light and a dark high-contrast theme, which take away its own colors."""
 import sys
 
-from paint import contrast, lights, show_whole_page
-from screens import KICKS, results, screens
+from helpers.paint import contrast, lights, show_whole_page
+from helpers.screens import KICKS, results, screens
 
 # Where each piece of text is, unless it's only for a screen reader or on a disabled button.
 WORDS = """(() => {
@@ -69,9 +69,7 @@ def main():
     failures = []
     for tab, screen in screens(KICKS + [results]):
         for theme, width in (("light", 320), ("dark", 1280)):
-            features = {"forced-colors": "active", "prefers-color-scheme": theme}
-            tab.call("Emulation.setEmulatedMedia",
-                     features=[{"name": name, "value": value} for name, value in features.items()])
+            tab.emulate({"forced-colors": "active", "prefers-color-scheme": theme})
             show_whole_page(tab, width)
             tab.wait_until("document.getAnimations().length == 0")
             faults = [*tally_faults(tab, screen), *word_faults(tab), *choice_faults(tab)]

@@ -1,9 +1,8 @@
 #!/usr/bin/env python3
 """Kills the browser after some marks and after an erasure, and sees that neither is undone."""
-import tempfile
 import time
 
-from chromium import open_tab, serve_site
+from helpers.chromium import open_tab, scratch_folder
 
 
 def play_kick(tab):
@@ -15,9 +14,8 @@ def play_kick(tab):
 
 
 def main():
-    address = serve_site()
-    with tempfile.TemporaryDirectory(ignore_cleanup_errors=True) as profile:
-        with open_tab(address, profile) as tab:
+    with scratch_folder() as profile:
+        with open_tab(profile) as tab:
             # Chromium writes its first saves to disk after five seconds, and then waits a minute.
             # The warm-up and four kicks fall on both sides of that.
             for _ in range(5):
@@ -25,7 +23,7 @@ def main():
             tab.wait_for("Kick 5 of 18")
             time.sleep(3)
 
-        with open_tab(address, profile) as tab:
+        with open_tab(profile) as tab:
             tab.wait_for("Kick 5 of 18")
             print("ok: marks outlast a crash")
             tab.click("Start over")
@@ -33,7 +31,7 @@ def main():
             tab.click("Erase")
             time.sleep(3)
 
-        with open_tab(address, profile) as tab:
+        with open_tab(profile) as tab:
             # By this time, the page has put back whatever the crash took.
             tab.wait_for("Where will it come out?")
             tab.wait_for("Can a barn bend your eye?")

@@ -1,12 +1,11 @@
 #!/usr/bin/env python3
 """Downloads about as many marks as a browser can keep, by keys, and reads the file from the disk."""
 import csv
-import tempfile
 import time
 from pathlib import Path
 
-from chromium import open_tab, serve_site
-from saves import load, played
+from helpers.chromium import first_visit, scratch_folder
+from helpers.saves import load_earlier_save, played
 
 ROUND_COUNT = 3000
 
@@ -32,16 +31,15 @@ def download(tab, folder):
 def main():
     marks = [[(37 * i + 53 * turn) % 1801 - 900 for turn in range(18)] for i in range(ROUND_COUNT)]
     del marks[-1][10:]
-    with tempfile.TemporaryDirectory(ignore_cleanup_errors=True) as folder:
-        with open_tab(serve_site(), f"{folder}/profile") as tab:
-            load(tab, [played(some) for some in marks])
-            tab.wait_for("Where will it come out?")
-            tab.press("ArrowRight")
-            saved, seconds = download(tab, folder)
+    with scratch_folder() as folder, first_visit() as tab:
+        load_earlier_save(tab, [played(some) for some in marks])
+        tab.wait_for("Where will it come out?")
+        tab.press("ArrowRight")
+        saved, seconds = download(tab, folder)
 
-            assert ring(tab) == "5" and "Kick 11 of 18" in tab.text(), "failed: the kick has changed"
-            tab.press("ArrowRight")
-            assert ring(tab) == "10", f"failed: the next arrow left the ring at {ring(tab)}"
+        assert ring(tab) == "5" and "Kick 11 of 18" in tab.text(), "failed: the kick has changed"
+        tab.press("ArrowRight")
+        assert ring(tab) == "10", f"failed: the next arrow left the ring at {ring(tab)}"
 
     assert saved.startswith(b"round,") and saved.endswith(b"\n") and b"\r" not in saved, "failed: bytes"
     rows = csv.DictReader(saved.decode("ascii").splitlines())

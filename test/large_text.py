@@ -2,7 +2,7 @@
 """Enlarges the browser's own text on a small phone, which a page test can't do, on every screen."""
 import sys
 
-from screens import ALL, screens
+from helpers.screens import ALL, screens
 
 # What reaches past a side of the window, or past a box that cuts it off or has to be scrolled.
 OFF_THE_SIDE = """[...document.querySelectorAll('html, body *:not(svg *, .sr-only)')].filter(it => {

@@ -5,8 +5,8 @@ import re
 import sys
 import zlib
 
-from paint import contrast, lights, show_whole_page
-from screens import results, screens
+from helpers.paint import contrast, lights, show_whole_page
+from helpers.screens import results, screens
 
 GRASS = rb"\.3725 \.6235 \.298 rg"
 TRAILS = "document.querySelectorAll('.trail')"

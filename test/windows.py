@@ -4,7 +4,7 @@ import itertools
 import random
 import sys
 
-from screens import KICKS, screens
+from helpers.screens import KICKS, screens
 
 # These are on both sides of each size at which the layout changes. A square is the upright window
 # that has the least room.

@@ -1,8 +1,6 @@
-"""Shows each of the page's screens in turn. The scripts beside this one import it."""
-import tempfile
-
-from chromium import open_tab, serve_site
-from saves import fill_storage, load, played, store
+"""Shows each of the page's screens in turn."""
+from helpers.chromium import first_visit
+from helpers.saves import fill_storage, load_earlier_save, played, store_earlier_save
 
 
 def aim(tab):
@@ -13,7 +11,7 @@ def mark(tab):
     """Marks so far out that the verdict has its longest words."""
     aim(tab)
     for _ in range(2):
-        tab.call("Input.dispatchKeyEvent", type="keyDown", key="ArrowLeft", modifiers=8)
+        tab.press("ArrowLeft", shift=True)
     tab.press("Enter")
     tab.wait_until("/Your mark was|Marked/.test(document.body.innerText)")
 
@@ -26,14 +24,14 @@ def warm_up(tab):
 
 
 def damaged_save(tab):
-    load(tab, "damaged")
+    load_earlier_save(tab, "damaged")
     tab.wait_for("couldn't be read")
     aim(tab)
     yield "the notice of a damaged save"
 
 
 def ordinary_kick(tab):
-    load(tab, [played([0] * 7)])
+    load_earlier_save(tab, [played([0] * 7)])
     tab.wait_for("Kick 8 of 18")
     aim(tab)
     yield "an ordinary kick"
@@ -42,14 +40,14 @@ def ordinary_kick(tab):
 
 
 def blind_kick(tab):
-    load(tab, [played([0] * 7, "blind")])
+    load_earlier_save(tab, [played([0] * 7, "blind")])
     tab.wait_for("Kick 8 of 18")
     aim(tab)
     yield "a blind kick"
 
 
 def full_storage(tab):
-    load(tab, [played([0] * 7)])
+    load_earlier_save(tab, [played([0] * 7)])
     tab.wait_for("Kick 8 of 18")
     fill_storage(tab)
     mark(tab)
@@ -60,7 +58,7 @@ def full_storage(tab):
     tab.press("Enter")
     tab.wait_for("Kick 9 of 18")
     tab.evaluate("delete localStorage.filler")
-    store(tab, [played([0] * 8)])
+    store_earlier_save(tab, [played([0] * 8)])
     fill_storage(tab)
     mark(tab)
     tab.wait_for("was dropped")
@@ -69,7 +67,7 @@ def full_storage(tab):
 
 
 def results(tab):
-    load(tab, [played([900, -900, -900] * 6, "blind")] * 10 + [played([0] * 18)])
+    load_earlier_save(tab, [played([900, -900, -900] * 6, "blind")] * 10 + [played([0] * 18)])
     tab.wait_for("is real")
     yield "the ending's question"
 
@@ -79,7 +77,7 @@ def results(tab):
 
 
 def dialog(tab):
-    load(tab, [played([0] * 7)])
+    load_earlier_save(tab, [played([0] * 7)])
     tab.wait_for("Start over")
     tab.click("Start over")
     tab.wait_for("Erase")
@@ -92,9 +90,7 @@ ALL = KICKS + [results, dialog]
 
 def screens(visits):
     """Yields a tab and the name of what it shows. Each visit has a browser of its own."""
-    address = serve_site()
     for visit in visits:
-        with tempfile.TemporaryDirectory(ignore_cleanup_errors=True) as profile:
-            with open_tab(address, profile) as tab:
-                for name in visit(tab):
-                    yield tab, name
+        with first_visit() as tab:
+            for name in visit(tab):
+                yield tab, name

@@ -1,4 +1,4 @@
-"""Brings a tab to some point in a game. The scripts beside this one import it."""
+"""Brings a tab to some point in a game."""
 import json
 
 
@@ -17,13 +17,17 @@ def played(marks, kind="ordinary"):
     return {"openers": [opener(*divmod(cell, 3)) for cell in range(9)], "marks": marks, "kind": kind}
 
 
-def store(tab, rounds):
+def store_earlier_save(tab, rounds):
+    """Saves as an earlier version of the page did, which is plain JSON under a key that we know.
+
+    The page goes by this only until it has saved something itself.
+    """
     tab.evaluate(f"localStorage['barn-notebook'] = {json.dumps({'rounds': rounds})!r}")
 
 
-def load(tab, rounds):
+def load_earlier_save(tab, rounds):
     tab.wait_for("Can a barn bend your eye?")
-    store(tab, rounds)
+    store_earlier_save(tab, rounds)
     tab.call("Page.reload")
 
 

@@ -1,4 +1,4 @@
-"""Drives a real Chromium, for what a page test can't do. The scripts beside this one import it."""
+"""Drives a real Chromium, for what a page test can't do."""
 import contextlib
 import functools
 import http.server
@@ -7,6 +7,7 @@ import os
 import shutil
 import signal
 import subprocess
+import tempfile
 import threading
 import time
 
@@ -16,6 +17,7 @@ class QuietHandler(http.server.SimpleHTTPRequestHandler):
         pass
 
 
+@functools.cache
 def serve_site():
     """Serves the built site until the script ends, and returns its address."""
     handler = functools.partial(QuietHandler, directory=os.environ["SITE"])
@@ -74,9 +76,14 @@ class Tab:
         matches = f"[...document.querySelectorAll({selector!r})]"
         return self.evaluate(f"scrollTo(0, 0), {matches}.map(it => it.getBoundingClientRect().toJSON())")
 
-    def press(self, key):
+    def press(self, key, shift=False):
         for kind in ("keyDown", "keyUp"):
-            self.call("Input.dispatchKeyEvent", type=kind, key=key)
+            self.call("Input.dispatchKeyEvent", type=kind, key=key, modifiers=8 if shift else 0)
+
+    def emulate(self, features):
+        """Makes these media features hold, as in {"forced-colors": "active"}."""
+        self.call("Emulation.setEmulatedMedia",
+                  features=[{"name": name, "value": value} for name, value in features.items()])
 
     def click(self, label):
         self.evaluate(
@@ -84,9 +91,21 @@ class Tab:
         )
 
 
+def scratch_folder():
+    # A browser that has just been killed may still be writing there.
+    return tempfile.TemporaryDirectory(ignore_cleanup_errors=True)
+
+
 @contextlib.contextmanager
-def open_tab(address, profile):
-    """Starts a browser with its data in the folder `profile`, and kills it afterward."""
+def first_visit():
+    """Opens the site in a browser that has never seen it."""
+    with scratch_folder() as profile, open_tab(profile) as tab:
+        yield tab
+
+
+@contextlib.contextmanager
+def open_tab(profile):
+    """Opens the site in a browser that keeps its data in the folder `profile`, and then kills that."""
     program = os.environ.get("CHROME_PATH") or shutil.which("chromium") or "google-chrome"
 
     # Chromium takes its calls on descriptor 3, and replies on 4.
@@ -99,7 +118,7 @@ def open_tab(address, profile):
     )
     try:
         tab = Tab(browser)
-        tab.call("Page.navigate", url=address)
+        tab.call("Page.navigate", url=serve_site())
         yield tab
     finally:
         os.killpg(browser.pid, signal.SIGKILL)

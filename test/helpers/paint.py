@@ -1,4 +1,4 @@
-"""Reads the colors that Chromium has painted. The scripts beside this one import it."""
+"""Reads the colors that Chromium has painted."""
 import json
 
 # The browser unpacks a screenshot far sooner than Python would.
@@ -15,16 +15,21 @@ def show_whole_page(tab, width):
     tab.resize(width, max(800, tab.evaluate("document.documentElement.scrollHeight")))
 
 
-def lights(tab, boxes):
-    """The luminance of each color in each box, which is a left, a top, a width and a height."""
+def colors(tab, boxes):
+    """Each box's colors, as red, green and blue from 0 to 255. A box is a left, top, width and height."""
     png = tab.call("Page.captureScreenshot")["data"]
     reply = tab.call("Runtime.evaluate", expression=f"({COLORS})({png!r}, {json.dumps(boxes)})",
                      awaitPromise=True, returnByValue=True)
-    return [[luminance(color) for color in colors] for colors in reply["result"]["value"]]
+    return [[tuple(pixel.to_bytes(4, "little")[:3]) for pixel in box] for box in reply["result"]["value"]]
+
+
+def lights(tab, boxes):
+    """The luminance of each color in each box."""
+    return [[luminance(color) for color in box] for box in colors(tab, boxes)]
 
 
 def luminance(color):
-    parts = [(color >> shift & 255) / 255 for shift in (0, 8, 16)]
+    parts = [part / 255 for part in color]
     linear = [it / 12.92 if it <= 0.04045 else ((it + 0.055) / 1.055) ** 2.4 for it in parts]
     return 0.2126 * linear[0] + 0.7152 * linear[1] + 0.0722 * linear[2]
 
