@@ -342,22 +342,24 @@ The results outlast the notebook that they're of
 
 = game.stet: app.stet, saving.tests
 Rule: a new round begins in a blank notebook
-  - @desk.begin(stored_now(), round)
-  + @desk.begin(:inherited(Notebook()), round)
+  - @desk.begin(saves.read(), round)
+  + @desk.begin(:inherited(notebook.Notebook()), round)
 Rule: moving on writes to storage
   - pub fn move_on() { @answered = none }
-  + pub fn move_on() { @answered = none; _ = Storage.set(:local, storage_key, none) }
+  + pub fn move_on() { @answered = none; _ = Storage.set(:local, "barn-notebook", none) }
 Rule: a mark is saved over another tab's newer ones
-  - @desk.mark(stored_now(), cue, spot)
-  + @desk.mark(copy @desk.save, cue, spot)
+  - @desk.mark(saves.read(), cue, spot)
+  + @desk.mark(copy @desk.known_save, cue, spot)
 
-= game.stet: damaged_save.tests, saving.tests
-A damaged save brings back older marks
-  - is some(text) { return
-  + is some(text) and text.ends_with("}") { return
+= game.stet: damaged_save.tests
 A mark covers up a damaged save
   - if not @desk.is_ahead { return }
   +
+
+= saves.stet: damaged_save.tests, saving.tests
+A damaged save brings back older marks
+  - is some(text) { return
+  + is some(text) and text.ends_with("}") { return
 An earlier version's damaged save goes unmentioned
   - if @inherited.is_unreadable { none }
   + if @inherited.is_unreadable { Notebook() }
@@ -375,16 +377,18 @@ Saving: a refused mark isn't counted
   - @unsaved_count += 1
   +
 Saving: the warning goes though the write was refused
-  - if save != :newer(json.encode(@notebook)) { return }
+  - if read_back != :newer(json.encode(@notebook)) { return }
   +
 Saving: marks are dropped without a word
-  - max(@unsaved_count, Int(was_overwritten))
-  + Int(was_overwritten)
+  - if @unsaved_count > 0 { return @unsaved_count }
+  +
 
-= game.stet: full_storage.tests
+= saves.stet: full_storage.tests
 Saving: an erasure that changes no storage reaches no other tab
   - BroadcastChannel(erasure_channel).post_message(none)
   +
+
+= game.stet: full_storage.tests
 Saving: a dropped kick is stuck on its answer
   - @interruptions += 1
   + @interruptions += 0

@@ -8,23 +8,23 @@ import ./notebook { Notebook }
 import ./notices { Notices }
 import ./play { Play, WarmUp }
 import ./results { Results }
+import ./saves
 
 // Marks are erased only after a yes.
 claim before game.forget_player() { dialog.confirm returned true }
 
-// Nothing goes around that, by writing to storage or by putting a blank notebook in place of the
-// saved one. The game only starts with a blank one if there's none to read.
+// Nothing goes around that by writing to storage.
 claim never uses Storage.set except [game.begin_round, game.mark, game.forget_player]
 
-claim never uses Notebook.new except [
-  game.inherited,
-  game.writer,
-  game.desk,
-  game.give_way,
-  Desk.begin,
-  Desk.mark,
-  game.forget_player,
-]
+// Nor does anything put a blank notebook in place of the saved one. Apart from erasing, one is only
+// the default of a storage slot, or what a new desk starts with if its save can't be read.
+claim never uses Notebook.new except [game.forget_player, saves.inherited, saves.writer, Desk.new]
+
+// A tab gets a new desk only as it opens, on erasing, or by giving way to another save.
+claim never uses Desk.new except [game.desk, game.forget_player, Desk.give_way]
+
+// It gives way only on hearing of that save, or on finding it as a round or a mark is added.
+claim never uses Desk.give_way except [game.give_way, Desk.begin, Desk.mark]
 
 // Every saved mark comes from a kick that's being played, so none comes with a round that's new.
 claim never uses Notebook.mark except [Play]
