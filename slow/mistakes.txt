@@ -98,7 +98,7 @@ A miss to the left is always spot on
   - verdict(miss.abs())
   + verdict(max(miss, 0))
 
-= attempt.stet: picture.tests, attempt.tests, play.tests
+= playback.stet: picture.tests, attempt.tests, playback.tests
 The player is asked before the approach is over
   - shot.kick.entry() + out_of_sight
   + shot.kick.entry() - out_of_sight
@@ -106,10 +106,10 @@ The ball peeps out from the roof of a steep barn
   - out_of_sight = 80.0
   + out_of_sight = 40.0
 A mark is taken during the approach
-  - :aiming => if @ring
-  + :aiming | :approaching => if @ring
+  - if @stage != :aiming { return }
+  + if @stage != :aiming and @stage != :approaching { return }
 The ball stops at the far wall
-  - await roll_to(shot.kick.rest())
+  - await @roller.roll_to(shot.kick.rest())
   +
 The ball is gone in a flash
   - ball_speed = 0.85
@@ -117,12 +117,16 @@ The ball is gone in a flash
 A tab that was hidden skips the approach
   - min(now - last_frame, 100.0)
   + (now - last_frame)
+
+= wall.stet: attempt.tests
 A scroll places the ring
   - on.pointercancel={@aim.cancel_touch()}
   + on.pointercancel={@aim.lift()}
 A click on the grass lets the ball out
   - and not is_stray
   + and (is_stray or true)
+
+= attempt.stet: app.tests
 The saved mark is on the wrong side
   - on.mark(spot)
   + on.mark(shot.flip(spot))
@@ -217,7 +221,7 @@ A gap that equals its margin is more than chance
   - abs() <= F64(margin)
   + abs() < F64(margin)
 
-= attempt.stet: blind.tests
+= playback.stet: blind.tests
 A blind kick is let out
   - if kind == :blind { mark_blind
   + if kind == :blind and spot > 900 { mark_blind
@@ -426,13 +430,13 @@ Table: it's offered before there's a mark
   - game.notebook.mark_count() > 0
   + not @is_new_player
 
-= attempt.stet: download.tests
+= wall.stet: download.tests
 Table: the first arrow after a download is lost
   - @passed_step = step
   + _ = step
 Table: an arrow on the results is kept for the next kick
-  - and page.exists("#wall")
-  + and page.exists("main")
+  - is some(step) and has_wall()
+  + is some(step) and page.exists("main")
 
 = history.stet: history.tests
 The list of rounds has no stop for Tab

@@ -1,4 +1,3 @@
-import page
 import widgets/dialog
 
 import ./desk { Desk }
@@ -9,6 +8,7 @@ import ./notices { Notices }
 import ./play { Play, WarmUp }
 import ./results { Results }
 import ./saves
+import ./wall { focus_on_arrow }
 
 // Marks are erased only after a yes.
 claim before game.forget_player() { dialog.confirm returned true }
@@ -39,15 +39,10 @@ action start_over() {
   }
 }
 
-// The arrow keys go back to the field after a click elsewhere has taken the focus from it.
-fn refocus(event: KeyEvent) {
-  if event.key is "ArrowLeft" | "ArrowRight" and page.exists("#wall") { Window.focus("wall") }
-}
-
 view Page() {
   live is_new_player = game.notebook.rounds.is_empty()
 
-  <div on.keydown={refocus(event)}>
+  <div on.keydown={focus_on_arrow(event)}>
     <header class="masthead">
       <h1>"Out From Behind the Barn"</h1>
       <div class="tools">

@@ -4,9 +4,7 @@ import test_tabs { BrowserTab, css, open_blank_tab, open_tab, wait }
 
 import ./arc { Point }
 import ./examples { warm_up }
-import ./kick { Kick }
 import ./reading { is_near, number, points, position }
-import ./setup { Curl, Setup, Slant, Width }
 import ./steps { aim_by_keys }
 import ./visits { open_page }
 
@@ -30,17 +28,6 @@ test "the ball rolls out of sight, and nothing gives away the rest of its path" 
   expect is_near(approach[0], -1224.9, 994.2) and is_near(approach[24], -397.5, 300.0)
   expect -276.0 < position(tab, ".ball").y < 276.0
   expect tab.count(css(".trail")) == 1 and tab.count(css(".roof.open")) == 0
-}
-
-test "on every barn, the roof hides all of the waiting ball" {
-  for cell in 0..27 {
-    (slant, width, curl) = (Slant.all[cell / 9], Width.all[cell / 3 % 3], Curl.all[cell % 3])
-    setup = Setup { slant, width, roof: :plain, curl }
-    for radius in [2400, 3600] {
-      kick = Kick { setup, heading: 30, radius, offset: 0, run_up: 1000 }
-      expect kick.point(kick.entry() + out_of_sight).y.abs() + 24.0 <= F64(width.centimeters) / 2.0
-    }
-  }
 }
 
 test "the barn is turned and roofed, with the farmhand at the start and the far wall lit" {

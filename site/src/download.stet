@@ -1,13 +1,13 @@
 // The button that saves a player's marks as a table.
 import page { Files }
 
-import ./attempt { pass_to_ring }
 import ./notebook { Notebook }
 import ./sheet { marks_csv }
+import ./wall { nudge_on_arrow }
 
 // It keeps the focus, since on the field a second Enter would make a mark.
 pub view DownloadButton(notebook: Notebook) {
-  <button class="ghost small" on.click={download(notebook)} on.keydown={pass_to_ring(event)}>
+  <button class="ghost small" on.click={download(notebook)} on.keydown={nudge_on_arrow(event)}>
     "Download marks"
   </button>
 }

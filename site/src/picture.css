@@ -35,7 +35,7 @@
 .close-up .hidden { stroke-dasharray: none }
 .close-up .gap { stroke-width: 10; stroke-linecap: butt }
 
-/* The run-up takes as long as attempt.stet waits before it moves the ball. */
+/* The run-up takes as long as playback.stet waits before it moves the ball. */
 @media (prefers-reduced-motion: no-preference) {
   .farmhand.kicking { animation: run-up 0.5s ease-in }
 }
