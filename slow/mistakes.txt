@@ -2,7 +2,7 @@
 # one has to catch each of its mistakes: tests to run, a file to prove, or a script in test/. A mistake
 # has a title, the text to take out, and the text to put in.
 
-= picture.stet: picture.tests, gallery.tests, attempt.tests
+= picture.stet: picture.tests, gallery.tests, attempt.tests, wall.tests
 A mirror image isn't mirrored
   - { -1 } else { 1 }
   + { 1 } else { 1 }
@@ -118,7 +118,7 @@ A tab that was hidden skips the approach
   - min(now - last_frame, 100.0)
   + (now - last_frame)
 
-= wall.stet: attempt.tests
+= wall.stet: wall.tests
 A scroll places the ring
   - on.pointercancel={@aim.cancel_touch()}
   + on.pointercancel={@aim.lift()}

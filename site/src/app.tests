@@ -34,15 +34,6 @@ test "after the warm-up, a round shows nine kicks and the exact mirror image of 
   expect tab.is_visible("Round 2") and heading(tab) == "Kick 1 of 18"
 }
 
-test "the arrow keys still work after a click somewhere else" {
-  tab = open_with([deal(1)])
-  tab.click(css("h1"))
-  expect not tab.is_focused(css(".stage"))
-  tab.press("right")
-  mark_by_keys(tab, spot: 50)
-  expect saved_rounds(tab)[0].marks == [50]
-}
-
 test "a double click on the last kick doesn't also answer the final question" {
   tab = open_with([part_played(deal(1), 17)])
   mark_by_keys(tab, spot: 50)

@@ -3,7 +3,7 @@ import test_tabs { css, wait }
 
 import ./deal { deal }
 import ./players { part_played, set_round, with_misses }
-import ./reading { heading, is_near, number, points, position }
+import ./reading { heading, is_near, number, points, position, status }
 import ./round { Round }
 import ./steps { click_twice, mark_by_keys }
 import ./visits { open_with, saved_rounds }
@@ -58,7 +58,7 @@ test "an exact mark is called so, and one that's 25 cm out is only close" {
   )
   tab = open_with([part_played(set_round(), 2)])
   mark_by_keys(tab, spot: spot)
-  expect tab.texts(css(".prompt h3, .miss")) == answer
+  expect status(tab) == answer
 }
 
 test "the tally has a dot for how each kick went, on whichever side it missed" {

@@ -6,6 +6,9 @@ import ./kick { Kick }
 
 pub fn heading(tab: BrowserTab) -> Text { tab.texts(css("h2"))[0] }
 
+// The prompt's heading, and the miss if it's given.
+pub fn status(tab: BrowserTab) -> List<Text> { tab.texts(css(".prompt h3, .prompt .miss")) }
+
 // Whether all of the box is in a window of this size.
 pub fn is_inside(box: BoundingBox, width: Int, height: Int) -> Bool {
   box.x >= 0.0

@@ -1,6 +1,6 @@
 // Helpers that open the page at some point in a game, and reach into its storage.
 import json
-import test_tabs { BrowserTab, open_blank_tab }
+import test_tabs { BrowserTab, open_blank_tab, open_tab, wait }
 
 import ./notebook { Notebook }
 import ./round { Round }
@@ -32,6 +32,13 @@ pub fn open_inherited(rounds: [Round]) -> BrowserTab {
   tab.set_frame_rate(10)
   tab.store(:local, storage_key, save_of(rounds))
   tab.visit("/")
+  tab
+}
+
+// A first visit, at the point where the warm-up asks for a mark.
+pub fn open_and_watch() -> BrowserTab {
+  tab = open_tab("/")
+  wait(3s)
   tab
 }
 
