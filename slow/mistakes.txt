@@ -250,8 +250,8 @@ A round's margin is that of one roof
   - for_mean(kicks)
   + for_kick(kicks[0])
 A change that equals its margin is more than chance
-  - @size > @margin
-  + @size >= @margin
+  - F64(@size), @margin)
+  + F64(@size), @margin - 1)
 
 = history.stet: history.tests
 Only a listed round is compared

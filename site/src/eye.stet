@@ -127,7 +127,7 @@ pub proof fn a_perfect_eye_expects_the_real_kick(eye: Eye, kick: Kick) {
 }
 
 // An eye that overlooks everything expects the ball straight across from where it went in.
-pub proof fn a_blind_eye_expects_the_short_way(eye: Eye, kick: Kick) {
+pub proof fn overlooking_all_expects_the_short_way(eye: Eye, kick: Kick) {
   require eye.slant_missed[Int(kick.setup.roof)] == 1.0, eye.curl_missed == 1.0
   claim (F64(eye.expected_spot(kick)) - kick.point(kick.entry()).x).abs() <= 1.1
 
@@ -194,8 +194,8 @@ pub fn Margins.for_mean(self, kicks: [Kick]) -> Int {
   margin.round().to_int() else panic("a whole round settles every share")
 }
 
-// A gap is judged as it's shown, in whole centimeters.
-pub fn may_be_chance(gap: F64, margin: Int) -> Bool { gap.round().abs() <= F64(margin) }
+// This judges a gap, a bar or a change as it's shown, in whole centimeters.
+pub fn may_be_chance(length: F64, margin: Int) -> Bool { length.round().abs() <= F64(margin) }
 
 // However far to one side a player moves all of their marks, every kick keeps its margin.
 pub proof fn a_habit_changes_no_margin(pairs: [Pair], shifted: [Pair], habit: Int, kick: Kick) {

@@ -1,5 +1,5 @@
 // The kick that looks right to this player, beside the one that really is.
-import ./examples { example }
+import ./examples { example, standard_setup }
 import ./eye { Eye, Margins, may_be_chance }
 import ./kick { Kick, Spot }
 import ./picture { Ball, Barn, CloseUp, Farmhand, Field, Gap, Stretch }
@@ -79,10 +79,8 @@ pub view Finale(eye: Eye, margins: Margins, is_too_soon: Bool, takes_focus: Bool
   </section>
 }
 
-// A straight kick makes the plainest case, on the barn that misleads this eye the most.
-fn first_setup(eye: Eye) -> Setup {
-  Setup { slant: :steep, width: :wide, roof: eye.worst_roof(), curl: :straight }
-}
+// The ending opens under the roof that misleads this eye the most.
+fn first_setup(eye: Eye) -> Setup { standard_setup(eye.worst_roof()) }
 
 fn is_worth_asking(eye: Eye) -> Bool {
   kick = example(first_setup(eye)).kick

@@ -1,16 +1,18 @@
 // The figures that sum up a player's mirror pairs.
-import ./examples { example }
+import ./examples { standard_kick }
 import ./eye { Eye, Margins, may_be_chance }
-import ./kick { Kick }
 import ./pair { Pair }
-import ./setup { Roof, Setup, Slant, Width }
+import ./setup { Roof, Slant, Width }
 import ./words { verdict }
 
-// One bar of a chart, with the pulls that it's the mean of. A bar that's estimated has a margin
-// instead.
-pub data Bar { key label: Text, pull: F64, samples: List<F64> = [], margin: Int? = none }
+// A bar's pull is either the mean of some pairs' pulls, or the fit's estimate with its margin.
+pub type Basis = measured(samples: List<F64>) | estimated(margin: Int)
 
-pub fn Bar.is_hollow(self) -> Bool { @margin is some(margin) and may_be_chance(@pull, margin) }
+pub data Bar { key label: Text, pull: F64, basis: Basis }
+
+pub fn Bar.is_hollow(self) -> Bool {
+  @basis is :estimated(margin) and may_be_chance(@pull, margin)
+}
 
 pub data Findings {
   steep_pull: F64,
@@ -53,23 +55,19 @@ pub fn average_miss(misses: [Int]) -> F64 { mean(misses.map(miss => F64(miss))) 
 // though each angle and width meets each of them once.
 fn measured(label: Str, pairs: [Pair], eye: Eye) -> Bar {
   samples = pairs.map(pair => eye.evened_pull(pair))
-  Bar { label, pull: mean(samples), samples }
+  Bar { label, pull: mean(samples), basis: :measured(samples) }
 }
 
 // A plain mean would flatter whichever roof was dealt the barn that's both steep and wide, so the
 // roofs are compared on one and the same barn.
-pub fn standard_kick(roof: Roof) -> Kick {
-  example(Setup { slant: :steep, width: :wide, roof, curl: :straight }).kick
-}
-
 fn estimated(roof: Roof, eye: Eye, margins: Margins) -> Bar {
   kick = standard_kick(roof)
-  Bar { label: roof.label, pull: eye.pull(kick), margin: margins.for_kick(kick) }
+  Bar { label: roof.label, pull: eye.pull(kick), basis: :estimated(margins.for_kick(kick)) }
 }
 
 // With a margin of half a meter under any roof, an illusion could be there and not show.
 pub fn Findings.could_hide_illusion(self) -> Bool {
-  @by_roof.any(bar => bar.margin is some(margin) and margin >= 50)
+  @by_roof.any(bar => bar.basis is :estimated(margin) and margin >= 50)
 }
 
 fn mean(values: [F64]) -> F64 { values.sum() / F64(values.size) }
@@ -83,12 +81,17 @@ pub fn Findings.scale(self) -> Scale { Scale.fitting(@by_slant + @by_width + @by
 pub fn Scale.fitting(bars: [Bar]) -> Scale {
   var scale = Scale { low: 0.0, high: 50.0 }
   for bar in bars {
-    for pull in bar.samples + [bar.pull] {
-      scale = Scale { low: min(scale.low, pull), high: max(scale.high, pull) }
+    scale.take_in(bar.pull)
+    if bar.basis is :measured(samples) {
+      for pull in samples { scale.take_in(pull) }
     }
   }
 
   scale
+}
+
+fn Scale.take_in(edit self, pull: F64) {
+  self = Scale { low: min(@low, pull), high: max(@high, pull) }
 }
 
 pub fn Scale.percent(self, pull: F64) -> F64 { 100.0 * (pull - @low) / (@high - @low) }

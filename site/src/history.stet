@@ -2,7 +2,7 @@
 import ./findings { Scale }
 import ./finished { Finished }
 import ./report { Track }
-import ./score { Change, Score, baseline }
+import ./score { Change, Score, place_to_compare }
 import ./words { centimeters, signed }
 
 const usual_count = 10
@@ -53,8 +53,6 @@ pub view History(rounds: [Finished], edit picked: Int) {
 }
 
 view Row(score: Score, scale: Scale, edit picked: Int) {
-  live bar = score.bar()
-
   <tr>
     <td>
       <button
@@ -71,9 +69,9 @@ view Row(score: Score, scale: Scale, edit picked: Int) {
     <td>"{centimeters(score.mean_miss)}"</td>
     <td>
       <div class="pull">
-        <Track bar={@bar} scale={scale}/>
-        <strong>"{signed(@bar.pull)} ± {score.margin} cm"</strong>
-        if @bar.is_hollow() { <span class="sr-only">"Hollow, so it may be chance."</span> }
+        <Track bar={score.bar()} scale={scale}>
+          <strong>"{signed(F64(score.pull))} ± {score.margin} cm"</strong>
+        </Track>
       </div>
     </td>
   </tr>
@@ -83,12 +81,12 @@ view Comparison(rounds: [Finished]) {
   live latest = Score(rounds[rounds.size - 1])
 
   <p class="comparison">
-    if baseline(rounds) is some(place) {
+    if place_to_compare(rounds) is some(place) {
       first = Score(rounds[place])
       change = Change.between(first, @latest)
       "Your pull went from {pull_in_round(first)} to {pull_in_round(@latest)}. "
       "That's a change of {change.size} cm, give or take {change.margin} cm. "
-      if change.is_more_than_chance() { "That's more than chance." } else { "That may be chance." }
+      if change.may_be_chance() { "That may be chance." } else { "That's more than chance." }
     } else {
       "Play another {@latest.kind.name} round to compare."
     }

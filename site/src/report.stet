@@ -62,20 +62,21 @@ view Chart(title: Str, bars: [Bar], scale: Scale, children: view()) {
     for bar in bars {
       <div class="bar-row">
         <span>{bar.label}</span>
-        <Track bar={bar} scale={scale}/>
-        if bar.margin is some(margin) {
-          <strong>"{signed(bar.pull)} " <small>"± {margin} cm"</small></strong>
-        } else {
-          <strong>"{signed(bar.pull)} cm"</strong>
-        }
-        if bar.is_hollow() { <span class="sr-only">"Hollow, so it may be chance."</span> }
+        <Track bar={bar} scale={scale}>
+          if bar.basis is :estimated(margin) {
+            <strong>"{signed(bar.pull)} " <small>"± {margin} cm"</small></strong>
+          } else {
+            <strong>"{signed(bar.pull)} cm"</strong>
+          }
+        </Track>
       </div>
     }
     <p>children()</p>
   </div>
 }
 
-pub view Track(bar: Bar, scale: Scale) {
+// A bar, and then its figure, which is the children. A screen reader is told last if it's hollow.
+pub view Track(bar: Bar, scale: Scale, children: view()) {
   live zero = scale.percent(0.0)
   live end = scale.percent(bar.pull)
 
@@ -90,10 +91,14 @@ pub view Track(bar: Bar, scale: Scale) {
       rx="3"
     />
     <line class="zero" x1={percent(@zero)} y1="0" x2={percent(@zero)} y2="36"/>
-    for i, pull in bar.samples key i {
-      <circle class="sample" cx={percent(scale.percent(pull))} cy="18" r="4"/>
+    if bar.basis is :measured(samples) {
+      for i, pull in samples key i {
+        <circle class="sample" cx={percent(scale.percent(pull))} cy="18" r="4"/>
+      }
     }
   </svg>
+  children()
+  if bar.is_hollow() { <span class="sr-only">"Hollow, so it may be chance."</span> }
 }
 
 fn percent(number: F64) -> Text { "{number.to_fixed(1)}%" }

@@ -1,6 +1,7 @@
 // Each round's own figures, and whether the pull has changed from one round to another.
-import ./eye { Eye, Margins }
-import ./findings { Bar, average_miss, misses_of, standard_kick }
+import ./examples { standard_kick }
+import ./eye { Eye, Margins, may_be_chance }
+import ./findings { Bar, average_miss, misses_of }
 import ./finished { Finished }
 import ./round { Kind }
 import ./setup { Roof }
@@ -23,12 +24,12 @@ pub fn Score.new(round: Finished) -> Score {
 }
 
 pub fn Score.bar(self) -> Bar {
-  Bar { label: "Round {@number}", pull: F64(@pull), margin: @margin }
+  Bar { label: "Round {@number}", pull: F64(@pull), basis: :estimated(@margin) }
 }
 
 // The place of the round that the latest is compared with, which is the first of its kind. It's
 // none if there's no other of that kind.
-pub fn baseline(rounds: [Finished]) -> Int? {
+pub fn place_to_compare(rounds: [Finished]) -> Int? {
   require not rounds.is_empty()
 
   spec latest = rounds.size - 1
@@ -52,4 +53,4 @@ pub fn Change.between(first: Score, latest: Score) -> Change {
   }
 }
 
-pub fn Change.is_more_than_chance(self) -> Bool { @size > @margin }
+pub fn Change.may_be_chance(self) -> Bool { may_be_chance(F64(@size), @margin) }

@@ -45,17 +45,17 @@ fn judged(first: (Int, Int), latest: (Int, Int)) -> (Int, Int, Bool) {
   })
 
   change = Change.between(scores[0], scores[1])
-  (change.size, change.margin, change.is_more_than_chance())
+  (change.size, change.margin, change.may_be_chance())
 }
 
 // Before rounding, two margins of 21 make 29.7, and two of 20 make 28.3.
 test judged {
-  (143, 21), (29, 21)  => (114, 30, true)
-  (143, 84), (29, 84)  => (114, 119, false)
-  (-10, 21), (20, 21)  => (30, 30, false)
-  (-10, 20), (-39, 20) => (29, 28, true)
-  (0, 30), (51, 40)    => (51, 50, true)
-  (7, 0), (7, 0)       => (0, 0, false)
+  (143, 21), (29, 21)  => (114, 30, false)
+  (143, 84), (29, 84)  => (114, 119, true)
+  (-10, 21), (20, 21)  => (30, 30, true)
+  (-10, 20), (-39, 20) => (29, 28, false)
+  (0, 30), (51, 40)    => (51, 50, false)
+  (7, 0), (7, 0)       => (0, 0, true)
 }
 
 // How many of 1,000 players are told of a change that's more than chance. Each has two blind rounds
@@ -69,7 +69,7 @@ fn count_told(first_share: F64, second_share: F64) -> Int {
       score_of(play_dealt(dealt, _ => rng.between(-50, 50), kick => cutting_corners(kick, share)))
     })
 
-    if Change.between(scores[0], scores[1]).is_more_than_chance() { told += 1 }
+    if not Change.between(scores[0], scores[1]).may_be_chance() { told += 1 }
   }
 
   told
