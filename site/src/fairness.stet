@@ -12,7 +12,7 @@ pub const field_bottom = 1550.0
 
 const shortest_approach = 900.0
 const least_bow = 2.0 * ball_radius
-const margin = 140.0  // This leaves room for the farmhand at the field's edge.
+const border = 140.0  // This leaves room for the farmhand at the field's edge.
 const least_wall_to_spare = 250
 
 // Everything that's played or shown has this type.
@@ -59,8 +59,8 @@ fn is_approach_in_view(kick: Kick) -> Bool {
 }
 
 fn is_on_field(point: Point) -> Bool {
-  point.x.abs() <= field_half_width - margin
-    and field_top + margin <= point.y <= field_bottom - margin
+  point.x.abs() <= field_half_width - border
+    and field_top + border <= point.y <= field_bottom - border
 }
 
 // The player sees at least as much of the path as they're asked to imagine.

@@ -34,13 +34,13 @@ proof fn a_checked_point_is_near(from: F64, to: F64, progress: F64, i: Int) {
   }
 }
 
-proof fn margin_is_enough(checked_place: Point, place: Point) {
+proof fn border_is_enough(checked_place: Point, place: Point) {
   require is_on_field(checked_place)
   require (checked_place.x - place.x).abs() <= 113.0, (checked_place.y - place.y).abs() <= 113.0
   claim is_ball_in_picture(place)
 }
 
-// The check only looks at 25 points, but its margin is wider than the ball can stray between them.
+// The check only looks at 25 points, but its border is wider than the ball can stray between them.
 proof fn is_near_a_checked_point(kick: FairKick, progress: Progress) {
   require kick.start() <= progress <= kick.entry()
   claim is_ball_in_picture(kick.on_field(kick.point(progress)))
@@ -53,5 +53,5 @@ proof fn is_near_a_checked_point(kick: FairKick, progress: Progress) {
   prove is_on_field(kick.on_field(kick.point(nearest)))
   moves_smoothly(kick.arc(), nearest, progress)
   turns_smoothly(kick, kick.point(nearest), kick.point(progress))
-  margin_is_enough(kick.on_field(kick.point(nearest)), kick.on_field(kick.point(progress)))
+  border_is_enough(kick.on_field(kick.point(nearest)), kick.on_field(kick.point(progress)))
 }
