@@ -53,33 +53,6 @@ h2 { font-size: clamp(1.45rem, 3vw, 2rem); line-height: 1.15; text-wrap: balance
   .masthead { flex-wrap: wrap; gap: 0.25rem; padding-block: 0.25rem }
 }
 
-/* The field gives up the room that the notices take. */
-main:has(> .save-notice) { --notice-height: 2.75rem }
-main:has(> .save-notice + .save-notice) { --notice-height: 5.5rem }
-.save-notice {
-  display: flex;
-  align-items: center;
-  min-height: 2.25rem;
-  margin-bottom: 0.5rem;
-  padding-inline: 0.6rem;
-  border-left: 3px solid var(--primary-text);
-  background: var(--secondary);
-  font-size: 0.9rem;
-  font-weight: 600;
-  line-height: 1.2;
-}
-
-/* Two are drawn closer together where each takes one line. */
-@media (min-width: 35rem) {
-  main:has(> .save-notice + .save-notice) { --notice-height: 3rem }
-  main:has(> .save-notice + .save-notice) > .save-notice { min-height: 1.25rem; margin-bottom: 0.25rem }
-}
-
-/* In a small window, a notice takes the place of the introduction, which this player has read before. */
-@media (max-width: 52rem), (max-height: 32rem) {
-  .save-notice + * .lede { display: none }
-}
-
 .eyebrow {
   margin-bottom: 0.2rem;
   color: var(--primary-text);
@@ -88,5 +61,8 @@ main:has(> .save-notice + .save-notice) { --notice-height: 5.5rem }
   letter-spacing: 0.09em;
   text-transform: uppercase;
 }
+
+/* This is the page's kind of card. The look already has a class of that name, with other rules. */
+.boxed { border: 1px solid var(--border); border-radius: var(--radius); background: var(--card) }
 
 .section-title p { max-width: 46rem; margin-top: 0.5rem; color: var(--muted-foreground) }

@@ -28,9 +28,6 @@
   flex-wrap: wrap;
   gap: 0.75rem;
   padding: 1.25rem;
-  border: 1px solid var(--border);
-  border-radius: var(--radius);
-  background: var(--card);
 }
 
 /* Two buttons share a line if they can, and all else has its own. */

@@ -45,7 +45,7 @@ pub view Attempt(
     >
       <Scene shot={shot} stage={@played.stage} ball={@played.ball} ring={@played.mark else @ring}/>
     </Wall>
-    <div class="prompt">
+    <div class="prompt boxed">
       <Prompt shot={shot} stage={@played.stage}/>
       <button class="primary" disabled={not (@played.is_over or @can_mark)} on.click={go_on()}>
         if @played.is_over {

@@ -39,9 +39,6 @@ figcaption span { color: var(--muted-foreground); font-size: 0.95rem; text-wrap:
   justify-content: space-between;
   gap: 0.75rem 1.25rem;
   padding: 1rem 1.25rem 1.25rem;
-  border: 1px solid var(--border);
-  border-radius: var(--radius);
-  background: var(--card);
 }
 .controls header { display: flex; flex-basis: 100%; align-items: center; justify-content: space-between; gap: 1rem }
 .controls label { flex: none; font-weight: 600 }

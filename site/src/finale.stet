@@ -177,7 +177,7 @@ view Caption(version: Version, gap: Int, margin: Int) {
 }
 
 view Controls(edit setup: Setup, edit are_roofs_off: Bool) {
-  <div class="controls">
+  <div class="controls boxed">
     <header>
       <p>"Change the barn, and see what your marks predict."</p>
       <label><input type="checkbox" role="switch" checked={edit @are_roofs_off}/>"Roofs off"</label>

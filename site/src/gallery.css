@@ -19,7 +19,7 @@ figure { margin: 0; min-width: 0 }
 figcaption { margin-top: 0.5rem; color: var(--muted-foreground); font-size: 0.95rem; text-align: center }
 figcaption strong { color: var(--foreground); white-space: nowrap }
 
-.split-up { align-self: start; padding: 1.1rem 1.25rem; border: 1px solid var(--border); border-radius: var(--radius); background: var(--card) }
+.split-up { align-self: start; padding: 1.1rem 1.25rem }
 .setup, dd { color: var(--muted-foreground) }
 dl { display: block; margin: 0 }
 dt { margin-top: 1rem; color: var(--foreground); font-size: 0.95rem; font-weight: 600 }

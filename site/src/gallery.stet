@@ -80,7 +80,7 @@ view Half(pair: Pair, is_mirrored: Bool) {
 }
 
 view Split(pair: Pair) {
-  <div class="split-up">
+  <div class="split-up boxed">
     <p class="setup">{describe(pair)}</p>
     <dl>
       <dt>"What the misses share is habit"</dt>

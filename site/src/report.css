@@ -10,7 +10,7 @@ dd { margin: 0 }
 .note, .chart p { color: var(--muted-foreground); font-size: 0.9rem }
 
 .charts { display: grid; grid-template-columns: repeat(auto-fit, minmax(min(19rem, 100%), 1fr)); gap: 1.25rem }
-.chart { padding: 1.1rem 1.25rem; border: 1px solid var(--border); border-radius: var(--radius); background: var(--card) }
+.chart { padding: 1.1rem 1.25rem }
 .chart h3 { margin-bottom: 0.6rem; font-size: 1.25rem }
 .chart p { margin-top: 0.7rem }
 

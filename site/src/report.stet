@@ -57,7 +57,7 @@ view Figure(name: Str, value: Str, note: Str) {
 }
 
 view Chart(title: Str, bars: [Bar], scale: Scale, children: view()) {
-  <div class="chart" role="group" aria-label={title}>
+  <div class="chart boxed" role="group" aria-label={title}>
     <h3>{title}</h3>
     for bar in bars {
       <div class="bar-row">
