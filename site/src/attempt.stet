@@ -13,6 +13,7 @@ pub view Attempt(
   shot: Shot,
   kind: Kind,
   next_label: Str,
+  is_warm_up: Bool = false,
   children: view(),
   other_way: view() = view() {},
   on.mark: Spot,
@@ -33,7 +34,7 @@ pub view Attempt(
     if @played.is_over { on.next() } else if @ring is some(spot) { @played.make_mark(spot) }
   }
 
-  <div class="attempt">
+  <div class="attempt" class.warm-up={is_warm_up}>
     <div class="about">children()</div>
     <Wall
       class="stage"

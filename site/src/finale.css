@@ -57,7 +57,7 @@ figcaption span { color: var(--muted-foreground); font-size: 0.95rem; text-wrap:
   .segmented button { flex: 1; padding-inline: 0.4rem }
 }
 
-/* This is a phone with large text. */
+/* On a phone with text of 17 px or more, a row of buttons may need two lines. */
 @media (max-width: 19.5rem) {
   .controls { padding-inline: 0.5rem }
   .controls header, .segmented { flex-wrap: wrap }

@@ -33,7 +33,7 @@ dd strong { display: block; color: var(--foreground); font: 700 1.7rem / 1.3 var
   figcaption strong { display: block }
 }
 
-/* This is a phone with large text. */
+/* On a phone with text of 17 px or more, a thumbnail needs more room for its pull. */
 @media (max-width: 19.5rem) {
   .gallery :global([role=tablist]) { grid-template-columns: repeat(3, minmax(0, 1fr)) }
 }

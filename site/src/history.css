@@ -41,7 +41,7 @@ tbody tr:has([aria-current=true]) { --tint: var(--selected) }
   .pull { grid-template-columns: minmax(0, 1fr) }
 }
 
-/* With large text on a phone, the pull goes under the rest of its row. */
+/* On a phone with text of 20 px or more, the pull goes under the rest of its row. */
 @media (max-width: 16rem) {
   tr { display: grid; grid-template-columns: 3.2rem 1fr 1fr }
   th, td { align-content: center; height: auto }

@@ -28,6 +28,7 @@
   .tally li[aria-hidden]:not(.current) { border-width: 1px }
 }
 
+/* Above the field, attempt.css allows for these as --introduction-height and --tally-height. */
 @media (max-width: 52rem), (max-height: 32rem) {
   .lede { margin-top: 0.4rem; font-size: 0.9rem; line-height: 1.4 }
   .aside { display: none }

@@ -11,6 +11,7 @@ pub view WarmUp() {
     shot={warm_up()}
     kind={:ordinary}
     next_label="Play {shot_count} kicks"
+    is_warm_up={true}
     on.mark={}
     on.next={game.begin_round(:ordinary)}
   >

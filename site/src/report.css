@@ -32,7 +32,7 @@ svg { width: 100%; height: 36px; overflow: visible }
   .figures > div { padding-left: 0.7rem }
 }
 
-/* With large text on a phone, a bar goes under its name and figure. */
+/* On a phone with text of 17 px or more, a bar goes under its name and figure. */
 @media (max-width: 19.5rem) {
   .figures { grid-template-columns: 1fr }
   .bar-row { grid-template-columns: 1fr auto; grid-auto-flow: dense; row-gap: 0 }
