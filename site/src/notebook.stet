@@ -4,7 +4,7 @@ import json { Json }
 import ./finished { Finished }
 import ./kick { Spot }
 import ./pair { pairs_of }
-import ./round { Kind, Round, Turn, pair_count, shot_count }
+import ./round { Kind, Round, Turn, shot_count }
 import ./shot { Shot }
 
 // A shot, with its place in the round and that round's kind.
